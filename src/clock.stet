@@ -1,0 +1,53 @@
+// The one place where a time is rounded to a tick.
+import ./fraction { Fraction }
+
+// Ticks are counted from the trigger that starts every table. The bound leaves room for sums, and
+// is 146 years at 1 GHz.
+pub type Tick = Int where 0 <= it <= 1 << 62
+
+pub data DeviceClock { hertz: Fraction } where hertz.sign() > 0
+
+// The tick on which to send a command that takes `delay` seconds to work, so that it works `time`
+// seconds after the trigger. Returns none if that tick is out of range.
+pub fn DeviceClock.send_tick(self, time: Fraction, delay: Fraction) -> Tick? {
+  // tick / hertz + delay is within half a tick of time.
+  claim if result is some(tick) {
+    fraction.is_nearest(
+      tick,
+      (time.top() * delay.bottom() - delay.top() * time.bottom()) * @hertz.top(),
+      time.bottom() * delay.bottom() * @hertz.bottom(),
+    )
+  }
+
+  sent = time.sub(delay)
+  ticks = sent.mul(@hertz)
+  nearest = try ticks.nearest()
+
+  spec top = (time.top() * delay.bottom() - delay.top() * time.bottom()) * @hertz.top()
+  spec bottom = time.bottom() * delay.bottom() * @hertz.bottom()
+  prove ticks.is_ratio(top, bottom)
+  proof fraction.same_nearest(nearest, ticks, top, bottom)
+
+  Tick.of(nearest)
+}
+
+pub fn DeviceClock.seconds(self, ticks: Int) -> Fraction { fraction.whole(ticks).div(@hertz) }
+
+// How long before the experiment's time zero the trigger comes, so that even the slowest command
+// can be sent in time. Returns none if that's too long to count.
+//
+// It's a whole number of ticks on every clock, so that round times land on ticks. Unrelated clocks
+// may agree only once in hours, so if they take over a second, only the slowest one counts.
+pub fn lead_in(clocks: [DeviceClock], longest_delay: Fraction) -> Fraction? {
+  require not clocks.is_empty()
+
+  var common = clocks[0].hertz, slowest = clocks[0].hertz
+  for clock in clocks {
+    common = common.gcd(clock.hertz)
+    if clock.hertz.is_below(slowest) { slowest = clock.hertz }
+  }
+
+  grid = DeviceClock { hertz: if common.is_below(fraction.whole(1)) { slowest } else { common } }
+  trigger = try longest_delay.neg().mul(grid.hertz).floor()
+  grid.seconds(trigger).neg()
+}
