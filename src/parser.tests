@@ -1,0 +1,23 @@
+import ./helpers
+
+fn mistake(source: Str) -> Text {
+  helpers.refusal(() => { _ = parse(source) })
+}
+
+test "comments, blank lines and a byte-order mark are skipped" {
+  expect parse("\u{feff}# MOT\r\n\r\n\tstage load for 1 s # long\r\n").stages == ["load"]
+}
+
+test "a stage may share its name with a setting" {
+  expect parse("let tof = 1 ms\nstage tof for tof").stages == ["tof"]
+}
+
+test "mistakes in settings and stages are explained" {
+  expect mistake("") == ": the experiment has no stages"
+  expect mistake("stage a") == "1: expected `for` or `until`, but found the end of the line"
+  expect mistake("stage a for 1 s 2") == "1: expected the end of the line, but found `2`"
+  expect mistake("let end = 1") == "1: expected a name, but found the keyword `end`"
+  expect mistake("stage a for 1 s\nstage a for 2 s") == "1, 2: `a` is defined twice"
+  expect mistake("let a = 1\nscan a = 1, 2") == "1, 2: `a` is defined twice"
+  expect mistake("scan a = 1\nscan b = 1") == "1, 2: only one setting can be scanned"
+}

@@ -1,0 +1,160 @@
+// Works out every setting and moment exactly, for each value of the scan.
+import graph
+import ./experiment { Definition, Experiment, Scan }
+import ./expression { Values }
+import ./fraction { Fraction }
+import ./problem { Citation, Problem }
+import ./quantity { Quantity }
+
+// The definitions are in an order in which each comes after those that it needs.
+pub type Timeline { definitions: List<(Text, Definition)>, scanned: Scanned? }
+
+type Scanned { name: Text, points: Points }
+type Points = listed(List<Quantity>) | stepped(first: Quantity, step: Fraction, count: Size)
+
+pub data ScanPoint { name: Text, value: Quantity }
+
+pub ScanPoint is Shown {
+  fn text(self) -> Text { "{@name} = {@value}" }
+}
+
+pub fn Timeline.new(experiment: Experiment) -> Timeline {
+  definitions = in_dependency_order(experiment.definitions)
+  Timeline { scanned: find_scan(definitions), definitions }
+}
+
+// A shot is one run of the experiment. There's one for each value of the scan.
+pub fn Timeline.shot_count(self) -> Int {
+  match @scanned?.points {
+    some(:listed(values)) => values.size
+    some(:stepped(_, _, count)) => count
+    none => 1
+  }
+}
+
+pub fn Timeline.scan_point(self, shot: Int) -> ScanPoint? {
+  require 0 <= shot < @shot_count()
+
+  scanned = try @scanned
+  value: Quantity = match scanned.points {
+    :listed(values) => values[shot]
+    :stepped(first, step, _) => Quantity {
+      amount: first.amount.add(step.mul(fraction.whole(shot))),
+      unit: first.unit,
+    }
+  }
+
+  ScanPoint { name: scanned.name, value }
+}
+
+pub fn Timeline.values(self, shot: Int) -> Values {
+  var values: Values = Map()
+  if @scan_point(shot) is some(point) { values[point.name] = point.value }
+  for (name, definition) in @definitions { define(edit values, name, definition) }
+  values
+}
+
+fn in_dependency_order(definitions: Map<Text, Definition>) -> List<(Text, Definition)> {
+  var edges = List<(Text, Text)>()
+  for name, definition in definitions {
+    for needed in definition.rule.needs() {
+      if not definitions.has(needed) {
+        fail problem.at(definition.line, "`{needed}` isn't defined")
+      }
+
+      edges.push((name, needed))
+    }
+  }
+
+  match graph.dependency_order(definitions.keys(), edges) {
+    :sorted(names) => names.map(name => (name, look_up(definitions, name)))
+    :cycle(names) => {
+      lines = Set.of(names.map(name => look_up(definitions, name).line)).keys()
+      fail Problem {
+        message: "{names[0]} depends on itself: {names.join(" needs ")} needs {names[0]}",
+        citations: lines.map(line => Citation { line }),
+      }
+    }
+  }
+}
+
+fn look_up(definitions: Map<Text, Definition>, name: Str) -> Definition {
+  definitions.get(name) else panic("the graph has only names that are defined")
+}
+
+// All that the scan's own values need comes before it, so it can't depend on the scan.
+fn find_scan(definitions: [(Text, Definition)]) -> Scanned? {
+  var values: Values = Map()
+  for (name, definition) in definitions {
+    if definition.rule is :scan(scan) { return Scanned { name, points: points_of(scan, values) } }
+    define(edit values, name, definition)
+  }
+
+  none
+}
+
+fn points_of(scan: Scan, values: Values) -> Points {
+  match scan {
+    :listed(expressions) => :listed(expressions.map(each => each.evaluate(values)))
+    :stepped(from, to, increment) => {
+      first = from.evaluate(values)
+      if first.unit is :moment | :state { fail from.mismatch("a value that can be stepped", first) }
+      span = to.amount(values, first.unit).sub(first.amount)
+      step = increment.amount(values, first.unit)
+      if step.sign() == 0 or step.sign() == -span.sign() {
+        fail problem.at(from.line, "the scan's step doesn't lead from its first value to its last")
+      }
+
+      count = span.div(step).add(fraction.whole(1)).floor()
+      if count is some(number) and Size.of(number) is some(size) {
+        return :stepped(first, step, size)
+      }
+
+      fail problem.at(from.line, "the scan has too many values to count")
+    }
+  }
+}
+
+fn define(edit values: Values, name: Str, definition: Definition) {
+  value: Quantity = match definition.rule {
+    :scan(_) => return  // The shot chooses this one.
+    :setting(written) => written.evaluate(values)
+    :start(at, origin) => {
+      given = at.evaluate(values)
+      start = match (given.unit, origin) {
+        (:duration, some(moment)) => seconds_at(values, moment).add(given.amount)
+        (:duration | :moment, _) => given.amount
+        else => fail at.mismatch("a moment or a duration", given)
+      }
+
+      if start.sign() < 0 {
+        early = quantity.duration(start.neg())
+        fail problem.at(definition.line, "this starts {early} before the experiment does")
+      }
+
+      Quantity { amount: start, unit: :moment }
+    }
+    :end_after(start, length) => {
+      from = seconds_at(values, start)
+      end_moment(from, from.add(length.amount(values, :duration)), definition.line)
+    }
+    :end_at(start, moment) =>
+      end_moment(seconds_at(values, start), moment.amount(values, :moment), definition.line)
+  }
+
+  values[name] = value
+}
+
+fn end_moment(start: Fraction, end: Fraction, line: Int) -> Quantity {
+  if end.is_below(start) {
+    fail problem.at(line, "this ends {quantity.duration(start.sub(end))} before it starts")
+  }
+
+  Quantity { amount: end, unit: :moment }
+}
+
+// For a moment that the parser named, such as the start of a stage.
+pub fn seconds_at(values: Values, moment: Str) -> Fraction {
+  value = values.get(moment) else panic("the parser defines every moment that it names")
+  value.amount
+}
