@@ -1,0 +1,149 @@
+// Divides ramps into steps, each of which holds one code for as long as the tolerance allows.
+import ./clock { Tick }
+
+// What a device is told to output: 0 or 1, or the number for a converter of up to 32 bits.
+pub type Code = Int where 0 <= it <= max_code
+
+// An output that needn't be a whole code, in millionths of a code.
+pub type Level = Int where 0 <= it <= max_code * levels_per_code
+
+const max_code = (1 << 32) - 1
+pub const levels_per_code = 1_000_000
+
+// Every shape only rises or only falls, so a step is furthest from it at one of the step's ends.
+pub type Shape =
+  | linear
+  | smooth                            // starts and ends at rest
+  | exponential(time_constants: F64)  // slows down if that's positive, and speeds up if not
+
+pub data Ramp { start: Tick, end: Tick, from: Level, to: Level, shape: Shape, tolerance: Level }
+  where start < end
+
+// The ideal curve.
+pub fn Ramp.level_at(self, tick: Tick) -> Level {
+  require @start <= tick <= @end
+
+  // A linear ramp is the straight line between its ends, to within one level.
+  claim if @shape is :linear {
+    0 <= (@to - @from) * (tick - @start) - (result - @from) * (@end - @start) < @end - @start
+  }
+
+  rise = @to - @from
+  elapsed = F64(tick - @start) / F64(@end - @start)
+  @from + match @shape {
+    :linear => Int((i128(rise) * (tick - @start)).floor_div(@end - @start))
+    :smooth => share(rise, elapsed * elapsed * (3.0 - 2.0 * elapsed))
+    :exponential(time_constants) => share(rise, exponential_progress(elapsed, time_constants))
+  }
+}
+
+fn share(rise: Int, progress: F64) -> Int {
+  (F64(rise) * progress).round().to_int(min(rise, 0), max(rise, 0))
+    else panic("progress runs from 0 to 1")
+}
+
+fn exponential_progress(elapsed: F64, time_constants: F64) -> F64 {
+  // Growth is decay run backward, which can't overflow.
+  if time_constants < 0.0 {
+    1.0 - decay(1.0 - elapsed, -time_constants)
+  } else {
+    decay(elapsed, time_constants)
+  }
+}
+
+fn decay(elapsed: F64, time_constants: F64) -> F64 {
+  if time_constants < F64.epsilon() { return elapsed }  // It's too slow to tell from a line.
+  (-time_constants * elapsed).expm1() / (-time_constants).expm1()
+}
+
+spec fn is_within(code: Int, level: Int, tolerance: Int) -> Bool {
+  -tolerance <= code * levels_per_code - level <= tolerance
+}
+
+// The code that's closest to both levels, or none if no code is close enough to both.
+fn code_between(first: Level, last: Level, tolerance: Level) -> Code? {
+  claim match result {
+    some(code) => is_within(code, first, tolerance) and is_within(code, last, tolerance)
+    none => every code: Code {
+      not (is_within(code, first, tolerance) and is_within(code, last, tolerance))
+    }
+  }
+
+  middle = (first + last + levels_per_code) / (2 * levels_per_code)
+  held = middle * levels_per_code
+  if max((held - first).abs(), (held - last).abs()) <= tolerance { middle } else { none }
+}
+
+// The best code to hold from `start` until `end`, or none if every code strays too far. The curve
+// at `end` counts too, since the code is held right up to that instant.
+fn Ramp.code_for(self, start: Tick, end: Tick) -> Code? {
+  require @start <= start <= end <= @end
+  claim if result is some(code) {
+    is_within(code, @level_at(start), @tolerance) and is_within(code, @level_at(end), @tolerance)
+  }
+
+  code_between(@level_at(start), @level_at(end), @tolerance)
+}
+
+pub proof fn linear_step_never_strays(ramp: Ramp, start: Tick, tick: Tick, end: Tick) {
+  require ramp.shape is :linear and ramp.start <= start <= tick <= end <= ramp.end
+  claim if ramp.code_for(start, end) is some(code) {
+    is_within(code, ramp.level_at(tick), ramp.tolerance)
+  }
+
+  line_never_turns_back(ramp, start, tick)
+  line_never_turns_back(ramp, tick, end)
+}
+
+proof fn line_never_turns_back(ramp: Ramp, earlier: Tick, later: Tick) {
+  require ramp.shape is :linear and ramp.start <= earlier <= later <= ramp.end
+  claim if ramp.from <= ramp.to { ramp.level_at(earlier) <= ramp.level_at(later) }
+  claim if ramp.from >= ramp.to { ramp.level_at(earlier) >= ramp.level_at(later) }
+}
+
+// A code for each ramp, to hold until `end`.
+pub data Step { end: Tick, codes: List<Code> }
+
+// The longest step from `start` that suits all of these ramps and ends by `limit`, or none if not
+// even one tick does. Ramps on one device step together, since a row costs the same however many
+// channels it changes.
+pub fn longest_step(ramps: [Ramp], start: Tick, limit: Tick) -> Step? {
+  require start < limit
+  require every ramp in ramps { ramp.start <= start and limit <= ramp.end }
+  claim if result is some(step) {
+    start < step.end <= limit
+      and step.codes.size == ramps.size
+      and every at in 0..ramps.size { ramps[at].code_for(start, step.end) == step.codes[at] }
+  }
+
+  var best = try step_until(ramps, start, start + 1)
+  var too_far = limit + 1
+  while best.end + 1 < too_far {
+    invariant start < best.end < too_far <= limit + 1 and best.codes.size == ramps.size
+    invariant every at in 0..ramps.size { ramps[at].code_for(start, best.end) == best.codes[at] }
+
+    // Doubling first finds a short step quickly in a long ramp.
+    end = best.end + min(best.end - start, (too_far - best.end) / 2)
+    if step_until(ramps, start, end) is some(step) { best = step } else { too_far = end }
+  }
+
+  best
+}
+
+fn step_until(ramps: [Ramp], start: Tick, end: Tick) -> Step? {
+  require every ramp in ramps { ramp.start <= start <= end <= ramp.end }
+  claim if result is some(step) {
+    step.end == end
+      and step.codes.size == ramps.size
+      and every at in 0..ramps.size { ramps[at].code_for(start, end) == step.codes[at] }
+  }
+
+  var codes = List<Code>()
+  for ramp in ramps { codes.push(try ramp.code_for(start, end)) }
+  Step { end, codes }
+}
+
+// The position of a ramp that keeps a step from lasting until `end`, if any does.
+pub fn find_strictest(ramps: [Ramp], start: Tick, end: Tick) -> Int? {
+  ramps.find_where(ramp => ramp.code_for(start, end) is none)
+}

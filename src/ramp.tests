@@ -1,0 +1,45 @@
+fn in_codes(from: Code, to: Code, ticks: Tick, tolerance: Code, shape: Shape = :linear) -> Ramp {
+  Ramp {
+    start: 0,
+    end: ticks,
+    from: from * 1_000_000,
+    to: to * 1_000_000,
+    shape,
+    tolerance: tolerance * 1_000_000,
+  }
+}
+
+test "a step is centered on the curve, and as long as the tolerance allows" {
+  expect longest_step([in_codes(0, 100, 1000, 5)], 0, 1000) == Step { end: 100, codes: [5] }
+  expect longest_step([in_codes(100, 0, 1000, 5)], 100, 1000) == Step { end: 200, codes: [85] }
+  expect longest_step([in_codes(0, 100, 1000, 5)], 0, 40) == Step { end: 40, codes: [2] }
+}
+
+test "ramps step together, at the pace of the strictest" {
+  ramps = [in_codes(0, 100, 1000, 20), in_codes(1000, 0, 1000, 10)]
+  expect longest_step(ramps, 0, 1000) == Step { end: 20, codes: [1, 990] }
+  expect find_strictest(ramps, 0, 21) == 1
+}
+
+test "there's no step if the curve moves too far in one tick" {
+  expect longest_step([in_codes(0, 100, 10, 4)], 0, 10) is none
+  expect longest_step([in_codes(0, 100, 10, 5)], 0, 10) == Step { end: 1, codes: [5] }
+}
+
+test "each shape has its textbook value" {
+  expect in_codes(0, 1, 100, 0).level_at(25) == 250_000
+  expect in_codes(0, 1, 100, 0, :smooth).level_at(25) == 156_250
+
+  // (1 - e^-0.5) / (1 - e^-2), and (e^0.5 - 1) / (e^2 - 1)
+  expect in_codes(0, 1, 100, 0, :exponential(2.0)).level_at(25) == 455_054
+  expect in_codes(0, 1, 100, 0, :exponential(-2.0)).level_at(25) == 101_536
+}
+
+test "every shape runs from end to end, however extreme" {
+  rate = each(0.0, 1e-300, 3.0, 1e300) * each(1.0, -1.0)
+  shape: Shape = each(Shape.linear, Shape.smooth, Shape.exponential(rate))
+  ticks = each(1000, 1 << 30, 1 << 40, 1 << 62)
+  ramp = in_codes(max_code, 0, ticks, 1, shape)
+  expect ramp.level_at(0) == ramp.from and ramp.level_at(ticks) == 0
+  for back in 0..1000 { expect ramp.level_at(ticks - back) <= ramp.from }
+}
