@@ -1,0 +1,60 @@
+// Decides whether two instructions need the same channel at once.
+
+// The ticks from `start` up to, but not including, `end`.
+pub data Span { start: Int, end: Int } where start < end
+
+// An instruction has its channel both while its commands are being sent and while they take effect.
+// The two differ by more than a shift if a shutter opens and closes at different speeds.
+pub data Booking { sent: Span, effect: Span }
+
+pub fn Span.precedes(self, other: Span) -> Bool { @end <= other.start }
+
+// Whether `first` is over before `second` begins, both at the device and at the atoms.
+spec fn is_over_before(first: Booking, second: Booking) -> Bool {
+  first.sent.end <= second.sent.start and first.effect.end <= second.effect.start
+}
+
+// Takes one channel's bookings in the order in which they take effect. Returns the position of one
+// that conflicts with the booking before it.
+pub fn find_conflict(bookings: [Booking]) -> Int? {
+  require every at in 1..bookings.size {
+    bookings[at - 1].effect.start <= bookings[at].effect.start
+  }
+
+  claim match result {
+    some(at) => 1 <= at < bookings.size
+      and not is_over_before(bookings[at - 1], bookings[at])
+      and not is_over_before(bookings[at], bookings[at - 1])
+    none => every later in 0..bookings.size {
+      every earlier in 0..later { is_over_before(bookings[earlier], bookings[later]) }
+    }
+  }
+
+  for at, booking in bookings {
+    invariant every later in 0..at {
+      every earlier in 0..later { is_over_before(bookings[earlier], bookings[later]) }
+    }
+
+    if at == 0 { continue }
+    before = bookings[at - 1]
+    if not (before.sent.precedes(booking.sent) and before.effect.precedes(booking.effect)) {
+      return at
+    }
+  }
+
+  none
+}
+
+spec fn Span.covers(self, tick: Int) -> Bool { @start <= tick < @end }
+
+pub proof fn no_tick_is_booked_twice(bookings: [Booking], one: Int, other: Int, tick: Int) {
+  require every at in 1..bookings.size {
+    bookings[at - 1].effect.start <= bookings[at].effect.start
+  }
+
+  require 0 <= one < other < bookings.size
+  claim if find_conflict(bookings) is none {
+    not (bookings[one].sent.covers(tick) and bookings[other].sent.covers(tick))
+      and not (bookings[one].effect.covers(tick) and bookings[other].effect.covers(tick))
+  }
+}
