@@ -1,7 +1,26 @@
 // An experiment as it's written, before any expression has a value.
 import ./expression { Expression }
 
-pub data Experiment { definitions: Map<Text, Definition> = Map(), stages: List<Text> = [] }
+pub data Experiment {
+  devices: Map<Text, Device> = Map(),
+  channels: Map<Text, Channel> = Map(),
+  definitions: Map<Text, Definition> = Map(),
+  stages: List<Text> = [],
+}
+
+pub data Device { line: Int, clock: Expression, rows: Expression, delay: Expression }
+
+// A channel's delays are on top of its device's.
+pub data Channel {
+  line: Int,
+  device: Text,
+  signal: Signal,
+  idle: Expression?,
+  on_delay: Expression,
+  off_delay: Expression,
+}
+
+pub type Signal = digital | analog(low: Expression, high: Expression, bits: Expression)
 
 // How to work out a setting, such as `tof`, or a moment, such as `load.end`.
 pub data Definition { line: Int, rule: Rule }

@@ -1,5 +1,6 @@
 // Reads an experiment, which has one statement on each line. README.md describes them.
-import ./experiment { Definition, Experiment, Rule, Scan }
+import ./clauses { Clauses }
+import ./experiment { Channel, Definition, Device, Experiment, Rule, Scan, Signal }
 import ./expression { Edge, Expression }
 import ./fraction
 import ./problem { Citation, Problem }
@@ -20,10 +21,64 @@ pub fn parse(source: Str) -> Experiment {
 }
 
 fn parse_statement(edit tokens: Tokens, edit parsed: Experiment) {
+  if tokens.eat("device") { return parse_device(edit tokens, edit parsed) }
+  if tokens.eat("digital") {
+    return parse_channel(edit tokens, edit parsed, is_analog: false)
+  }
+
+  if tokens.eat("analog") {
+    return parse_channel(edit tokens, edit parsed, is_analog: true)
+  }
+
   if tokens.eat("let") { return parse_setting(edit tokens, edit parsed) }
   if tokens.eat("scan") { return parse_scan(edit tokens, edit parsed) }
   if tokens.eat("stage") { return parse_stage(edit tokens, edit parsed) }
-  fail tokens.unexpected("let, scan or stage")
+  fail tokens.unexpected("device, digital, analog, let, scan or stage")
+}
+
+fn parse_device(edit tokens: Tokens, edit parsed: Experiment) {
+  name = tokens.need_name()
+
+  // Each device gets a file, and some disks ignore the case of a file's name.
+  for other, earlier in parsed.devices {
+    if other.equals_no_case_ascii(name) { fail defined_twice(name, earlier.line, tokens.line) }
+  }
+
+  given = clauses.read(edit tokens, ["clock", "rows", "delay"])
+  parsed.devices[name] = Device {
+    line: tokens.line,
+    clock: given.need("clock", tokens),
+    rows: given.need("rows", tokens),
+    delay: given.get("delay") else no_time(tokens.line),
+  }
+}
+
+fn parse_channel(edit tokens: Tokens, edit parsed: Experiment, is_analog: Bool) {
+  name = tokens.need_name()
+  if parsed.channels.get(name) is some(earlier) {
+    fail defined_twice(name, earlier.line, tokens.line)
+  }
+
+  tokens.need("on")
+  device = tokens.need_name()
+
+  keywords: List<Str> = if is_analog { ["range", "to", "bits"] } else { ["on_delay", "off_delay"] }
+  given = clauses.read(edit tokens, keywords + ["delay", "idle"])
+  signal: Signal = if is_analog {
+    :analog(given.need("range", tokens), given.need("to", tokens), given.need("bits", tokens))
+  } else {
+    :digital
+  }
+
+  delay = given.get("delay") else no_time(tokens.line)
+  parsed.channels[name] = Channel {
+    line: tokens.line,
+    device,
+    signal,
+    idle: given.get("idle"),
+    on_delay: given.get("on_delay") else delay,
+    off_delay: given.get("off_delay") else delay,
+  }
 }
 
 fn parse_setting(edit tokens: Tokens, edit parsed: Experiment) {
@@ -52,42 +107,30 @@ fn parse_scan_values(edit tokens: Tokens) -> Scan {
     return :listed(values)
   }
 
-  first = optional_clause(edit tokens, "from") else fail tokens.unexpected("`=` or `from`")
-  last = clause(edit tokens, "to")
-  :stepped(first, last, clause(edit tokens, "step"))
+  given = clauses.read(edit tokens, ["from", "to", "step"])
+  :stepped(given.need("from", tokens), given.need("to", tokens), given.need("step", tokens))
 }
 
 fn parse_stage(edit tokens: Tokens, edit parsed: Experiment) {
   name = tokens.need_name()
-  end = parse_end(edit tokens, name, stage: name)
-  at = optional_clause(edit tokens, "at", name) else match parsed.stages.last() {
+  given = clauses.read(edit tokens, ["for", "until", "at"], name)
+  at = given.get("at") else match parsed.stages.last() {
     some(previous) => expression.reference(Edge.end.of(previous), tokens.line)
     none => no_time(tokens.line)
   }
 
   define(edit parsed, Edge.start.of(name), tokens.line, :start(at, none))
-  define(edit parsed, Edge.end.of(name), tokens.line, end)
+  define(edit parsed, Edge.end.of(name), tokens.line, end_rule(name, given, tokens))
   parsed.stages.push(name)
 }
 
-fn parse_end(edit tokens: Tokens, owner: Str, stage: Str) -> Rule {
-  start = Edge.start.of(owner)
-  if tokens.eat("for") {
-    return :end_after(start, expression.parse(edit tokens, stage))
+fn end_rule(owner: Str, given: Clauses, tokens: Tokens) -> Rule {
+  match (given.get("for"), given.get("until")) {
+    (some(length), none) => :end_after(Edge.start.of(owner), length)
+    (none, some(moment)) => :end_at(Edge.start.of(owner), moment)
+    (none, none) => fail tokens.unexpected("`for` or `until`")
+    (some(_), some(_)) => fail problem.at(tokens.line, "give `for` or `until`, but not both")
   }
-
-  if tokens.eat("until") { return :end_at(start, expression.parse(edit tokens, stage)) }
-  fail tokens.unexpected("`for` or `until`")
-}
-
-// A keyword, and the expression after it.
-fn clause(edit tokens: Tokens, keyword: Str, stage: Str? = none) -> Expression {
-  tokens.need(keyword)
-  expression.parse(edit tokens, stage)
-}
-
-fn optional_clause(edit tokens: Tokens, keyword: Str, stage: Str? = none) -> Expression? {
-  if tokens.eat(keyword) { expression.parse(edit tokens, stage) } else { none }
 }
 
 fn no_time(line: Int) -> Expression {

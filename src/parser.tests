@@ -21,3 +21,16 @@ test "mistakes in settings and stages are explained" {
   expect mistake("let a = 1\nscan a = 1, 2") == "1, 2: `a` is defined twice"
   expect mistake("scan a = 1\nscan b = 1") == "1, 2: only one setting can be scanned"
 }
+
+test "mistakes in clauses are explained" {
+  expect mistake("device d clock 1 MHz size 9") == "1: expected `rows`, but found `size`"
+  expect mistake("device d rows 9 clock 1 MHz rows 9") == "1: `rows` is given twice"
+  expect mistake("stage a for 1 s until b.end") == "1: give `for` or `until`, but not both"
+  expect mistake("digital c on d bits 8")
+    == "1: expected the end of the line, but found the keyword `bits`"
+}
+
+test "devices and channels need names of their own" {
+  expect mistake("device dac clock 1 MHz rows 9\ndevice DAC") == "1, 2: `DAC` is defined twice"
+  expect mistake("digital c on d\nanalog c on e") == "1, 2: `c` is defined twice"
+}
