@@ -6,6 +6,7 @@ pub data Experiment {
   channels: Map<Text, Channel> = Map(),
   definitions: Map<Text, Definition> = Map(),
   stages: List<Text> = [],
+  instructions: List<Instruction> = [],
 }
 
 pub data Device { line: Int, clock: Expression, rows: Expression, delay: Expression }
@@ -21,6 +22,15 @@ pub data Channel {
 }
 
 pub type Signal = digital | analog(low: Expression, high: Expression, bits: Expression)
+
+// Its start and end are among the definitions, under `name`.
+pub data Instruction { line: Int, name: Text, channel: Text, action: Action }
+
+pub type Action = set(Expression) | pulse(Expression) | ramp(Ramp)
+
+pub data Ramp { from: Expression?, to: Expression, tolerance: Expression, shape: Shape }
+
+pub type Shape = linear | smooth | exponential(time_constant: Expression)
 
 // How to work out a setting, such as `tof`, or a moment, such as `load.end`.
 pub data Definition { line: Int, rule: Rule }

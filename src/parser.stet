@@ -1,6 +1,6 @@
 // Reads an experiment, which has one statement on each line. README.md describes them.
 import ./clauses { Clauses }
-import ./experiment { Channel, Definition, Device, Experiment, Rule, Scan, Signal }
+import ./experiment { Action, Definition, Experiment, Rule, Scan, Shape, Signal }
 import ./expression { Edge, Expression }
 import ./fraction
 import ./problem { Citation, Problem }
@@ -17,6 +17,12 @@ pub fn parse(source: Str) -> Experiment {
   }
 
   if parsed.stages.is_empty() { fail Problem { message: "the experiment has no stages" } }
+  for instruction in parsed.instructions {
+    if not parsed.channels.has(instruction.channel) {
+      fail problem.at(instruction.line, "there's no channel called `{instruction.channel}`")
+    }
+  }
+
   parsed
 }
 
@@ -33,7 +39,10 @@ fn parse_statement(edit tokens: Tokens, edit parsed: Experiment) {
   if tokens.eat("let") { return parse_setting(edit tokens, edit parsed) }
   if tokens.eat("scan") { return parse_scan(edit tokens, edit parsed) }
   if tokens.eat("stage") { return parse_stage(edit tokens, edit parsed) }
-  fail tokens.unexpected("device, digital, analog, let, scan or stage")
+
+  verb = Verb.all.first_where(verb => tokens.eat(verb.name))
+    else fail tokens.unexpected("device, digital, analog, let, scan, stage, set, pulse or ramp")
+  parse_instruction(edit tokens, edit parsed, verb)
 }
 
 fn parse_device(edit tokens: Tokens, edit parsed: Experiment) {
@@ -45,7 +54,7 @@ fn parse_device(edit tokens: Tokens, edit parsed: Experiment) {
   }
 
   given = clauses.read(edit tokens, ["clock", "rows", "delay"])
-  parsed.devices[name] = Device {
+  parsed.devices[name] = experiment.Device {
     line: tokens.line,
     clock: given.need("clock", tokens),
     rows: given.need("rows", tokens),
@@ -71,7 +80,7 @@ fn parse_channel(edit tokens: Tokens, edit parsed: Experiment, is_analog: Bool) 
   }
 
   delay = given.get("delay") else no_time(tokens.line)
-  parsed.channels[name] = Channel {
+  parsed.channels[name] = experiment.Channel {
     line: tokens.line,
     device,
     signal,
@@ -122,6 +131,57 @@ fn parse_stage(edit tokens: Tokens, edit parsed: Experiment) {
   define(edit parsed, Edge.start.of(name), tokens.line, :start(at, none))
   define(edit parsed, Edge.end.of(name), tokens.line, end_rule(name, given, tokens))
   parsed.stages.push(name)
+}
+
+type Verb = set | pulse | ramp
+
+fn Verb.keywords(self) -> List<Str> {
+  match self {
+    :set => ["to", "at"]
+    :pulse => ["to", "at", "for", "until"]
+    :ramp => ["to", "at", "for", "until", "from", "within"]
+  }
+}
+
+fn parse_instruction(edit tokens: Tokens, edit parsed: Experiment, verb: Verb) {
+  line = tokens.line
+  stage: Text =
+    parsed.stages.last() else fail problem.at(line, "an instruction needs a stage above it")
+  channel = tokens.need_name()
+
+  var given = clauses.read(edit tokens, verb.keywords(), stage)
+  shape = if verb is :ramp { parse_shape(edit tokens, stage) } else { Shape.linear }
+  given.read_more(edit tokens, verb.keywords(), stage)
+  name: Text = if tokens.eat("as") { tokens.need_name() } else { "(line {line})" }
+
+  action: Action = match verb {
+    :set => :set(given.need("to", tokens))
+    :pulse => :pulse(given.get("to") else expression.constant(quantity.state(true), line))
+    :ramp => :ramp(experiment.Ramp {
+      from: given.get("from"),
+      to: given.need("to", tokens),
+      tolerance: given.need("within", tokens),
+      shape,
+    })
+  }
+
+  start = Edge.start.of(name)
+  end: Rule = if verb is :set {
+    :end_after(start, no_time(line))
+  } else {
+    end_rule(name, given, tokens)
+  }
+
+  define(edit parsed, start, line, :start(given.get("at") else no_time(line), Edge.start.of(stage)))
+  define(edit parsed, Edge.end.of(name), line, end)
+  parsed.instructions.push(experiment.Instruction { line, name, channel, action })
+}
+
+fn parse_shape(edit tokens: Tokens, stage: Str) -> Shape {
+  if tokens.eat("smooth") { return :smooth }
+  if tokens.eat("exponential") { return :exponential(expression.parse(edit tokens, stage)) }
+  _ = tokens.eat("linear")
+  :linear
 }
 
 fn end_rule(owner: Str, given: Clauses, tokens: Tokens) -> Rule {

@@ -34,3 +34,12 @@ test "devices and channels need names of their own" {
   expect mistake("device dac clock 1 MHz rows 9\ndevice DAC") == "1, 2: `DAC` is defined twice"
   expect mistake("digital c on d\nanalog c on e") == "1, 2: `c` is defined twice"
 }
+
+test "mistakes in instructions are explained" {
+  top = "digital c on d\nstage a for 1 s\n"
+  expect mistake("set c to on") == "1: an instruction needs a stage above it"
+  expect mistake(top + "set x to on") == "3: there's no channel called `x`"
+  expect mistake(top + "ramp c to 1 V for 1 s")
+    == "3: expected `within`, but found the end of the line"
+  expect mistake(top + "pulse c for 1 s as a") == "2, 3: `a` is defined twice"
+}

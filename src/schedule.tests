@@ -1,0 +1,89 @@
+import ./helpers
+import ./parser
+import ./timeline { Timeline }
+
+// A tick is a millisecond, and time zero is tick 10. The instructions start on line 4.
+fn events(channel: Str, instructions: Str) -> List<Event> {
+  written = parser.parse(
+    "device d clock 1 kHz rows 99 delay 1 ms\n{channel}\nstage a for 50 ms\n{instructions}"
+  )
+  values = Timeline(written).values(0)
+  devices = hardware.resolve(written, values)
+  track = Track {
+    channel: devices[0].channels[0],
+    clock: devices[0].clock,
+    lead_in: fraction.ratio(1, 100),
+  }
+
+  track.schedule(written.instructions, values)
+}
+
+fn sent(channel: Str, instructions: Str) -> Text {
+  events(channel, instructions)
+    .map(event => "{event.tick}:{ramp.nearest_code(event.level)}")
+    .join(" ")
+}
+
+fn mistake(channel: Str, instructions: Str) -> Text {
+  helpers.refusal(() => { _ = events(channel, instructions) })
+}
+
+const trigger = "digital c on d"
+const shutter = "digital c on d on_delay 1 ms off_delay 4 ms"
+const coil = "analog c on d range 0 A to 255 A bits 8"
+
+test "each edge of a pulse is sent early by its own delay" {
+  expect sent(shutter, "pulse c for 20 ms") == "8:1 25:0"
+  expect sent(shutter + " idle on", "pulse c to off for 20 ms") == "5:0 28:1"
+}
+
+test "instructions run in the order of their times, and can be timed from one another" {
+  expect sent(trigger, "pulse c for 1 ms at first.end + 3 ms\npulse c for 2 ms at 5 ms as first")
+    == "14:1 16:0 19:1 20:0"
+  expect sent(trigger, "stage b for 9 ms\nset c to on at -2 ms\nset c to off at end") == "57:1 68:0"
+}
+
+test "a ramp starts from, and a pulse returns to, the value before it" {
+  expect sent(
+    coil,
+    "set c to 9 A\npulse c to 5 A at 2 ms for 2 ms\nramp c to 20 A at 9 ms until end within 1 A",
+  ) == "9:9 11:5 13:9 18:9 59:20"
+}
+
+test "a pulse of no length is left out, and a ramp of no length is a step" {
+  expect sent(trigger, "pulse c for 0 s") == ""
+  expect sent(coil, "ramp c to 7 A for 0 s within 1 A") == "9:7"
+}
+
+test "two instructions that need the channel at once are both named" {
+  clash = "4, 5: two instructions need `c` at once"
+  expect mistake(each(trigger, shutter), "set c to on\nset c to {each("on", "off")}") == clash
+  expect mistake(trigger, "set c to on\nset c to off at 0.4 ms") == clash
+  expect mistake(trigger, "set c to on\npulse c for 5 ms") == clash
+  expect mistake(trigger, "pulse c for 5 ms\npulse c for 5 ms at {each(0..6)} ms") == clash
+  expect mistake(coil, "ramp c to 9 A for 9 ms within 1 A\nset c to 0 A at {each(0..9)} ms")
+    == clash
+}
+
+test "a ramp hands over on its last tick" {
+  expect sent(coil, "ramp c to 9 A for 9 ms within 1 A\nset c to 0 A at 9 ms") == "9:0 18:9 18:0"
+}
+
+test "a slow command can't be sent ahead of the one that it follows" {
+  expect mistake(shutter, "set c to on\nset c to off at {each(1..4)} ms")
+    == "4, 5: two instructions need `c` at once, allowing for its delay"
+  expect mistake(shutter, "pulse c for 2 ms")
+    == "4: 2 ms is too short for `c`: its start would be sent on tick 8, and its end on tick 7"
+}
+
+test "impossible instructions are explained" {
+  expect mistake(trigger, "pulse c for 1 us").contains("1 us is too short")
+  expect mistake(trigger, "set c to on\npulse c for 1 ms at 5 ms")
+    == "5: `c` is already on, so this pulse would do nothing"
+  expect mistake(trigger, "ramp c to on for 1 s within 1") == "4: a digital channel can't be ramped"
+  expect mistake(trigger, "set c to on at 1e30 s") == "4: this is too late to count in ticks"
+  expect mistake(coil, "set c to 256 A") == "4: 256 A is outside the channel's range, 0 A to 255 A"
+  expect mistake(coil, "ramp c to 1 A for 1 s within 0 A") == "4: a tolerance has to be above zero"
+  expect mistake(coil, "ramp c exponential 0 s to 1 A for 1 s within 1 A")
+    == "4: the time constant is too close to zero"
+}
