@@ -1,0 +1,138 @@
+// Compiles one shot: the experiment as it runs for one value of the scan.
+import ./clock
+import ./device_table { Command, Overflow, Table, TooStrict }
+import ./experiment { Experiment }
+import ./expression { Edge, Values }
+import ./fraction { Fraction }
+import ./hardware { Device }
+import ./problem { Citation, Problem }
+import ./ramp
+import ./schedule { Event, Track }
+import ./timeline { ScanPoint, Timeline }
+
+// Times are in seconds since the experiment's time zero. The trigger comes `lead_in` before that.
+pub data Shot {
+  scan_point: ScanPoint?,
+  lead_in: Fraction,
+  end: Fraction,
+  stages: List<Stage>,
+  programs: List<Program>,
+}
+
+pub data Stage { name: Text, start: Fraction, end: Fraction }
+
+// What one device does. `events` has a list for each of its channels.
+pub type Program {
+  pub readonly device: Device,
+  pub readonly events: List<List<Event>>,
+  pub readonly table: Table,
+}
+  claim @table.rows.size <= @device.capacity
+
+pub fn compile(written: Experiment, plan: Timeline, index: Int) -> Shot {
+  scan_point = plan.scan_point(index)
+  from_values(written, plan.values(index), scan_point) catch e {
+    point = scan_point else fail e
+    fail Problem { ..e, message: "with {point}, {e.message}" }
+  }
+}
+
+fn from_values(written: Experiment, values: Values, scan_point: ScanPoint?) -> Shot {
+  devices = hardware.resolve(written, values)
+  if devices.is_empty() { fail Problem { message: "the experiment has no devices" } }
+
+  delays = devices.flat_map(device => device.channels.map(channel => greatest([
+    channel.on_delay,
+    channel.off_delay,
+  ])))
+  lead_in = clock.lead_in(devices.map(device => device.clock), greatest(delays))
+    else fail Problem { message: "the longest delay is too long to count in ticks" }
+
+  stages = written.stages.map(name => Stage {
+    name,
+    start: timeline.seconds_at(values, Edge.start.of(name)),
+    end: timeline.seconds_at(values, Edge.end.of(name)),
+  })
+
+  // An instruction may outlast the last stage.
+  names = written.stages + written.instructions.map(instruction => instruction.name)
+  end = greatest(names.map(name => timeline.seconds_at(values, Edge.end.of(name))))
+
+  by_channel = written.instructions.group_by(instruction => instruction.channel)
+  programs = devices.map(device => {
+    events = device.channels.map(channel => {
+      instructions = by_channel.get(channel.name) else return List<Event>()
+      Track { channel, clock: device.clock, lead_in }.schedule(instructions, values)
+    })
+
+    program(device, events, lead_in.add(end))
+  })
+
+  Shot { scan_point, lead_in, end, stages, programs }
+}
+
+// None of the times is negative.
+fn greatest(times: [Fraction]) -> Fraction {
+  var most = fraction.whole(0)
+  for time in times {
+    if most.is_below(time) { most = time }
+  }
+
+  most
+}
+
+fn program(device: Device, take events: List<List<Event>>, length: Fraction) -> Program {
+  end = device.clock.send_tick(length, fraction.whole(0))
+    else fail problem.at(device.line, "the experiment is too long to count in this clock's ticks")
+
+  var commands = List<Command>()
+  for column, channel_events in events {
+    for event in channel_events {
+      commands.push(Command { line: event.line, column, action: action_of(event) })
+    }
+  }
+
+  idle = device.channels.map(channel => ramp.nearest_code(channel.idle))
+  compiled = device_table.compile(idle, commands, end, device.capacity) catch e {
+    fail match e {
+      Overflow(overflow) => explain_overflow(device, overflow)
+      TooStrict(strict) => explain_too_strict(device, strict)
+    }
+  }
+
+  Program { device, events, table: compiled }
+}
+
+fn action_of(event: Event) -> device_table.Action {
+  if event.curve is some(curve) {
+    :follow(curve)
+  } else {
+    :hold(event.tick, ramp.nearest_code(event.level))
+  }
+}
+
+const ramps_to_blame = 3
+
+fn explain_overflow(device: Device, overflow: Overflow) -> Problem {
+  at_least = if overflow.is_full_count { "" } else { "at least " }
+  needed = "{at_least}{overflow.rows_needed} rows"
+  var citations: List<Citation> = [Citation { line: device.line }]
+  costliest = overflow.rows_by_line.entry_list().sorted_by(entry => -entry.value)
+  for entry in costliest.first_items(ramps_to_blame) {
+    remark = "this ramp's tolerance calls for {at_least}{entry.value} of them"
+    citations.push(Citation { line: entry.key, remark })
+  }
+
+  Problem { message: "`{device.name}` needs {needed}, but holds {device.capacity}", citations }
+}
+
+fn explain_too_strict(device: Device, strict: TooStrict) -> Problem {
+  channel = device.channels[strict.column]
+  code_size = channel.scale.size_of(ramp.levels_per_code)
+  speed = channel.scale.size_of(strict.levels_per_tick)
+  remark = "the channel's codes are {code_size} apart, and the ramp moves {speed} in one tick"
+  Problem {
+    message: "`{channel.name}` can't follow this ramp within its tolerance",
+    citations: [Citation { line: strict.line, remark }],
+  }
+}
