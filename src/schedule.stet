@@ -15,7 +15,7 @@ import ./timeline
 pub data Event { line: Int, time: Fraction, level: Level, tick: Tick, curve: Ramp? = none }
 
 // What a channel's instructions are timed against.
-pub data Track { channel: read Channel, clock: read DeviceClock, lead_in: Fraction }
+pub data Track { channel: read Channel, clock: read DeviceClock, lead_in: read Fraction }
 
 // An instruction, once its times and values are known.
 type Placed = step(Event) | pulse(first: Event, last: Event) | ramp(first: Event, last: Event)

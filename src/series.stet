@@ -1,0 +1,41 @@
+// All the shots of an experiment. They're compiled one at a time, so that a long scan doesn't have
+// to fit in memory.
+import unicode
+import ./experiment { Experiment }
+import ./parser
+import ./quantity
+import ./shot { Shot }
+import ./timeline { Timeline }
+
+pub type Series { written: Experiment, timeline: Timeline }
+
+pub fn Series.new(source: Str) -> Series {
+  written = parser.parse(source)
+  Series { timeline: Timeline(written), written }
+}
+
+// Passes each shot to `visit` with its name, and returns a summary with a line for each.
+pub fn Series.compile<E>(self, visit: fn(Str, Shot) fails E) -> Text {
+  count = @timeline.shot_count()
+  digits = max("{count}".size, 3)
+  heading: List<Text> = ["shot", "scan", "lead-in", "length"]
+  var summary: List<List<Text>> = [heading + @written.devices.keys().map(name => "{name} rows")]
+  for index in 0..count {
+    name: Text = "shot-{(index + 1).zero_pad(digits)}"
+    compiled = shot.compile(@written, @timeline, index)
+    visit(name, compiled)
+    summary.push(summarize(name, compiled))
+  }
+
+  unicode.format_table(summary, [])
+}
+
+fn summarize(name: Str, compiled: Shot) -> List<Text> {
+  cells: List<Text> = [
+    name,
+    if compiled.scan_point is some(point) { "{point}" } else { "-" },
+    "{quantity.duration(compiled.lead_in)}",
+    "{quantity.duration(compiled.end)}",
+  ]
+  cells + compiled.programs.map(program => "{program.table.rows.size}/{program.device.capacity}")
+}
