@@ -113,7 +113,7 @@ fn resolve_scale(signal: experiment.Signal, values: Values) -> Scale {
 }
 
 // How long the channel takes to obey a command to go to this level.
-pub fn Channel.delay_to(self, level: Level) -> Fraction {
+pub fn Channel.delay_to(self, level: Level) -> read Fraction {
   if level == 0 { @off_delay } else { @on_delay }
 }
 

@@ -1,13 +1,22 @@
 import cli
+import error
 import io
+import ./output_folder { NotOurs }
 import ./problem { Problem }
 import ./series { Series }
+import ./sheets
 
 // Expands a cold atom experiment's stages into a tick-exact table for each device.
 type Command =
-  | check(file: cli.File)  // compile every shot and summarize it, but write nothing
+  | check(file: cli.File)         // compile every shot and summarize it, but write nothing
+  | build(file: cli.File, Build)  // write the tables for every shot
+
+data Build {
+  out: cli.File,  // the folder to write, which replaces an earlier build there
+}
 
 Command is cli.Cli
+Build is cli.Cli { out as "-o --out FOLDER" }
 
 const exit_mistake: u8 = 1  // in the experiment
 const exit_trouble: u8 = 2  // with the command line or the files
@@ -22,6 +31,12 @@ fn main() -> u8 {
         io.print_error(mistake.explain("{file}", source))
         exit_mistake
       }
+      NotOurs(found) => io.report(
+        exit_trouble,
+        "error: not replacing the output folder, since no build wrote {found.name} in it",
+      )
+      error.Error(reason) =>
+        io.report(exit_trouble, "error: can't write the output folder: {reason}")
       io.Error(reason) => io.report(exit_trouble, "error: {reason}")
     }
   }
@@ -31,7 +46,7 @@ fn main() -> u8 {
 
 fn Command.file(self) -> cli.File {
   match self {
-    :check(file) => file
+    :check(file) | :build(file, _) => file
   }
 }
 
@@ -39,7 +54,26 @@ fn run(command: Command, source: Str) {
   shots = Series(source)
   summary = match command {
     :check(_) => shots.compile((_, _) => {})
+    :build(_, options) => build(shots, options.out.path())
   }
 
   io.write_stdout(summary)
+}
+
+fn build(shots: Series, folder: Path) -> Text {
+  var summary = "", shot_list = sheets.ShotList()
+  output_folder.save(folder, add => {
+    summary = shots.compile((name, shot) => {
+      shot_list.add(name, shot)
+      add(:folder(name))
+      add(:file("{name}/commands.csv", sheets.commands(shot)))
+      for program in shot.programs {
+        add(:file("{name}/{program.device.name}.table.csv", sheets.device_table(program)))
+      }
+    })
+
+    add(:file("shots.csv", shot_list.take_text()))
+  })
+
+  summary
 }

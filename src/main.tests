@@ -1,5 +1,7 @@
 // These tests run the real main on a simulated machine.
-import server/scenarios { CommandResult, run_command }
+import server/scenarios {
+  CommandResult, check_all_or_nothing, check_concurrent, read_file, run_command, write_file,
+}
 
 const drop = """
   device ttl clock 1 kHz rows 8
@@ -50,5 +52,74 @@ test "a missing file or a wrong command line exits with 2" with scenarios {
     expect run_command("check x")
       == CommandResult { exit_code: 2, stderr: "error: \"x\": no such file or folder\n" }
     expect run_command("check").exit_code == 2
+  })
+}
+
+const single = "device dio clock 1 kHz rows 8\nstage wait for 5 ms"
+
+test "build writes a table for every value of the scan" with scenarios {
+  with_tool(() => {
+    expect run_command("build drop.seq --out o") == CommandResult { stdout: drop_summary }
+    expect read_file("o/shot-001/ttl.table.csv") == "tick,shutter\n0,0\n5,1\n7,0\n12,0\n"
+    expect read_file("o/shot-002/ttl.table.csv") == "tick,shutter\n0,0\n10,1\n12,0\n17,0\n"
+    expect read_file("o/shot-002/commands.csv") == """
+      device,channel,line,code,time_s,delay_s,tick
+      ttl,shutter,6,1,0.0104,0.003,10
+      ttl,shutter,6,0,0.0124,0.003,12
+
+      """
+    expect read_file("o/shots.csv") == """
+      shot,setting,value,unit,lead_in_s,length_s
+      shot-001,tof,0.005,s,0.003,0.009
+      shot-002,tof,0.0104,s,0.003,0.0144
+
+      """
+  })
+}
+
+test "a shorter scan leaves none of the last build's shots" with scenarios {
+  with_tool(() => {
+    write_file("single.seq", single)
+    expect run_command("build drop.seq -o o").exit_code == 0
+    expect run_command("build single.seq -o o").exit_code == 0
+    expect read_file("o/shot-001/dio.table.csv") == "tick\n0\n5\n"
+    expect read_file("o/shot-001/ttl.table.csv") is none
+    expect read_file("o/shot-002/ttl.table.csv") is none
+  })
+}
+
+test "a conflict in a later shot leaves the last build as it was" with scenarios {
+  with_tool(() => {
+    expect run_command("build drop.seq -o o").exit_code == 0
+    before = read_file("o/shot-001/commands.csv")
+    expect run_command("build clash.seq -o o")
+      == CommandResult { exit_code: 1, stderr: clash_report }
+    expect read_file("o/shot-001/commands.csv") == before
+  })
+}
+
+test "a folder with someone's own file in it isn't replaced" with scenarios {
+  with_tool(() => {
+    if each(true, false) { expect run_command("build drop.seq -o o").exit_code == 0 }
+    name = each("o/notes.txt", "o/shot-001/cloud.tif")
+    write_file(name, "mine")
+    outcome = run_command("build drop.seq -o o")
+    expect outcome.exit_code == 2 and outcome.stderr.contains("no build wrote")
+    expect read_file(name) == "mine"
+  })
+}
+
+test "whatever fails, the folder has the old build or the new one" with scenarios {
+  with_tool(() => {
+    write_file("single.seq", single)
+    expect run_command("build drop.seq -o o").exit_code == 0
+    check_all_or_nothing("build single.seq -o o")
+  })
+}
+
+test "two builds at once don't mix their tables" with scenarios {
+  with_tool(() => {
+    write_file("single.seq", single)
+    check_concurrent("build single.seq -o o", "build drop.seq -o o", busy: ["busy"])
   })
 }

@@ -50,6 +50,14 @@ pub fn state(is_on: Bool) -> Quantity {
   Quantity { amount: fraction.whole(if is_on { 1 } else { 0 }), unit: :state }
 }
 
+pub fn Unit.symbol(self) -> Text {
+  match self {
+    :plain | :state => ""
+    :duration | :moment => "s"
+    :named(name) => name
+  }
+}
+
 pub fn Unit.describe(self) -> Text {
   match self {
     :plain => "a plain number"

@@ -7,11 +7,11 @@ import ./quantity { Quantity }
 const word_bytes = ascii_set_where(c => c is 'a'..='z' | 'A'..='Z' | '0'..='9' | '_')
 const number_bytes = ascii_set("0123456789.")
 
-// These can't be names or units.
+// These can't be names or units. `tick` heads the first column of every table.
 const reserved: List<Text> = [
   "as", "at", "bits", "clock", "delay", "end", "exponential", "for", "from", "idle", "linear",
-  "off", "off_delay", "on", "on_delay", "range", "rows", "smooth", "start", "step", "to", "until",
-  "within",
+  "off", "off_delay", "on", "on_delay", "range", "rows", "smooth", "start", "step", "tick", "to",
+  "until", "within",
 ]
 
 pub type Tokens { scanner: scan.Scanner, pub readonly line: Int }
