@@ -144,8 +144,16 @@ pub fn Scale.tolerance(self, written: Expression, values: Values) -> Level {
   amount.div(@level_size()).floor() else panic("it's within the range")
 }
 
-pub fn Scale.value_at(self, level: Level) -> Quantity {
-  @with_unit(@low.add(@size_of(level).amount))
+// The roundest value that has this level, which is as a rule the one that was written.
+pub fn Scale.label(self, level: Level) -> Text {
+  exact = @low.add(@size_of(level).amount)
+  for exponent in reverse -18..12 {
+    grain = fraction.power_of_ten(exponent)
+    rounded = grain.mul(fraction.whole(exact.div(grain).nearest() else break))
+    if @level_of(rounded) == level { return "{@with_unit(rounded)}" }
+  }
+
+  "{@with_unit(exact)}"
 }
 
 // The size of a difference of this many levels.

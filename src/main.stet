@@ -1,6 +1,7 @@
 import cli
 import error
 import io
+import ./chart
 import ./output_folder { NotOurs }
 import ./problem { Problem }
 import ./series { Series }
@@ -9,7 +10,7 @@ import ./sheets
 // Expands a cold atom experiment's stages into a tick-exact table for each device.
 type Command =
   | check(file: cli.File)         // compile every shot and summarize it, but write nothing
-  | build(file: cli.File, Build)  // write the tables for every shot
+  | build(file: cli.File, Build)  // write the tables and a timing chart for every shot
 
 data Build {
   out: cli.File,  // the folder to write, which replaces an earlier build there
@@ -66,6 +67,7 @@ fn build(shots: Series, folder: Path) -> Text {
     summary = shots.compile((name, shot) => {
       shot_list.add(name, shot)
       add(:folder(name))
+      add(:file("{name}/chart.svg", chart.draw(name, shot)))
       add(:file("{name}/commands.csv", sheets.commands(shot)))
       for program in shot.programs {
         add(:file("{name}/{program.device.name}.table.csv", sheets.device_table(program)))

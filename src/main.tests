@@ -62,6 +62,7 @@ test "build writes a table for every value of the scan" with scenarios {
     expect run_command("build drop.seq --out o") == CommandResult { stdout: drop_summary }
     expect read_file("o/shot-001/ttl.table.csv") == "tick,shutter\n0,0\n5,1\n7,0\n12,0\n"
     expect read_file("o/shot-002/ttl.table.csv") == "tick,shutter\n0,0\n10,1\n12,0\n17,0\n"
+    expect read_file("o/shot-002/chart.svg") is some(svg) and svg.contains("tof = 10.4 ms")
     expect read_file("o/shot-002/commands.csv") == """
       device,channel,line,code,time_s,delay_s,tick
       ttl,shutter,6,1,0.0104,0.003,10

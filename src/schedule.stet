@@ -121,7 +121,7 @@ fn Track.edges(
 // A trigger that's already on would silently never fire.
 fn Track.check_pulse_shows(self, placed: Placed) {
   if @channel.scale.unit is :state and placed is :pulse(first, last) and first.level == last.level {
-    state = @channel.scale.value_at(first.level)
+    state = @channel.scale.label(first.level)
     fail problem.at(
       first.line,
       "`{@channel.name}` is already {state}, so this pulse would do nothing",

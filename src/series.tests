@@ -1,3 +1,5 @@
+import ./chart
+
 const example: [u8] = embed "../examples/rubidium.seq"
 
 fn example_text() -> Str { example.utf8() else panic("the example is text") }
@@ -40,5 +42,7 @@ test "an example with one word changed compiles, or is explained" (position: u16
   var words: List<Text> = example_text().split(' ').map(word => "{word}")
   words[Int(position) % words.size] = slips[Int(slip) % slips.size]
   source = words.join(" ")
-  _ = Series(source).compile((_, _) => {}) catch e { e.explain("example", source) }
+  _ = Series(source).compile((name, compiled) => { _ = chart.draw(name, compiled) }) catch e {
+    e.explain("example", source)
+  }
 }

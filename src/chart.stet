@@ -1,0 +1,179 @@
+// Draws a shot's timing chart as SVG. The traces come from the tables themselves, so the chart
+// shows what the devices will really do.
+import markup
+import ./fraction
+import ./hardware { Channel }
+import ./quantity
+import ./ramp { Code, Level }
+import ./shot { Program, Shot }
+import ./time_axis { TimeAxis }
+
+const label_width = 230.0
+const right_margin = 90.0
+const stages_top = 64.0
+const stage_height = 38.0
+const device_height = 26.0
+const digital_height = 40.0
+const analog_height = 84.0
+const lane_padding = 9.0
+const letter_width = 8.5
+
+const style: Html = embed "chart_style.html"
+
+// The chart is drawn from the top down, and `y` is how far it has got.
+type Chart { shot: read Shot, axis: TimeAxis, y: F64 = stages_top, shapes: List<Html> = [] }
+
+pub fn draw(name: Str, shot: Shot) -> Text {
+  var times: List<fraction.Fraction> = [shot.lead_in.neg(), fraction.whole(0), shot.end]
+  for stage in shot.stages { times.extend([stage.start, stage.end]) }
+
+  longest_name = shot.stages.map(stage => stage.name.size).max() else panic("there's a stage")
+  var chart = Chart { shot, axis: TimeAxis(times, label_width, F64(longest_name) * letter_width) }
+  chart.draw_stages()
+  for program in shot.programs { chart.draw_device(program) }
+
+  title: Text = if shot.scan_point is some(point) { "{name}: {point}" } else { name }
+  width = pixels(max(chart.axis.right() + right_margin, 720.0))
+  height = pixels(chart.y + 32.0)
+  svg: Html = """
+    <svg xmlns="http://www.w3.org/2000/svg" width="{width}" height="{height}" viewBox="0 0 {width} {height}">
+    {style}
+    <rect width="100%" height="100%" fill="white"/>
+    <text class="title" x="12" y="26">{title}</text>
+    <path class="effect" d="M12 44h24"/><text class="note" x="42" y="48">takes effect</text>
+    <path class="sent" d="M126 44h25"/><text class="note" x="156" y="48">is sent</text>
+    <text class="note" x="{pixels(label_width)}" y="48">Time has its own scale between each two vertical lines.</text>
+    {chart.grid()}
+    {chart.shapes}
+    </svg>
+
+    """
+  svg.xml()
+}
+
+fn pixels(length: F64) -> Text { length.to_fixed(1) }
+
+fn Chart.grid(self) -> List<Html> {
+  var lines = List<Html>()
+  for mark in @axis.marks {
+    x = pixels(mark.x)
+    lines.push("""
+      <path class="grid" d="M{x} {pixels(stages_top)}V{pixels(@y + 4.0)}"/>
+      <text class="note" text-anchor="middle" x="{x}" y="{pixels(@y + 18.0)}">{quantity.duration(mark.time).text()}</text>
+
+      """)
+  }
+
+  lines
+}
+
+// A stage that overlaps another goes on a row below it.
+fn Chart.draw_stages(edit self) {
+  var row_ends = List<F64>()
+  for stage in @shot.stages.sorted_by(stage => @axis.x(stage.start)) {
+    if stage.start == stage.end { continue }
+    left = @axis.x(stage.start)
+    right = @axis.x(stage.end)
+    row = row_ends.find_where(end => end <= left) else row_ends.size
+    if row == row_ends.size { row_ends.push(right) } else { row_ends[row] = right }
+
+    top = @y + F64(row) * stage_height
+    middle = pixels((left + right) / 2.0)
+    length = quantity.duration(stage.end.sub(stage.start)).text()
+    @shapes.push("""
+      <rect class="stage" rx="4" x="{pixels(left)}" y="{pixels(top)}" width="{pixels(right - left)}" height="{pixels(stage_height)}"/>
+      <text class="name" text-anchor="middle" x="{middle}" y="{pixels(top + 16.0)}">{stage.name}</text>
+      <text class="note" text-anchor="middle" x="{middle}" y="{pixels(top + 30.0)}">{length}</text>
+
+      """)
+  }
+
+  @y += F64(row_ends.size) * stage_height + 4.0
+}
+
+fn Chart.draw_device(edit self, program: Program) {
+  device = program.device
+  rows = "{program.table.rows.size} of {device.capacity} rows"
+  tick = quantity.duration(device.clock.seconds(1)).text()
+  @shapes.push("""
+    <rect class="device" y="{pixels(@y)}" width="100%" height="{pixels(device_height - 4.0)}"/>
+    <text x="12" y="{pixels(@y + 15.0)}"><tspan class="name">{device.name}</tspan><tspan class="note" dx="8">{tick} tick, {rows}</tspan></text>
+
+    """)
+  @y += device_height
+  for column in 0..device.channels.size { @draw_channel(program, column) }
+}
+
+// The strip in which a channel is drawn, which spans the levels that it's asked for.
+type Lane { top: F64, bottom: F64, lowest: Level, highest: Level }
+
+fn Lane.y(self, code: Code) -> F64 {
+  low = ramp.nearest_code(@lowest)
+  high = ramp.nearest_code(@highest)
+  if low == high { return @bottom }
+  @bottom - (@bottom - @top) * F64(code - low) / F64(high - low)
+}
+
+fn Chart.draw_channel(edit self, program: Program, column: Size) {
+  channel = program.device.channels[column]
+  is_digital = channel.scale.unit is :state
+  height = if is_digital { digital_height } else { analog_height }
+  var lane = Lane {
+    top: @y + lane_padding,
+    bottom: @y + height - lane_padding,
+    lowest: if is_digital { 0 } else { channel.idle },
+    highest: if is_digital { ramp.levels_per_code } else { channel.idle },
+  }
+
+  for event in program.events[column] {
+    lane.lowest = min(lane.lowest, event.level)
+    lane.highest = max(lane.highest, event.level)
+  }
+
+  (sent, effect) = @traces(program, column, lane)
+  middle = @y + height / 2.0
+  edge = pixels(@axis.right() + 8.0)
+  top_label: Text = if lane.lowest == lane.highest { "" } else { channel.scale.label(lane.highest) }
+  @shapes.push("""
+    <text x="24" y="{pixels(middle - 2.0)}">{channel.name}</text>
+    <text class="note" x="24" y="{pixels(middle + 12.0)}">{describe_delay(channel)}</text>
+    <text class="note" x="{edge}" y="{pixels(lane.top + 4.0)}">{top_label}</text>
+    <text class="note" x="{edge}" y="{pixels(lane.bottom + 4.0)}">{channel.scale.label(lane.lowest)}</text>
+    <path class="area" d="{effect}V{pixels(lane.bottom)}H{pixels(@axis.left())}"/>
+    <path class="sent" d="{sent}"/>
+    <path class="effect" d="{effect}"/>
+
+    """)
+  @y += height
+}
+
+fn describe_delay(channel: Channel) -> Text {
+  on = quantity.duration(channel.on_delay)
+  off = quantity.duration(channel.off_delay)
+  if on != off { return "on {on}, off {off} early" }
+  if channel.on_delay.sign() == 0 { "no delay" } else { "sent {on} early" }
+}
+
+// The paths of a channel's commands as they're sent, and as they take effect.
+fn Chart.traces(self, program: Program, column: Size, lane: Lane) -> (Text, Text) {
+  channel = program.device.channels[column]
+  var code = ramp.nearest_code(channel.idle), y = pixels(lane.y(code))
+  var sent = "M{pixels(@axis.left())} {y}", effect = "M{pixels(@axis.left())} {y}"
+  for row in program.table.rows {
+    if row.codes[column] == code { continue }
+    code = row.codes[column]
+
+    // Leaving out the steps that are too small to see keeps the chart of a fine ramp small.
+    next_y = pixels(lane.y(code))
+    if next_y == y { continue }
+    y = next_y
+
+    time = program.device.clock.seconds(row.tick).sub(@shot.lead_in)
+    delay = channel.delay_to(code * ramp.levels_per_code)
+    sent.add("H{pixels(@axis.x(time))}V{y}")
+    effect.add("H{pixels(@axis.x(time.add(delay)))}V{y}")
+  }
+
+  finish = "H{pixels(@axis.right())}"
+  (sent + finish, effect + finish)
+}

@@ -1,0 +1,33 @@
+import ./helpers
+
+fn chart_of(source: Str) -> Text { draw("shot", helpers.shot_of(source)) }
+
+test "a shutter is drawn when it's told to move, and when it does" {
+  // Both the lead-in and the stage are 96 pixels wide, so time zero is at 326.
+  svg = chart_of("""
+    device d clock 1 MHz rows 9
+    digital shutter on d on_delay 50 us off_delay 25 us
+    scan open = 50 us
+    stage image for 100 us
+      pulse shutter for open
+    """)
+  expect svg.contains(`class="sent" d="M230.0 163.0H230.0V141.0H350.0V163.0H422.0"`)
+  expect svg.contains(`class="effect" d="M230.0 163.0H326.0V141.0H374.0V163.0H422.0"`)
+  expect svg.contains(each(">shot: open = 50 us<", ">image<", ">on 50 us, off 25 us early<"))
+}
+
+test "an analog lane is labeled with the values that were asked for" {
+  svg = chart_of("""
+    device d clock 1 MHz rows 99999
+    analog coil on d range -10 A to 10 A bits 16 idle 1 A
+    stage a for 1 s
+      ramp coil to -7.3 A until end within 0.3 mA
+    """)
+  expect svg.contains(">1 A<") and svg.contains(">-7.3 A<")
+  expect svg.size < 30_000
+}
+
+test "an experiment of no length can be drawn" {
+  svg = chart_of("device d clock 1 Hz rows 1\ndigital c on d\nstage a for 0 s\nset c to on")
+  expect svg.contains("</svg>") and not svg.lower_ascii().contains("nan")
+}
