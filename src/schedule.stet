@@ -107,10 +107,15 @@ fn Track.edges(
   end: Fraction,
   to: Level,
 ) -> (Event, Event) {
+  length = quantity.duration(end.sub(start))
+  period = quantity.duration(@clock.seconds(1))
+  if length.amount.is_below(period.amount) {
+    fail problem.at(line, "{length} is too short for `{@channel.name}`: a tick is {period}")
+  }
+
   first = @event(line, start, from)
   last = @event(line, end, to)
   if last.tick <= first.tick {
-    length = quantity.duration(end.sub(start))
     ticks = "its start would be sent on tick {first.tick}, and its end on tick {last.tick}"
     fail problem.at(line, "{length} is too short for `{@channel.name}`: {ticks}")
   }
@@ -139,8 +144,7 @@ fn Track.booking(self, placed: Placed) -> Booking {
   effect_end = @tick(last.line, last.time, fraction.whole(0)) + kept
   Booking {
     sent: Span { start: first.tick, end: last.tick + kept },
-    // A ramp that's shorter than a tick can be sent on two ticks and take effect within one.
-    effect: Span { start: effect_start, end: max(effect_end, effect_start + 1) },
+    effect: Span { start: effect_start, end: effect_end },
   }
 }
 

@@ -87,3 +87,9 @@ test "impossible instructions are explained" {
   expect mistake(coil, "ramp c exponential 0 s to 1 A for 1 s within 1 A")
     == "4: the time constant is too close to zero"
 }
+
+test "a pulse shorter than a tick is refused, even if its edges are sent on different ticks" {
+  too_short = "4: 200 us is too short for `c`: a tick is 1 ms"
+  expect mistake("digital c on d on_delay 4 ms", "pulse c for 0.2 ms") == too_short
+  expect mistake(trigger, "pulse c for 0.2 ms at 0.4 ms") == too_short
+}
