@@ -1,0 +1,49 @@
+#!/bin/sh
+# Runs the built program on a real disk, and at the size of a large experiment.
+set -eu
+
+expect_line() {
+  grep -qxF -- "$2" "$1" || { echo "$1 lacks the line '$2'"; exit 1; }
+}
+
+# 1,000 stages of a third of a millisecond, with 2,000 instructions, scanned over 20 values.
+{
+  echo 'device ttl clock 10 MHz rows 2002'
+  echo 'device dac clock 1 MHz rows 20000 delay 7 us'
+  echo 'digital shutter on ttl delay 2 ms'
+  echo 'analog coil on dac range -10 V to 10 V bits 16'
+  echo 'scan wait from 1 ms to 20 ms step 1 ms'
+  echo 'stage load for wait'
+  for number in $(seq 1000); do
+    echo "stage s$number for 1 ms / 3"
+    echo '  pulse shutter for 100 us'
+    echo "  ramp coil to $((number % 2)) V until end within 50 mV smooth"
+  done
+} > long.seq
+"$PROGRAM" build long.seq --out tables > summary
+test "$(wc -l < tables/shots.csv)" -eq 21
+test "$(wc -l < tables/shot-020/ttl.table.csv)" -eq 2003  # with the heading
+expect_line tables/shot-020/ttl.table.csv 3530000,1
+expect_line tables/shot-020/chart.svg '</svg>'
+
+# A conflict stops the build, and leaves the last one as it was.
+cp -R tables before
+echo '  set coil to 0 V at 1 us' >> long.seq
+code=0
+"$PROGRAM" build long.seq --out tables 2> errors || code=$?
+test "$code" -eq 1
+expect_line errors '  long.seq:3006: ramp coil to 0 V until end within 50 mV smooth'
+expect_line errors '  long.seq:3007: set coil to 0 V at 1 us'
+diff -r before tables
+
+# A ramp of a million steps fills its table exactly.
+cat > fine.seq <<'END'
+device synth clock 100 MHz rows 1000001
+analog knife on synth range 0 Hz to 4294967295 Hz bits 32
+stage evaporate for 20 s
+  ramp knife from 30 MHz to 10 MHz until end within 10 Hz
+END
+"$PROGRAM" build fine.seq -o tables > summary
+test "$(wc -l < tables/shot-001/synth.table.csv)" -eq 1000002
+expect_line tables/shot-001/synth.table.csv 1999998000,10000010
+test ! -e tables/shot-002
