@@ -16,3 +16,31 @@
 5. **A table always fits its device,** and its ticks only go forward.
 6. **I never run a mix of old and new tables.** A build writes every value of the scan or changes
    nothing, and it never deletes a file of mine.
+
+## Other rules
+- A time halfway between two ticks goes to the later one, and a value halfway between two codes to
+  the higher.
+- Each edge of a pulse is rounded by itself, so a length that isn't a whole number of ticks can come
+  out a tick longer in one place than in another.
+- The lead-in is the longest delay of any channel, rounded up to a whole tick on every clock. If the
+  clocks agree less than once a second, it's rounded to the slowest clock alone.
+- A set has its channel for one tick, and a pulse through the tick of its closing edge. Two
+  instructions conflict even if they ask for the same value.
+- A ramp hands its channel over on its last tick. An instruction that starts there wins, though
+  commands.csv lists both.
+- Instructions also conflict if different on and off delays would send them on one tick, or in the
+  wrong order.
+- A delay only shifts a command. A shutter may be told to close before it has begun to open.
+- A pulse of no length is left out, and a ramp of no length is a set. Any other that's shorter than
+  a tick is refused, and so is a digital pulse to the state that the channel is already in.
+- A ramp's curve runs between the ticks of its two ends. Its tolerance includes the size of a code,
+  and holds between ticks too. Steps are centered on the curve, so the output moves on the first tick.
+- Ramps on one device step together, and also step whenever that device is sent another command.
+- Stages may overlap, and an instruction may lie outside its stage, but nothing starts before time
+  zero. A shot ends with its last stage or instruction, and channels keep their last values.
+- A stepped scan stops at the last value that doesn't pass its end.
+- A build stops at its first mistake, and names the value of the scan that it was on.
+- The output folder is new, empty or an earlier build's, which `.coldtime-files` in it lists. A
+  listed file is replaced even if it was edited. The folder can't be a link, and its parent has to
+  exist.
+- Device names that differ only in case are refused, since their files could collide.

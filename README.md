@@ -1,3 +1,98 @@
 # coldtime
 
 Expands the named stages of a cold atom experiment into a tick-exact table for each output device.
+It sends slow shutters their commands early, fits ramps into each device's memory, and writes the
+tables and a timing chart for every value of a scan.
+
+Build it with `stet release -o out/coldtime`, and then:
+
+    out/coldtime check examples/rubidium.seq
+    out/coldtime build examples/rubidium.seq --out tables
+
+Both print a line for each *shot*, which is one value of the scan, and only `build` writes files.
+The exit code is 1 for a mistake in the experiment, and 2 for trouble with the arguments or files.
+
+## Describing an experiment
+
+    device pulser clock 10 MHz rows 4096
+    device dac clock 100 kHz rows 512 delay 20 us
+
+    digital shutter on pulser on_delay 2.5 ms off_delay 1.8 ms
+    digital camera on pulser
+    analog coils on dac range 0 A to 200 A bits 16
+
+    let exposure = 100 us
+    scan tof from 5 ms to 15 ms step 5 ms
+
+    stage load for 2 s
+      set shutter to on
+      set coils to 20 A
+    stage compress for 30 ms
+      ramp coils to 50 A until end within 0.5 A smooth
+      set shutter to off at end - 1 ms  # really sent 1.8 ms before that
+    stage fall for tof
+      set coils to 0 A
+    stage image until picture.end + 1 ms
+      pulse camera for exposure as picture
+
+Each line is one statement. Its clauses may come in any order, and those in brackets are optional.
+
+| Statement | Meaning |
+|-|-|
+| `device NAME clock RATE rows N [delay T]` | The clock is a frequency or a period. The table holds N rows. |
+| `digital NAME on DEVICE [delay T] [on_delay T] [off_delay T] [idle on]` | A channel's delay is added to its device's. `on_delay` and `off_delay` replace `delay` for one direction. |
+| `analog NAME on DEVICE range LOW to HIGH bits N [delay T] [idle V]` | Code 0 outputs LOW, and code 2^N - 1 outputs HIGH. N is up to 32. A channel idles at zero, or off, unless you say otherwise. |
+| `let NAME = V` | A setting. |
+| `scan NAME from V to V step V`, or `scan NAME = V, V, …` | The setting that changes from shot to shot. |
+| `stage NAME LENGTH [at WHEN]` | It starts when the stage above it ends, unless it has an `at`. |
+| `set CHANNEL to V [at WHEN]` | An instruction starts with the stage above it, unless it has an `at`. |
+| `pulse CHANNEL LENGTH [to V] [at WHEN]` | Goes to V, or on, and then back to the value before. |
+| `ramp CHANNEL [from V] to V LENGTH within V [SHAPE] [at WHEN]` | Goes from the channel's present value, in steps that stay `within` this much of the curve. |
+
+- LENGTH is `for DURATION` or `until MOMENT`.
+- A moment is `load.start` or `load.end`, plus or minus a duration. A bare `start` or `end` is the
+  current stage's. End an instruction with `as NAME` to give it moments of its own.
+- WHEN is a moment or a duration. A duration counts from the stage's start for an instruction, and
+  from time zero for a stage.
+- SHAPE is `linear` (the default), `smooth` (3x² - 2x³) or `exponential T`. The ramp slows down
+  with time constant T, or speeds up if T is negative.
+- Any value can use `+ - * /`, parentheses, and names from above or below it. Units have to agree.
+  s, Hz, V, A, W, G, T and K take the prefixes p to T, and any other word is a unit of its own.
+
+## What a build writes
+
+| File | Contents |
+|-|-|
+| `shots.csv` | Each shot's value of the scan, lead-in and length. |
+| `shot-001/DEVICE.table.csv` | A row for each change: the tick, and the code of every channel from then on. |
+| `shot-001/commands.csv` | For each command, the line that asked for it, its time, its delay and its tick. |
+| `shot-001/chart.svg` | Every channel as it's sent and as it takes effect. |
+
+Tick 0 of every table is one shared trigger. It comes a *lead-in* before the experiment's time zero,
+so that the slowest channel can be ready in time. A command for time t is sent on the tick nearest
+to (lead-in + t - delay) × clock rate. The first row is on tick 0 and the last marks the end of the
+shot, and both count toward the table's size.
+
+Ramps take as few rows as their tolerances allow. If a table still doesn't fit, the build stops and
+names the ramps that cost the most. It never loosens a tolerance for you.
+
+## What's proved, and what's only tested
+
+Proved, for all inputs:
+- Adding, subtracting, multiplying and dividing times loses nothing. (That a fraction reduces evenly
+  is checked on every call.)
+- The tick that's worked out for a time and a delay is the one nearest to that time less that delay.
+- If a channel's instructions pass the conflict check, no two of them share a tick, either as sent
+  or as they take effect, and none overtakes another. A pair that it reports really does conflict.
+- Each step that's chosen for a ramp is within the tolerance at both of its ends, and for a linear
+  ramp at every tick between. Curves are worked out to a millionth of a code.
+- A table has no more rows than its device holds, and its ticks only go forward.
+
+Only tested:
+- What joins those parts: reading the file, placing stages, picking each command's delay and the
+  ticks that it occupies, turning values into codes, and merging commands and steps into rows.
+  Generated experiments are compared with a separate model at every tick.
+- The smooth and exponential curves, and that ramps take the fewest rows.
+- The CSV files and the chart.
+- That a build replaces its folder whole or not at all, even if it's killed, loses power or meets
+  another build, and that it refuses a folder with a file of yours in it.
