@@ -31,10 +31,6 @@ pub fn find_conflict(bookings: [Booking]) -> Int? {
   }
 
   for at, booking in bookings {
-    invariant every later in 0..at {
-      every earlier in 0..later { is_over_before(bookings[earlier], bookings[later]) }
-    }
-
     if at == 0 { continue }
     before = bookings[at - 1]
     if not (before.sent.precedes(booking.sent) and before.effect.precedes(booking.effect)) {

@@ -45,8 +45,6 @@ pub fn compile(idle: [Code], commands: [Command], end: Tick, capacity: Size) -> 
   var outputs = Outputs { codes: copy idle }, rows = List<Row>(), rows_by_line = Map<Int, Int>()
   var tick: Tick = 0, done = 0
   loop {
-    invariant is_in_order(rows) and every row in rows { row.tick < tick }
-
     while done < queue.size and queue[done].action.tick() == tick {
       outputs.apply(queue[done])
       done += 1

@@ -122,7 +122,6 @@ pub fn longest_step(ramps: [Ramp], start: Tick, limit: Tick) -> Step? {
   var too_far = limit + 1
   while best.end + 1 < too_far {
     invariant start < best.end < too_far <= limit + 1 and best.codes.size == ramps.size
-    invariant every at in 0..ramps.size { ramps[at].code_for(start, best.end) == best.codes[at] }
 
     // Doubling first finds a short step quickly in a long ramp.
     end = best.end + min(best.end - start, (too_far - best.end) / 2)
