@@ -1,33 +1,37 @@
 // The one place where a time is rounded to a tick.
+import ./exact { Ratio }
 import ./fraction { Fraction }
 
 // Ticks are counted from the trigger that starts every table. The bound leaves room for sums, and
 // is 146 years at 1 GHz.
-pub type Tick = Int where 0 <= it <= 1 << 62
+pub type Tick = Int where 0 <= it <= last_tick
+
+pub const last_tick = 1 << 62
 
 pub data DeviceClock { hertz: Fraction } where hertz.sign() > 0
+
+// How many ticks after the trigger a command should leave, before any rounding.
+pub spec fn DeviceClock.ideal_tick(self, time: Ratio, delay: Ratio) -> Ratio {
+  time.minus(delay).times(@hertz.value())
+}
 
 // The tick on which to send a command that takes `delay` seconds to work, so that it works `time`
 // seconds after the trigger. Returns none if that tick is out of range.
 pub fn DeviceClock.send_tick(self, time: Fraction, delay: Fraction) -> Tick? {
-  // tick / hertz + delay is within half a tick of time.
-  claim if result is some(tick) {
-    fraction.is_nearest(
-      tick,
-      (time.top() * delay.bottom() - delay.top() * time.bottom()) * @hertz.top(),
-      time.bottom() * delay.bottom() * @hertz.bottom(),
-    )
+  spec ideal = @ideal_tick(time.value(), delay.value())
+  claim match result {
+    some(tick) => ideal.rounds_to(tick)
+    none => not ideal.rounds_within(0, last_tick)
   }
 
   sent = time.sub(delay)
   ticks = sent.mul(@hertz)
+  proof exact.equal_products(sent.value(), time.value().minus(delay.value()), @hertz.value())
+  proof exact.equals_chain(ticks.value(), sent.value().times(@hertz.value()), ideal)
+  proof exact.equals_round_alike(ticks.value(), ideal, 0, last_tick)
+
   nearest = try ticks.nearest()
-
-  spec top = (time.top() * delay.bottom() - delay.top() * time.bottom()) * @hertz.top()
-  spec bottom = time.bottom() * delay.bottom() * @hertz.bottom()
-  prove ticks.is_ratio(top, bottom)
-  proof fraction.same_nearest(nearest, ticks, top, bottom)
-
+  proof exact.equals_round_alike(ticks.value(), ideal, nearest, nearest)
   Tick.of(nearest)
 }
 

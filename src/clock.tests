@@ -16,6 +16,11 @@ test "there's no tick before the trigger, or beyond counting" {
   expect at_rate(1_000_000).send_tick(fraction.power_of_ten(13), micros(0)) is none
 }
 
+test "the last tick can be used" {
+  expect at_rate(1).send_tick(fraction.whole(1 << 62), micros(0)) == 1 << 62
+  expect at_rate(1).send_tick(fraction.whole((1 << 62) + 1), micros(500_000)) is none
+}
+
 test "the lead-in is a whole number of ticks on every clock" {
   expect lead_in([at_rate(250_000), at_rate(100_000)], micros(2510)) == micros(2520)
   expect lead_in([at_rate(250_000), at_rate(100_000)], micros(2500)) == micros(2500)

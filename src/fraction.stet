@@ -1,6 +1,7 @@
 // Exact fractions of any size. Every time and value is worked out in these, so nothing is rounded
 // until it becomes a tick or a code.
 import big { Integer }
+import ./exact { Ratio }
 
 // Always in lowest terms, so `==` compares values.
 pub type Fraction { numerator: Integer, denominator: Integer }
@@ -8,6 +9,7 @@ pub type Fraction { numerator: Integer, denominator: Integer }
 
 pub spec fn Fraction.top(self) -> Int { @numerator.value() }
 pub spec fn Fraction.bottom(self) -> Int { @denominator.value() }
+pub spec fn Fraction.value(self) -> Ratio { Ratio { top: @top(), bottom: @bottom() } }
 
 // Whether this is exactly top / bottom.
 pub spec fn Fraction.is_ratio(self, top: Int, bottom: Int) -> Bool {
@@ -113,26 +115,21 @@ pub fn Fraction.gcd(self, other: Fraction) -> Fraction {
 
 // Returns none if the answer is too large for an Int.
 pub fn Fraction.floor(self) -> Int? {
+  claim match result {
+    some(number) => number * @bottom() <= @top() < (number + 1) * @bottom()
+    none => not (Int.min_value() * @bottom() <= @top() < (Int.max_value() + 1) * @bottom())
+  }
+
   division = @numerator.div_rem_floor(@denominator) else panic("a denominator isn't zero")
   division.quotient.to_int()
 }
 
-// Whether `number` is the whole number nearest to top / bottom. A tie always goes up, so that
-// adding a whole number never changes which way a value rounds.
-pub spec fn is_nearest(number: Int, top: Int, bottom: Int) -> Bool {
-  (2 * number - 1) * bottom <= 2 * top < (2 * number + 1) * bottom
-}
-
-// A number rounds the same way however it's written as a ratio.
-pub proof fn same_nearest(number: Int, value: Fraction, top: Int, bottom: Int) {
-  require bottom > 0 and value.is_ratio(top, bottom)
-  require is_nearest(number, value.top(), value.bottom())
-  claim is_nearest(number, top, bottom)
-}
-
 // Returns none if the answer is too large for an Int.
 pub fn Fraction.nearest(self) -> Int? {
-  claim if result is some(number) { is_nearest(number, @top(), @bottom()) }
+  claim match result {
+    some(number) => @value().rounds_to(number)
+    none => not @value().rounds_within(Int.min_value(), Int.max_value())
+  }
 
   division = @numerator.mul_int(2).add(@denominator).div_rem_floor(@denominator.mul_int(2))
     else panic("a denominator isn't zero")

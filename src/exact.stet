@@ -1,0 +1,47 @@
+// Schoolbook arithmetic on ratios, in which claims say what a time or a value has to be. It's never
+// run, and shares no code with the fractions that it judges.
+
+pub spec data Ratio { top: Int, bottom: Int }
+
+pub spec fn whole(number: Int) -> Ratio { Ratio { top: number, bottom: 1 } }
+
+pub spec fn Ratio.plus(self, other: Ratio) -> Ratio {
+  Ratio { top: @top * other.bottom + other.top * @bottom, bottom: @bottom * other.bottom }
+}
+
+pub spec fn Ratio.minus(self, other: Ratio) -> Ratio {
+  Ratio { top: @top * other.bottom - other.top * @bottom, bottom: @bottom * other.bottom }
+}
+
+pub spec fn Ratio.times(self, other: Ratio) -> Ratio {
+  Ratio { top: @top * other.top, bottom: @bottom * other.bottom }
+}
+
+pub spec fn Ratio.equals(self, other: Ratio) -> Bool {
+  @bottom > 0 and other.bottom > 0 and @top * other.bottom == other.top * @bottom
+}
+
+// Whether `number` is the nearest whole number. A tie always goes up, so that adding a whole number
+// never changes which way a value rounds.
+pub spec fn Ratio.rounds_to(self, number: Int) -> Bool { @rounds_within(number, number) }
+
+// Whether the nearest whole number is from `least` to `most`.
+pub spec fn Ratio.rounds_within(self, least: Int, most: Int) -> Bool {
+  (2 * least - 1) * @bottom <= 2 * @top < (2 * most + 1) * @bottom
+}
+
+// A number rounds the same way however it's written as a ratio.
+pub proof fn equals_round_alike(one: Ratio, other: Ratio, least: Int, most: Int) {
+  require one.equals(other)
+  claim one.rounds_within(least, most) == other.rounds_within(least, most)
+}
+
+pub proof fn equals_chain(first: Ratio, second: Ratio, third: Ratio) {
+  require first.equals(second), second.equals(third)
+  claim first.equals(third)
+}
+
+pub proof fn equal_products(one: Ratio, other: Ratio, factor: Ratio) {
+  require one.equals(other), factor.bottom > 0
+  claim one.times(factor).equals(other.times(factor))
+}
