@@ -17,6 +17,15 @@ pub spec fn Ratio.times(self, other: Ratio) -> Ratio {
   Ratio { top: @top * other.top, bottom: @bottom * other.bottom }
 }
 
+// For an `other` that's above zero.
+pub spec fn Ratio.over(self, other: Ratio) -> Ratio {
+  Ratio { top: @top * other.bottom, bottom: @bottom * other.top }
+}
+
+pub spec fn Ratio.is_at_most(self, other: Ratio) -> Bool {
+  @top * other.bottom <= other.top * @bottom
+}
+
 pub spec fn Ratio.equals(self, other: Ratio) -> Bool {
   @bottom > 0 and other.bottom > 0 and @top * other.bottom == other.top * @bottom
 }
@@ -30,10 +39,21 @@ pub spec fn Ratio.rounds_within(self, least: Int, most: Int) -> Bool {
   (2 * least - 1) * @bottom <= 2 * @top < (2 * most + 1) * @bottom
 }
 
+pub spec fn Ratio.rounds_down_to(self, number: Int) -> Bool {
+  number * @bottom <= @top < (number + 1) * @bottom
+}
+
 // A number rounds the same way however it's written as a ratio.
 pub proof fn equals_round_alike(one: Ratio, other: Ratio, least: Int, most: Int) {
   require one.equals(other)
   claim one.rounds_within(least, most) == other.rounds_within(least, most)
+  claim one.rounds_down_to(least) == other.rounds_down_to(least)
+}
+
+pub proof fn equals_compare_alike(one: Ratio, other: Ratio, bound: Ratio) {
+  require one.equals(other)
+  claim one.is_at_most(bound) == other.is_at_most(bound)
+  claim bound.is_at_most(one) == bound.is_at_most(other)
 }
 
 pub proof fn equals_chain(first: Ratio, second: Ratio, third: Ratio) {
@@ -44,4 +64,15 @@ pub proof fn equals_chain(first: Ratio, second: Ratio, third: Ratio) {
 pub proof fn equal_products(one: Ratio, other: Ratio, factor: Ratio) {
   require one.equals(other), factor.bottom > 0
   claim one.times(factor).equals(other.times(factor))
+}
+
+pub proof fn equal_quotients(one: Ratio, other: Ratio, divisor: Ratio, other_divisor: Ratio) {
+  require one.equals(other), divisor.equals(other_divisor), other_divisor.top > 0
+  claim one.over(divisor).equals(other.over(other_divisor))
+}
+
+// If `size` is cut into equal parts, anything that's as large holds at least that many of them.
+pub proof fn parts_fit(size: Ratio, parts: Int, larger: Ratio) {
+  require size.is_at_most(larger), parts > 0
+  claim whole(parts).is_at_most(larger.over(size.over(whole(parts))))
 }

@@ -116,7 +116,7 @@ pub fn Fraction.gcd(self, other: Fraction) -> Fraction {
 // Returns none if the answer is too large for an Int.
 pub fn Fraction.floor(self) -> Int? {
   claim match result {
-    some(number) => number * @bottom() <= @top() < (number + 1) * @bottom()
+    some(number) => @value().rounds_down_to(number)
     none => not (Int.min_value() * @bottom() <= @top() < (Int.max_value() + 1) * @bottom())
   }
 

@@ -1,5 +1,6 @@
 // The devices and channels of one shot, with their expressions worked out and checked.
 import ./clock { DeviceClock }
+import ./exact { Ratio }
 import ./experiment { Experiment }
 import ./expression { Expression, Values }
 import ./fraction { Fraction }
@@ -117,8 +118,29 @@ pub fn Channel.delay_to(self, level: Level) -> read Fraction {
   if level == 0 { @off_delay } else { @on_delay }
 }
 
+// How many levels a difference of `amount` spans, before any rounding.
+pub spec fn Scale.in_levels(self, amount: Ratio) -> Ratio { amount.over(@exact_level_size()) }
+
+spec fn Scale.exact_level_size(self) -> Ratio {
+  @width().over(exact.whole(@top_code * ramp.levels_per_code))
+}
+
+spec fn Scale.width(self) -> Ratio { @high.value().minus(@low.value()) }
+
+spec fn Scale.includes(self, amount: Fraction) -> Bool {
+  @low.value().is_at_most(amount.value()) and amount.value().is_at_most(@high.value())
+}
+
+pub spec fn Scale.is_level_of(self, level: Int, amount: Fraction) -> Bool {
+  @includes(amount) and @in_levels(amount.value().minus(@low.value())).rounds_to(level)
+}
+
 // Fails unless the channel can output the value.
 pub fn Scale.evaluate(self, written: Expression, values: Values) -> Level {
+  claim if written.amount(values, @unit) returns stated {
+    if @includes(stated) { succeeds and @is_level_of(result, stated) } else { fails }
+  }
+
   amount = written.amount(values, @unit)
   @level_of(amount) else {
     range = "{@with_unit(@low)} to {@with_unit(@high)}"
@@ -127,21 +149,70 @@ pub fn Scale.evaluate(self, written: Expression, values: Values) -> Level {
 }
 
 fn Scale.level_of(self, amount: Fraction) -> Level? {
+  claim match result {
+    some(level) => @is_level_of(level, amount)
+    none => not @includes(amount)
+  }
+
   if amount.is_below(@low) or @high.is_below(amount) { return none }
-  level: Level = amount.sub(@low).div(@level_size()).nearest() else panic("it's within the range")
+  height = amount.sub(@low)
+  levels = @count_levels(height)
+  level: Level = levels.nearest() else panic("it's within the range")
+
+  spec exact_height = amount.value().minus(@low.value())
+  proof exact.equal_quotients(
+    height.value(),
+    exact_height,
+    @exact_level_size(),
+    @exact_level_size(),
+  )
+  proof exact.equals_chain(levels.value(), @in_levels(height.value()), @in_levels(exact_height))
+  proof exact.equals_round_alike(levels.value(), @in_levels(exact_height), level, level)
   level
 }
 
 // Rounds down, so that a ramp is never allowed more than was stated.
 pub fn Scale.tolerance(self, written: Expression, values: Values) -> Level {
+  claim if written.amount(values, @unit) returns stated { succeeds == (stated.top() > 0) }
+
+  // It's never more than was stated. It's less by under a level, or else it's the whole range.
+  claim if succeeds and written.amount(values, @unit) returns stated {
+    exact.whole(result).is_at_most(@in_levels(stated.value()))
+      and (@in_levels(stated.value()).rounds_down_to(result)
+        or result == @top_code * ramp.levels_per_code)
+  }
+
   amount = written.amount(values, @unit)
   if amount.sign() <= 0 {
     fail problem.at(written.line, "a tolerance has to be above zero")
   }
 
   // No output can be further from a curve than the whole range.
-  if @high.sub(@low).is_below(amount) { return @top_code * ramp.levels_per_code }
-  amount.div(@level_size()).floor() else panic("it's within the range")
+  width = @high.sub(@low)
+  if width.is_below(amount) {
+    proof exact.equals_compare_alike(width.value(), @width(), amount.value())
+    proof exact.parts_fit(@width(), @top_code * ramp.levels_per_code, amount.value())
+    return @top_code * ramp.levels_per_code
+  }
+
+  levels = @count_levels(amount)
+  allowed = levels.floor() else panic("it's within the range")
+  proof exact.equals_round_alike(levels.value(), @in_levels(amount.value()), allowed, allowed)
+  allowed
+}
+
+fn Scale.count_levels(self, amount: Fraction) -> Fraction {
+  claim result.value().equals(@in_levels(amount.value()))
+
+  size = @level_size()
+  levels = amount.div(size)
+  proof exact.equal_quotients(amount.value(), amount.value(), size.value(), @exact_level_size())
+  proof exact.equals_chain(
+    levels.value(),
+    amount.value().over(size.value()),
+    @in_levels(amount.value()),
+  )
+  levels
 }
 
 // The roundest value that has this level, which is as a rule the one that was written.
@@ -162,7 +233,14 @@ pub fn Scale.size_of(self, levels: Int) -> Quantity {
 }
 
 fn Scale.level_size(self) -> Fraction {
-  @high.sub(@low).div(fraction.whole(@top_code * ramp.levels_per_code))
+  claim result.value().equals(@exact_level_size())
+
+  width = @high.sub(@low)
+  levels = fraction.whole(@top_code * ramp.levels_per_code)
+  size = width.div(levels)
+  proof exact.equal_quotients(width.value(), @width(), levels.value(), levels.value())
+  proof exact.equals_chain(size.value(), width.value().over(levels.value()), @exact_level_size())
+  size
 }
 
 fn Scale.with_unit(self, amount: Fraction) -> Quantity { Quantity { amount, unit: @unit } }

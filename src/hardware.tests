@@ -32,6 +32,13 @@ test "an analog channel's codes span its range" {
   expect coil.scale.label(coil.idle) == "0 V"
 }
 
+test "a tolerance is rounded down to a level, and is at most the whole range" {
+  scale = devices(card + "analog c on card range -3 V to 6 V bits 2")[0].channels[0].scale
+  (volts, levels) = each((2, 666_666), (3, 1_000_000), (9, 3_000_000), (1 << 62, 3_000_000))
+  stated = expression.constant(quantity.with_unit(fraction.whole(volts), "V"), 1)
+  expect scale.tolerance(stated, Map()) == levels
+}
+
 test "impossible devices are explained" {
   expect mistake("device d clock 0 Hz rows 9")
     == "1: expected a frequency or a period above zero, but found 0 Hz"

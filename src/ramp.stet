@@ -10,7 +10,11 @@ pub type Level = Int where 0 <= it <= max_code * levels_per_code
 const max_code = (1 << 32) - 1
 pub const levels_per_code = 1_000_000
 
-pub fn nearest_code(level: Level) -> Code { (level + levels_per_code / 2) / levels_per_code }
+pub fn nearest_code(level: Level) -> Code {
+  claim -levels_per_code < 2 * (result * levels_per_code - level) <= levels_per_code
+
+  (level + levels_per_code / 2) / levels_per_code
+}
 
 // Every shape only rises or only falls, so a step is furthest from it at one of the step's ends.
 pub type Shape =
