@@ -44,6 +44,7 @@ pub fn DeviceClock.seconds(self, ticks: Int) -> Fraction { fraction.whole(ticks)
 // may agree only once in hours, so if they take over a second, only the slowest one counts.
 pub fn lead_in(clocks: [DeviceClock], longest_delay: Fraction) -> Fraction? {
   require not clocks.is_empty()
+  claim if result is some(length) { longest_delay.value().is_at_most(length.value()) }
 
   var common = clocks[0].hertz, slowest = clocks[0].hertz
   for clock in clocks {
@@ -52,6 +53,36 @@ pub fn lead_in(clocks: [DeviceClock], longest_delay: Fraction) -> Fraction? {
   }
 
   grid = DeviceClock { hertz: if common.is_below(fraction.whole(1)) { slowest } else { common } }
-  trigger = try longest_delay.neg().mul(grid.hertz).floor()
-  grid.seconds(trigger).neg()
+  grid.round_up(longest_delay)
+}
+
+// The time of the first tick that isn't before `time`, or none if that's too far off to count.
+fn DeviceClock.round_up(self, time: Fraction) -> Fraction? {
+  claim match result {
+    some(rounded) => time.value().is_at_most(rounded.value())
+    none => not time.value().times(@hertz.value()).rounds_within(0, last_tick)
+  }
+
+  back = time.neg()
+  ticks_back = back.mul(@hertz)
+  proof exact.equals_round_alike(
+    ticks_back.value(),
+    back.value().times(@hertz.value()),
+    -last_tick,
+    1,
+  )
+  ticks = try ticks_back.floor()
+  rounded_back = @seconds(ticks)
+  proof exact.equals_round_alike(
+    ticks_back.value(),
+    back.value().times(@hertz.value()),
+    ticks,
+    ticks,
+  )
+  proof exact.equals_compare_alike(
+    rounded_back.value(),
+    exact.whole(ticks).over(@hertz.value()),
+    back.value(),
+  )
+  rounded_back.neg()
 }

@@ -31,3 +31,16 @@ test "clocks that seldom agree don't make the lead-in long" {
   odd = DeviceClock { hertz: fraction.ratio(33_333_333_333, 1000) }
   expect lead_in([odd, at_rate(1000)], micros(2500)) == micros(3000)
 }
+
+type Period = Int where 1 <= it <= 12
+
+test "the lead-in is the first tick of every clock that covers the delay" (
+  periods: [Period; 3],
+  delay: u16,
+) {
+  var first = Int(delay)
+  while periods.any(period => first % period != 0) { first += 1 }
+
+  clocks = periods.map(period => DeviceClock { hertz: fraction.ratio(1_000_000, period) })
+  expect lead_in(clocks, micros(delay)) == micros(first)
+}

@@ -61,6 +61,11 @@ pub proof fn equals_chain(first: Ratio, second: Ratio, third: Ratio) {
   claim first.equals(third)
 }
 
+pub proof fn at_most_chains(first: Ratio, second: Ratio, third: Ratio) {
+  require first.bottom > 0, second.bottom > 0, third.bottom > 0
+  claim if first.is_at_most(second) and second.is_at_most(third) { first.is_at_most(third) }
+}
+
 pub proof fn equal_products(one: Ratio, other: Ratio, factor: Ratio) {
   require one.equals(other), factor.bottom > 0
   claim one.times(factor).equals(other.times(factor))

@@ -16,6 +16,18 @@ pub spec fn Fraction.is_ratio(self, top: Int, bottom: Int) -> Bool {
   @top() * bottom == top * @bottom()
 }
 
+pub spec fn Fraction.is_at_most(self, other: Fraction) -> Bool {
+  opaque
+  @value().is_at_most(other.value())
+}
+
+pub proof fn at_most_chains(first: Fraction, second: Fraction, third: Fraction) {
+  about first.is_at_most(second), second.is_at_most(third)
+  claim if first.is_at_most(second) and second.is_at_most(third) { first.is_at_most(third) }
+
+  exact.at_most_chains(first.value(), second.value(), third.value())
+}
+
 pub fn whole(number: Int) -> Fraction {
   claim result.top() == number and result.bottom() == 1
 
@@ -102,6 +114,8 @@ pub fn Fraction.sign(self) -> Int {
 
 pub fn Fraction.is_below(self, other: Fraction) -> Bool {
   claim result == (@top() * other.bottom() < other.top() * @bottom())
+  claim result == not other.is_at_most(self)
+  claim if result { @is_at_most(other) }
 
   @numerator.mul(other.denominator).compare(other.numerator.mul(@denominator)) < 0
 }

@@ -23,30 +23,95 @@ pub data Channel { name: Text, scale: Scale, idle: Level, on_delay: Fraction, of
 pub data Scale { unit: Unit, low: Fraction, high: Fraction, top_code: Code }
   where low.is_below(high) and top_code > 0
 
+// Whether the device has all the channels that were put on it and no others, each with its delays.
+pub spec fn Device.has_written_channels(self, written: Experiment, values: Values) -> Bool {
+  (every channel in @channels { has_written_delays(channel, @name, written, values) })
+    and every name, own in written.channels {
+      if own.device == @name {
+        any channel in @channels { channel.name == name }
+      }
+    }
+}
+
+// Whether the channel belongs to this device, and its delay in each direction is the device's plus
+// its own for that direction.
+spec fn has_written_delays(
+  channel: Channel,
+  device_name: Text,
+  written: Experiment,
+  values: Values,
+) -> Bool {
+  written.devices.get(device_name) is some(device)
+    and written.channels.get(channel.name) is some(own)
+    and own.device == device_name
+    and device.delay.amount(values, :duration) returns device_delay
+    and adds_delays(channel, device_delay, own, values)
+}
+
+spec fn adds_delays(
+  channel: Channel,
+  device_delay: Fraction,
+  own: experiment.Channel,
+  values: Values,
+) -> Bool {
+  opaque
+  own.on_delay.amount(values, :duration) returns on_delay
+    and own.off_delay.amount(values, :duration) returns off_delay
+    and channel.on_delay.value().equals(device_delay.value().plus(on_delay.value()))
+    and channel.off_delay.value().equals(device_delay.value().plus(off_delay.value()))
+}
+
 pub fn resolve(written: Experiment, values: Values) -> List<Device> {
+  claim if succeeds {
+    every device in result { device.has_written_channels(written, values) }
+  }
+
+  claim if succeeds {
+    every _, channel in written.channels {
+      any device in result { device.name == channel.device }
+    }
+  }
+
   for _, channel in written.channels {
     if not written.devices.has(channel.device) {
       fail problem.at(channel.line, "there's no device called `{channel.device}`")
     }
   }
 
-  written.devices.map((name, device) => {
-    delay = resolve_delay(device.delay, values)
-    var channels = List<Channel>()
-    for channel_name, channel in written.channels {
-      if channel.device == name {
-        channels.push(resolve_channel(channel_name, channel, delay, values))
-      }
-    }
+  var devices = List<Device>()
+  for name, device in written.devices {
+    devices.push(resolve_device(name, device, written, values))
+  }
 
-    Device {
-      name,
-      line: device.line,
-      clock: resolve_clock(device.clock, values),
-      capacity: count(device.rows, values, Size.largest(), "a whole number of rows above zero"),
-      channels,
+  devices
+}
+
+fn resolve_device(
+  name: Text,
+  device: experiment.Device,
+  written: Experiment,
+  values: Values,
+) -> Device {
+  proved require written.devices.get(name) is some(named) and identical(named, device)
+  claim if succeeds {
+    result.name == name and result.has_written_channels(written, values)
+  }
+
+  delay = resolve_delay(device.delay, values)
+  var channels = List<Channel>()
+  for channel_name, channel in written.channels {
+    if channel.device == name {
+      channels.push(resolve_channel(channel_name, channel, delay, values))
     }
-  })
+  }
+
+  Device {
+    name,
+    line: device.line,
+    clock: resolve_clock(device.clock, values),
+    capacity: count(device.rows, values, Size.largest(), "a whole number of rows above zero"),
+    channels,
+  }
 }
 
 fn resolve_clock(written: Expression, values: Values) -> DeviceClock {
@@ -62,6 +127,12 @@ fn resolve_clock(written: Expression, values: Values) -> DeviceClock {
 }
 
 fn resolve_delay(written: Expression, values: Values) -> Fraction {
+  claim if succeeds {
+    written.amount(values, :duration) returns stated
+      and identical(result, stated)
+      and result.top() >= 0
+  }
+
   seconds = written.amount(values, :duration)
   if seconds.sign() < 0 { fail problem.at(written.line, "a delay can't be negative") }
   seconds
@@ -80,6 +151,10 @@ fn resolve_channel(
   device_delay: Fraction,
   values: Values,
 ) -> Channel {
+  claim if succeeds {
+    result.name == name and adds_delays(result, device_delay, written, values)
+  }
+
   scale = resolve_scale(written.signal, values)
   idle = match written.idle {
     some(value) => scale.evaluate(value, values)
@@ -111,6 +186,11 @@ fn resolve_scale(signal: experiment.Signal, values: Values) -> Scale {
 
   top_code = (1 << count(bits, values, 32, "from 1 to 32 bits")) - 1
   Scale { unit: low.unit, low: low.amount, high, top_code }
+}
+
+// Whether the channel obeys any command within this time.
+pub spec fn Channel.obeys_within(self, time: Fraction) -> Bool {
+  @on_delay.is_at_most(time) and @off_delay.is_at_most(time)
 }
 
 // How long the channel takes to obey a command to go to this level.

@@ -41,12 +41,7 @@ fn from_values(written: Experiment, values: Values, scan_point: ScanPoint?) -> S
   devices = hardware.resolve(written, values)
   if devices.is_empty() { fail Problem { message: "the experiment has no devices" } }
 
-  delays = devices.flat_map(device => device.channels.map(channel => greatest([
-    channel.on_delay,
-    channel.off_delay,
-  ])))
-  lead_in = clock.lead_in(devices.map(device => device.clock), greatest(delays))
-    else fail Problem { message: "the longest delay is too long to count in ticks" }
+  lead_in = lead_in_of(devices)
 
   stages = written.stages.map(name => Stage {
     name,
@@ -71,8 +66,30 @@ fn from_values(written: Experiment, values: Values, scan_point: ScanPoint?) -> S
   Shot { scan_point, lead_in, end, stages, programs }
 }
 
+fn lead_in_of(devices: [Device]) -> Fraction {
+  require not devices.is_empty()
+  claim if succeeds {
+    every device in devices {
+      every channel in device.channels { channel.obeys_within(result) }
+    }
+  }
+
+  longest_delay = greatest(devices.map(device => longest_delay_of(device)))
+  clock.lead_in(devices.map(device => device.clock), longest_delay)
+    else fail Problem { message: "the longest delay is too long to count in ticks" }
+}
+
+fn longest_delay_of(device: Device) -> Fraction {
+  claim every channel in device.channels { channel.obeys_within(result) }
+
+  greatest(device.channels.map(channel => greatest([channel.on_delay, channel.off_delay])))
+}
+
 // None of the times is negative.
 fn greatest(times: [Fraction]) -> Fraction {
+  claim every time in times { time.is_at_most(result) }
+  claim result.top() == 0 or times.has(result)
+
   var most = fraction.whole(0)
   for time in times {
     if most.is_below(time) { most = time }
