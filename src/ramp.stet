@@ -80,12 +80,24 @@ fn code_between(first: Level, last: Level, tolerance: Level) -> Code? {
   if max((held - first).abs(), (held - last).abs()) <= tolerance { middle } else { none }
 }
 
+// Whether `code` is within the tolerance of the curve at both ends of a step.
+spec fn Ramp.can_hold(self, code: Code, start: Int, end: Int) -> Bool {
+  @start <= start <= end <= @end
+    and is_within(code, @level_at(start), @tolerance)
+    and is_within(code, @level_at(end), @tolerance)
+}
+
+pub spec fn Ramp.outruns_every_code(self, start: Int, end: Int) -> Bool {
+  @start <= start <= end <= @end and every code: Code { not @can_hold(code, start, end) }
+}
+
 // The best code to hold from `start` until `end`, or none if every code strays too far. The curve
 // at `end` counts too, since the code is held right up to that instant.
 fn Ramp.code_for(self, start: Tick, end: Tick) -> Code? {
   require @start <= start <= end <= @end
-  claim if result is some(code) {
-    is_within(code, @level_at(start), @tolerance) and is_within(code, @level_at(end), @tolerance)
+  claim match result {
+    some(code) => @can_hold(code, start, end)
+    none => @outruns_every_code(start, end)
   }
 
   code_between(@level_at(start), @level_at(end), @tolerance)
@@ -99,6 +111,15 @@ pub proof fn linear_step_never_strays(ramp: Ramp, start: Tick, tick: Tick, end: 
 
   line_never_turns_back(ramp, start, tick)
   line_never_turns_back(ramp, tick, end)
+}
+
+// So a step of linear ramps that can't be one tick longer can't be longer at all.
+pub proof fn line_never_comes_back_in_reach(ramp: Ramp, start: Tick, end: Tick, later: Tick) {
+  require ramp.shape is :linear and ramp.start <= start <= end <= later <= ramp.end
+  claim if ramp.outruns_every_code(start, end) { ramp.outruns_every_code(start, later) }
+
+  line_never_turns_back(ramp, start, end)
+  line_never_turns_back(ramp, end, later)
 }
 
 proof fn line_never_turns_back(ramp: Ramp, earlier: Tick, later: Tick) {
@@ -122,10 +143,18 @@ pub fn longest_step(ramps: [Ramp], start: Tick, limit: Tick) -> Step? {
       and every at in 0..ramps.size { ramps[at].code_for(start, step.end) == step.codes[at] }
   }
 
+  // It gives up, or stops short of the limit, only if no code would last a tick longer.
+  claim match result {
+    some(step) => step.end == limit
+      or any ramp in ramps { ramp.outruns_every_code(start, step.end + 1) }
+    none => any ramp in ramps { ramp.outruns_every_code(start, start + 1) }
+  }
+
   var best = try step_until(ramps, start, start + 1)
   var too_far = limit + 1
   while best.end + 1 < too_far {
     invariant start < best.end < too_far <= limit + 1 and best.codes.size == ramps.size
+    invariant too_far > limit or any ramp in ramps { ramp.outruns_every_code(start, too_far) }
 
     // Doubling first finds a short step quickly in a long ramp.
     end = best.end + min(best.end - start, (too_far - best.end) / 2)
@@ -141,6 +170,10 @@ fn step_until(ramps: [Ramp], start: Tick, end: Tick) -> Step? {
     step.end == end
       and step.codes.size == ramps.size
       and every at in 0..ramps.size { ramps[at].code_for(start, end) == step.codes[at] }
+  }
+
+  claim if result is none {
+    any ramp in ramps { ramp.outruns_every_code(start, end) }
   }
 
   var codes = List<Code>()
