@@ -35,7 +35,8 @@
   a tick is refused, and so is a digital pulse to the state that the channel is already in.
 - A ramp's curve runs between the ticks of its two ends. Its tolerance includes the size of a code,
   and holds between ticks too. Steps are centered on the curve, so the output moves on the first tick.
-- Ramps on one device step together, and also step whenever that device is sent another command.
+- Ramps on one device step together. They also step whenever a ramp on it starts or ends, or another
+  of its outputs changes. A set or a pulse that changes no output makes no step.
 - Stages may overlap, and an instruction may lie outside its stage, but nothing starts before time
   zero. A shot ends with its last stage or instruction, and channels keep their last values.
 - A stepped scan stops at the last value that doesn't pass its end.

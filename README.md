@@ -73,8 +73,10 @@ so that the slowest channel can be ready in time. A command for time t is sent o
 to (lead-in + t - delay) × clock rate. The first row is on tick 0 and the last marks the end of the
 shot, and both count toward the table's size.
 
-Ramps take as few rows as their tolerances allow. If a table still doesn't fit, the build stops and
-names the ramps that cost the most. It never loosens a tolerance for you.
+A ramp's start, its end and any other change on its device each begin a new step. In between, ramps
+take as few steps as their tolerances allow, and a step takes at most one row. If a table still
+doesn't fit, the build stops and names the ramps that cost the most. It never loosens a tolerance
+for you.
 
 ## What's proved, and what's only tested
 
@@ -92,7 +94,7 @@ Only tested:
 - What joins those parts: reading the file, placing stages, picking each command's delay and the
   ticks that it occupies, turning values into codes, and merging commands and steps into rows.
   Generated experiments are compared with a separate model at every tick.
-- The smooth and exponential curves, and that ramps take the fewest rows.
+- The smooth and exponential curves, and that ramps take the fewest steps.
 - The CSV files and the chart.
 - That a build replaces its folder whole or not at all, even if it's killed, loses power or meets
   another build, and that it refuses a folder with a file of yours in it.

@@ -45,7 +45,9 @@ pub fn compile(idle: [Code], commands: [Command], end: Tick, capacity: Size) -> 
   var outputs = Outputs { codes: copy idle }, rows = List<Row>(), rows_by_line = Map<Int, Int>()
   var tick: Tick = 0, done = 0
   loop {
-    while done < queue.size and queue[done].action.tick() == tick {
+    // A command that changes nothing is passed over early, so that it can't cut a step short.
+    while done < queue.size
+        and (queue[done].action.tick() == tick or outputs.is_unchanged_by(queue[done])) {
       outputs.apply(queue[done])
       done += 1
     }
@@ -79,6 +81,12 @@ pub fn compile(idle: [Code], commands: [Command], end: Tick, capacity: Size) -> 
 // `ramps` are the ones that are under way, and `owners` has an entry for each.
 type Outputs { codes: List<Code>, ramps: List<Ramp> = [], owners: List<Owner> = [] }
 type Owner { line: Int, column: Size }
+
+fn Outputs.is_unchanged_by(self, command: Command) -> Bool {
+  command.action is :hold(_, code)
+    and code == @codes[command.column]
+    and @owners.all(owner => owner.column != command.column)
+}
 
 fn Outputs.apply(edit self, command: Command) {
   if @owners.find_where(owner => owner.column == command.column) is some(at) {

@@ -63,12 +63,28 @@ test "a ramp that outruns the clock is refused" {
 type Height = Int where 1 <= it <= 24
 type Slack = Int where 1 <= it <= 4
 
-test "no division of the ramps has fewer rows" (ramps: [(Height, Slack); 2]) {
+type InnerTick = Int where 1 <= it <= 23
+
+test "no division of the ramps has fewer rows" (
+  ramps: [(Height, Slack); 2],
+  switches: [(InnerTick, Bool); 4],
+) {
+  // A third channel is switched meanwhile, which takes a row only where it changes.
+  count = each(0, 4)
+  var others = List<Command>(), changes = List<Int>(), was_on = false
+  for tick in 1..24 {
+    (_, is_on) = switches[..count].first_where(switch => switch.0 == tick) else continue
+    others.push(hold(2, tick, if is_on { 1 } else { 0 }))
+    if is_on != was_on { changes.push(tick) }
+    was_on = is_on
+  }
+
   // fewest[t] is the least number of steps that cover the ticks before t, found by trying them all.
   var fewest: List<Int> = [0]
   for end in 1..=24 {
     var best = 99
     for start in 0..end {
+      if changes.any(tick => start < tick < end) { continue }
       can_hold = ramps.all(((height, slack)) => List.filled_by(25, code => code).any(code => {
         [start, end].all(tick => (code * 24 - height * tick).abs() <= slack * 24)
       }))
@@ -80,5 +96,5 @@ test "no division of the ramps has fewer rows" (ramps: [(Height, Slack); 2]) {
   }
 
   commands = sweep(0, 0, 24, ramps[0].0, ramps[0].1) + sweep(1, 0, 24, ramps[1].0, ramps[1].1)
-  expect compile([0, 0], commands, 24, 99).rows.size == fewest[24] + 1
+  expect compile([0, 0, 0], commands + others, 24, 99).rows.size == fewest[24] + 1
 }

@@ -47,6 +47,30 @@ test "a ramp fits its table, or the value of the scan that doesn't is named" {
     == "5: with slack = 400 mA, `c` can't follow this ramp within its tolerance"
 }
 
+test "a command that changes no output costs a ramp no rows" {
+  source = """
+    device d clock 1 kHz rows 4
+    analog v on d range 0 V to 15 V bits 4
+    digital s on d
+    stage a for 12 ms
+      ramp v to 12 V until end within 2 V
+    """
+  needless = each("", "set s to off at {each(0..=12)} ms")
+  expect listing(helpers.shot_of("{source}\n{needless}"), 0)
+    == "0:[2, 0] 4:[6, 0] 8:[10, 0] 12:[12, 0]"
+  expect mistake("{source}\nset s to on at 1 ms") == "1, 5: `d` needs 5 rows, but holds 4"
+}
+
+test "a ramp moves on its first tick, even if waiting would save a row" {
+  shot = helpers.shot_of("""
+    device d clock 1 kHz rows 9
+    analog v on d range 0 V to 15 V bits 4
+    stage a for 7 ms
+      ramp v to 6 V at 1 ms until end within 2 V
+    """)
+  expect listing(shot, 0) == "0:[0] 1:[2] 5:[5] 7:[6]"
+}
+
 test "experiments that can't be counted in ticks are refused" {
   expect mistake("stage a for 1 s") == ": the experiment has no devices"
   expect mistake("device d clock 1 GHz rows 9\nstage a for 1e10 s")
