@@ -91,6 +91,15 @@ pub spec fn Ramp.outruns_every_code(self, start: Int, end: Int) -> Bool {
   @start <= start <= end <= @end and every code: Code { not @can_hold(code, start, end) }
 }
 
+// Whether `code` may be output from `tick` until the next: that's part of a step that's within the
+// tolerance at both of its ends.
+pub spec fn Ramp.allows(self, code: Code, tick: Int) -> Bool {
+  opaque
+  any start in @start..=tick {
+    any end in tick + 1..=@end { @can_hold(code, start, end) }
+  }
+}
+
 // The best code to hold from `start` until `end`, or none if every code strays too far. The curve
 // at `end` counts too, since the code is held right up to that instant.
 fn Ramp.code_for(self, start: Tick, end: Tick) -> Code? {
@@ -98,6 +107,10 @@ fn Ramp.code_for(self, start: Tick, end: Tick) -> Code? {
   claim match result {
     some(code) => @can_hold(code, start, end)
     none => @outruns_every_code(start, end)
+  }
+
+  claim if result is some(code) {
+    every tick in start..end { @allows(code, tick) }
   }
 
   code_between(@level_at(start), @level_at(end), @tolerance)
@@ -113,7 +126,22 @@ pub proof fn linear_step_never_strays(ramp: Ramp, start: Tick, tick: Tick, end: 
   line_never_turns_back(ramp, tick, end)
 }
 
-// So a step of linear ramps that can't be one tick longer can't be longer at all.
+pub proof fn line_allows_only_what_is_close(ramp: Ramp, code: Code, tick: Tick) {
+  require ramp.shape is :linear
+  claim if ramp.allows(code, tick) { ramp.can_hold(code, tick, tick + 1) }
+
+  prove every start in ramp.start..=tick {
+    every end in tick + 1..=ramp.end {
+      if ramp.can_hold(code, start, end) { ramp.can_hold(code, tick, tick + 1) }
+    }
+  } by {
+    line_never_turns_back(ramp, start, tick)
+    line_never_turns_back(ramp, tick, tick + 1)
+    line_never_turns_back(ramp, tick + 1, end)
+  }
+}
+
+// A step of linear ramps that can't be one tick longer can't be longer at all.
 pub proof fn line_never_comes_back_in_reach(ramp: Ramp, start: Tick, end: Tick, later: Tick) {
   require ramp.shape is :linear and ramp.start <= start <= end <= later <= ramp.end
   claim if ramp.outruns_every_code(start, end) { ramp.outruns_every_code(start, later) }
