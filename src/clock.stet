@@ -15,6 +15,24 @@ pub spec fn DeviceClock.ideal_tick(self, time: Ratio, delay: Ratio) -> Ratio {
   time.minus(delay).times(@hertz.value())
 }
 
+pub proof fn equal_times_share_a_tick(clock: DeviceClock, one: Ratio, other: Ratio, delay: Ratio) {
+  require one.equals(other), delay.bottom > 0
+
+  spec first = clock.ideal_tick(one, delay)
+  spec second = clock.ideal_tick(other, delay)
+  claim first.rounds_within(0, last_tick) == (0 <= second.rounded() <= last_tick)
+  claim every tick: Tick { first.rounds_to(tick) == (tick == second.rounded()) }
+
+  exact.equal_differences(one, other, delay)
+  exact.equal_products(one.minus(delay), other.minus(delay), clock.hertz.value())
+  exact.equals_round_alike(first, second, 0, last_tick)
+  exact.rounds_one_way(second, 0, last_tick)
+  prove every tick: Tick { first.rounds_to(tick) == (tick == second.rounded()) } by {
+    exact.equals_round_alike(first, second, tick, tick)
+    exact.rounds_one_way(second, tick, tick)
+  }
+}
+
 // The tick on which to send a command that takes `delay` seconds to work, so that it works `time`
 // seconds after the trigger. Returns none if that tick is out of range.
 pub fn DeviceClock.send_tick(self, time: Fraction, delay: Fraction) -> Tick? {

@@ -39,6 +39,13 @@ pub spec fn Ratio.rounds_within(self, least: Int, most: Int) -> Bool {
   (2 * least - 1) * @bottom <= 2 * @top < (2 * most + 1) * @bottom
 }
 
+pub spec fn Ratio.rounded(self) -> Int {
+  require @bottom > 0
+  claim @rounds_to(result)
+
+  (2 * @top + @bottom).floor_div(2 * @bottom)
+}
+
 pub spec fn Ratio.rounds_down_to(self, number: Int) -> Bool {
   number * @bottom <= @top < (number + 1) * @bottom
 }
@@ -64,6 +71,16 @@ pub proof fn equals_chain(first: Ratio, second: Ratio, third: Ratio) {
 pub proof fn at_most_chains(first: Ratio, second: Ratio, third: Ratio) {
   require first.bottom > 0, second.bottom > 0, third.bottom > 0
   claim if first.is_at_most(second) and second.is_at_most(third) { first.is_at_most(third) }
+}
+
+pub proof fn rounds_one_way(number: Ratio, least: Int, most: Int) {
+  require number.bottom > 0
+  claim number.rounds_within(least, most) == (least <= number.rounded() <= most)
+}
+
+pub proof fn equal_differences(one: Ratio, other: Ratio, less: Ratio) {
+  require one.equals(other), less.bottom > 0
+  claim one.minus(less).equals(other.minus(less))
 }
 
 pub proof fn equal_products(one: Ratio, other: Ratio, factor: Ratio) {

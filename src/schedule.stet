@@ -1,6 +1,9 @@
 // Works out the tick on which each of one channel's commands has to be sent.
+part schedule_rules
+
 import ./booking { Booking, Span }
 import ./clock { DeviceClock, Tick }
+import ./exact { Ratio }
 import ./experiment { Instruction }
 import ./expression { Edge, Values }
 import ./fraction { Fraction }
@@ -11,8 +14,15 @@ import ./ramp { Level, Ramp }
 import ./timeline
 
 // The channel goes to `level` at `time`, and follows `curve` from there if there is one. For that,
-// the command is sent on `tick`.
-pub data Event { line: Int, time: Fraction, level: Level, tick: Tick, curve: Ramp? = none }
+// the command is sent on `tick`, and it takes effect on `effect`.
+pub data Event {
+  line: Int,
+  time: Fraction,
+  level: Level,
+  tick: Tick,
+  effect: Tick,
+  curve: Ramp? = none,
+}
 
 // What a channel's instructions are timed against.
 pub data Track { channel: read Channel, clock: read DeviceClock, lead_in: read Fraction }
@@ -22,22 +32,81 @@ type Placed = step(Event) | pulse(first: Event, last: Event) | ramp(first: Event
 
 // Returns the events in the order in which they're sent.
 pub fn Track.schedule(self, instructions: [Instruction], values: Values) -> List<Event> {
+  claim if succeeds {
+    every event in result { @is_sent_on_time(event) }
+  }
+
+  claim if succeeds { can_be_played(result) }
+
+  // Every instruction gets its events, unless two conflict, and then two that do are named.
+  claim if @place_all(instructions, values) returns placed {
+    if take_turns(placed) {
+      fails == placed.any(each => @is_unseen_pulse(each))
+        and if succeeds { identical(result, placed.flat_map(each => each.events())) }
+    } else {
+      fails mistake and names_a_conflict(mistake, placed)
+    }
+  }
+
+  placed = @place_all(instructions, values)
+  @check_conflicts(placed)
+  for each in placed { @check_pulse_shows(each) }
+  proof turns_can_be_played(self, placed)
+  placed.flat_map(each => each.events())
+}
+
+// Returns them in the order in which they start.
+fn Track.place_all(self, instructions: [Instruction], values: Values) -> List<Placed> {
+  claim if succeeds {
+    every each in result { @is_well_timed(each) }
+  }
+
+  claim if succeeds {
+    every each in result {
+      any instruction in instructions { @stands_for(each, instruction, values) }
+    }
+  }
+
+  claim if succeeds {
+    every instruction in instructions { @accounts_for(result, instruction, values) }
+  }
+
   var by_start = instructions.map(each => (time_of(each, :start, values), each))
+  spec unsorted = by_start
   by_start.sort_with((one, other) => one.0.is_below(other.0))
 
   var placed = List<Placed>(), level = @channel.idle
-  for (_, instruction) in by_start {
+  prove every entry in by_start {
+    any instruction in instructions { identical(entry.1, instruction) }
+  }
+
+  prove every at, instruction in instructions {
+    identical(unsorted[at].1, instruction)
+      and any entry in by_start { identical(entry, unsorted[at]) }
+  }
+
+  for at, (_, instruction) in by_start {
+    invariant every each in placed {
+      any entry in by_start { @stands_for(each, entry.1, values) }
+    }
+
+    invariant every done in 0..at { @accounts_for(placed, by_start[done].1, values) }
+
     next = @place(instruction, level, values) else continue
     level = next.last().level
     placed.push(next)
   }
 
-  if booking.find_conflict(placed.map(each => @booking(each))) is some(at) {
+  placed
+}
+
+fn Track.check_conflicts(self, placed: [Placed]) {
+  claim succeeds == take_turns(placed)
+  claim if fails mistake { names_a_conflict(mistake, placed) }
+
+  if booking.find_conflict(placed.map(each => each.booking())) is some(at) {
     fail @conflict(placed[at - 1], placed[at])
   }
-
-  for each in placed { @check_pulse_shows(each) }
-  placed.flat_map(each => each.events())
 }
 
 fn time_of(instruction: Instruction, edge: Edge, values: Values) -> Fraction {
@@ -47,6 +116,13 @@ fn time_of(instruction: Instruction, edge: Edge, values: Values) -> Fraction {
 // `level` is where the instruction finds the channel. A scan of a length often begins at zero, so a
 // pulse of no length is left out, and a ramp of no length is a step.
 fn Track.place(self, instruction: Instruction, level: Level, values: Values) -> Placed? {
+  claim if succeeds {
+    match result {
+      some(placed) => @is_well_timed(placed) and @stands_for(placed, instruction, values)
+      none => is_empty_pulse(instruction, values)
+    }
+  }
+
   line = instruction.line
   start = time_of(instruction, :start, values)
   end = time_of(instruction, :end, values)
@@ -90,11 +166,32 @@ fn resolve_shape(written: experiment.Shape, length: Fraction, values: Values) ->
 }
 
 fn Track.event(self, line: Int, time: Fraction, level: Level) -> Event {
-  Event { line, time, level, tick: @tick(line, time, @channel.delay_to(level)) }
+  claim if succeeds { @is_sent_on_time(result) }
+  claim if succeeds {
+    identical(result, Event { ..result, line, time, level, curve: none })
+  }
+
+  Event {
+    line,
+    time,
+    level,
+    tick: @tick(line, time, @channel.delay_to(level)),
+    effect: @tick(line, time, fraction.whole(0)),
+  }
 }
 
 fn Track.tick(self, line: Int, time: Fraction, delay: Fraction) -> Tick {
-  @clock.send_tick(@lead_in.add(time), delay)
+  spec nearest = @nearest_tick(time, delay.value())
+  claim if 0 <= nearest <= clock.last_tick { succeeds and result == nearest } else { fails }
+
+  since_trigger = @lead_in.add(time)
+  proof clock.equal_times_share_a_tick(
+    @clock,
+    since_trigger.value(),
+    @lead_in.value().plus(time.value()),
+    delay.value(),
+  )
+  @clock.send_tick(since_trigger, delay)
     else fail problem.at(line, "this is too late to count in ticks")
 }
 
@@ -107,6 +204,19 @@ fn Track.edges(
   end: Fraction,
   to: Level,
 ) -> (Event, Event) {
+  claim if succeeds {
+    identical(
+      result,
+      (
+        Event { ..result.0, line, time: start, level: from, curve: none },
+        Event { ..result.1, line, time: end, level: to, curve: none },
+      ),
+    )
+      and @is_sent_on_time(result.0)
+      and @is_sent_on_time(result.1)
+      and result.0.tick < result.1.tick
+  }
+
   length = quantity.duration(end.sub(start))
   period = quantity.duration(@clock.seconds(1))
   if length.amount.is_below(period.amount) {
@@ -125,6 +235,8 @@ fn Track.edges(
 
 // A trigger that's already on would silently never fire.
 fn Track.check_pulse_shows(self, placed: Placed) {
+  claim fails == @is_unseen_pulse(placed)
+
   if @channel.scale.unit is :state and placed is :pulse(first, last) and first.level == last.level {
     state = @channel.scale.label(first.level)
     fail problem.at(
@@ -136,21 +248,19 @@ fn Track.check_pulse_shows(self, placed: Placed) {
 
 // A ramp hands its channel over on its last tick, so that another can carry on from there. A pulse
 // keeps its last tick, or the next instruction could swallow its closing edge.
-fn Track.booking(self, placed: Placed) -> Booking {
-  first = placed.first()
-  last = placed.last()
-  kept = if placed is :ramp(_, _) { 0 } else { 1 }
-  effect_start = @tick(first.line, first.time, fraction.whole(0))
-  effect_end = @tick(last.line, last.time, fraction.whole(0)) + kept
+fn Placed.booking(self) -> Booking {
+  kept = if self is :ramp(_, _) { 0 } else { 1 }
   Booking {
-    sent: Span { start: first.tick, end: last.tick + kept },
-    effect: Span { start: effect_start, end: effect_end },
+    sent: Span { start: @first().tick, end: @last().tick + kept },
+    effect: Span { start: @first().effect, end: @last().effect + kept },
   }
 }
 
 fn Track.conflict(self, earlier: Placed, later: Placed) -> Problem {
+  claim cites_both(result, earlier, later)
+
   var message: Text = "two instructions need `{@channel.name}` at once"
-  if @booking(earlier).effect.precedes(@booking(later).effect) {
+  if earlier.booking().effect.precedes(later.booking().effect) {
     message.add(", allowing for its delay")
   }
 
@@ -181,5 +291,8 @@ fn Placed.last(self) -> read Event {
 }
 
 fn Placed.events(self) -> List<Event> {
+  claim result.size == if self is :step(_) { 1 } else { 2 }
+  claim identical((result[0], result[result.size - 1]), @ends())
+
   if self is :step(only) { [only] } else { [@first(), @last()] }
 }

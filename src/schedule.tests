@@ -65,6 +65,16 @@ test "two instructions that need the channel at once are both named" {
     == clash
 }
 
+test "the pair that conflicts is named in time order, wherever it's written" {
+  lines = [
+    "set c to 1 A at 30 ms",
+    "set c to 2 A at 14 ms",
+    "set c to 3 A",
+    "pulse c to 4 A at 10 ms for 5 ms",
+  ]
+  expect mistake(coil, lines.join("\n")) == "7, 5: two instructions need `c` at once"
+}
+
 test "a ramp hands over on its last tick" {
   expect sent(coil, "ramp c to 9 A for 9 ms within 1 A\nset c to 0 A at 9 ms") == "9:0 18:9 18:0"
 }

@@ -1,0 +1,149 @@
+// The terms in which a schedule's claims are stated, and the lemmas about them.
+part of schedule
+
+// The tick that's nearest to `delay` before the experiment's `time`.
+pub spec fn Track.nearest_tick(self, time: Fraction, delay: Ratio) -> Int {
+  opaque
+
+  require delay.bottom > 0
+
+  @clock.ideal_tick(@lead_in.value().plus(time.value()), delay).rounded()
+}
+
+pub spec fn Track.is_sent_on_time(self, event: Event) -> Bool {
+  delay = if event.level > 0 { @channel.on_delay } else { @channel.off_delay }
+  event.tick == @nearest_tick(event.time, delay.value())
+    and event.effect == @nearest_tick(event.time, exact.whole(0))
+}
+
+pub proof fn nothing_is_due_before_the_trigger(track: Track, time: Fraction, delay: Fraction) {
+  require time.top() >= 0, delay.is_at_most(track.lead_in)
+  claim track.nearest_tick(time, delay.value()) >= 0
+
+  spec ideal = track.clock.ideal_tick(track.lead_in.value().plus(time.value()), delay.value())
+  prove track.lead_in.value().plus(time.value()).minus(delay.value()).top >= 0
+  prove ideal.top >= 0 and ideal.bottom > 0
+}
+
+// Whether no event overtakes another, and each ramp runs to its end and is then held.
+pub spec fn can_be_played(events: [Event]) -> Bool {
+  every at, event in events {
+    (every earlier in 0..at { events[earlier].tick <= event.tick })
+      and if event.curve is some(curve) {
+        curve.start == event.tick
+          and events.get(at + 1) is some(next)
+          and next.tick == curve.end
+          and next.curve is none
+      }
+  }
+}
+
+spec fn Placed.ends(self) -> (Event, Event) {
+  match self {
+    :step(only) => (only, only)
+    :pulse(first, last) | :ramp(first, last) => (first, last)
+  }
+}
+
+// Whether `one` is over before `other` begins, both as they're sent and as they take effect. Only a
+// ramp may end on the tick on which the other begins.
+spec fn is_over_before(one: Placed, other: Placed) -> Bool {
+  closing = one.ends().1
+  opening = other.ends().0
+  gap = min(opening.tick - closing.tick, opening.effect - closing.effect)
+  gap > 0 or (gap == 0 and one is :ramp(_, _))
+}
+
+spec fn take_turns(placed: [Placed]) -> Bool {
+  every later in 0..placed.size {
+    every earlier in 0..later { is_over_before(placed[earlier], placed[later]) }
+  }
+}
+
+spec fn names_a_conflict(mistake: Problem, placed: [Placed]) -> Bool {
+  any at in 1..placed.size {
+    cites_both(mistake, placed[at - 1], placed[at])
+      and not is_over_before(placed[at - 1], placed[at])
+      and not is_over_before(placed[at], placed[at - 1])
+  }
+}
+
+spec fn cites_both(mistake: Problem, one: Placed, other: Placed) -> Bool {
+  mistake.citations is [first, second]
+    and first.line == one.ends().0.line
+    and second.line == other.ends().0.line
+}
+
+spec fn Track.is_well_timed(self, placed: Placed) -> Bool {
+  (first, last) = placed.ends()
+  @is_sent_on_time(first)
+    and @is_sent_on_time(last)
+    and (placed is :step(_) or first.tick < last.tick)
+    and last.curve is none
+    and if first.curve is some(curve) { curve.start == first.tick and curve.end == last.tick }
+}
+
+// Whether it has the line, the times, the values and the tolerance that were written.
+spec fn Track.stands_for(self, placed: Placed, instruction: Instruction, values: Values) -> Bool {
+  opaque
+  scale = @channel.scale
+  (first, last) = placed.ends()
+  first.marks(instruction, :start, values) and match instruction.action {
+    :set(value) =>
+      placed is :step(_) and scale.evaluate(value, values) returns level and first.level == level
+    :pulse(value) => placed is :pulse(_, _)
+      and last.marks(instruction, :end, values)
+      and first.curve is none
+      and scale.evaluate(value, values) returns level
+      and first.level == level
+    :ramp(written) => last.marks(instruction, :end, values)
+      and scale.evaluate(written.to, values) returns level
+      and last.level == level
+      and (placed is :step(_)
+        or (placed is :ramp(_, _)
+          and first.curve is some(curve)
+          and curve.from == first.level
+          and curve.to == last.level
+          and scale.tolerance(written.tolerance, values) returns allowed
+          and curve.tolerance == allowed))
+  }
+}
+
+spec fn Track.accounts_for(
+  self,
+  placed: [Placed],
+  instruction: Instruction,
+  values: Values,
+) -> Bool {
+  is_empty_pulse(instruction, values)
+    or any each in placed { @stands_for(each, instruction, values) }
+}
+
+spec fn Event.marks(self, instruction: Instruction, edge: Edge, values: Values) -> Bool {
+  @line == instruction.line and @time == time_of(instruction, edge, values)
+}
+
+spec fn is_empty_pulse(instruction: Instruction, values: Values) -> Bool {
+  instruction.action is :pulse(_)
+    and time_of(instruction, :start, values) == time_of(instruction, :end, values)
+}
+
+spec fn Track.is_unseen_pulse(self, placed: Placed) -> Bool {
+  @channel.scale.unit is :state and placed is :pulse(first, last) and first.level == last.level
+}
+
+proof fn turns_can_be_played(track: Track, placed: [Placed]) {
+  require take_turns(placed), every each in placed { track.is_well_timed(each) }
+
+  spec events = placed.flat_map(each => each.events())
+  claim can_be_played(events) and every event in events { track.is_sent_on_time(event) }
+  claim if placed.last() is some(last) {
+    every event in events { event.tick <= last.ends().1.tick }
+  }
+
+  if placed.last() is some(last) {
+    spec before = placed[..placed.size - 1]
+    turns_can_be_played(track, before)
+    prove identical(events, before.flat_map(each => each.events()) + last.events())
+  }
+}
