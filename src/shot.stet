@@ -1,12 +1,14 @@
 // Compiles one shot: the experiment as it runs for one value of the scan.
-import ./clock
-import ./device_table { Command, Overflow, Table, TooStrict }
-import ./experiment { Experiment }
+part shot_rules
+
+import ./clock { DeviceClock, Tick }
+import ./device_table { Command, Duty, Overflow, Table, TooStrict }
+import ./experiment { Experiment, Instruction }
 import ./expression { Edge, Values }
 import ./fraction { Fraction }
-import ./hardware { Device }
+import ./hardware { Channel, Device }
 import ./problem { Citation, Problem }
-import ./ramp
+import ./ramp { Code }
 import ./schedule { Event, Track }
 import ./timeline { ScanPoint, Timeline }
 
@@ -28,8 +30,13 @@ pub type Program {
   pub readonly table: Table,
 }
   claim @table.rows.size <= @device.capacity
+  claim plays(@table, @device, @events)
 
 pub fn compile(written: Experiment, plan: Timeline, index: Int) -> Shot {
+  claim if succeeds {
+    plan.values(index) returns values and result.follows(written, values)
+  }
+
   scan_point = plan.scan_point(index)
   from_values(written, plan.values(index), scan_point) catch e {
     point = scan_point else fail e
@@ -38,6 +45,8 @@ pub fn compile(written: Experiment, plan: Timeline, index: Int) -> Shot {
 }
 
 fn from_values(written: Experiment, values: Values, scan_point: ScanPoint?) -> Shot {
+  claim if succeeds { result.follows(written, values) }
+
   devices = hardware.resolve(written, values)
   if devices.is_empty() { fail Problem { message: "the experiment has no devices" } }
 
@@ -54,14 +63,32 @@ fn from_values(written: Experiment, values: Values, scan_point: ScanPoint?) -> S
   end = greatest(names.map(name => timeline.seconds_at(values, Edge.end.of(name))))
 
   by_channel = written.instructions.group_by(instruction => instruction.channel)
-  programs = devices.map(device => {
-    events = device.channels.map(channel => {
-      instructions = by_channel.get(channel.name) else return List<Event>()
-      Track { channel, clock: device.clock, lead_in }.schedule(instructions, values)
-    })
+  var programs = List<Program>()
+  for at, device in devices {
+    invariant programs.size == at
+    invariant every done, each in programs {
+      identical(each.device, devices[done])
+        and is_scheduled(each.events, each.device, lead_in, written, values)
+    }
 
-    program(device, events, lead_in.add(end))
-  })
+    var events = List<List<Event>>()
+    for column, channel in device.channels {
+      invariant events.size == column
+      invariant every done, own in events {
+        is_schedule_of(own, device.channels[done], device.clock, lead_in, written, values)
+      }
+
+      track = Track { channel, clock: device.clock, lead_in }
+      instructions: [Instruction] = by_channel.get(channel.name) else []
+      prove identical(
+        instructions,
+        written.instructions.filter(each => each.channel == channel.name),
+      )
+      events.push(track.schedule(instructions, values))
+    }
+
+    programs.push(program(device, events, lead_in.add(end)))
+  }
 
   Shot { scan_point, lead_in, end, stages, programs }
 }
@@ -99,16 +126,16 @@ fn greatest(times: [Fraction]) -> Fraction {
 }
 
 fn program(device: Device, take events: List<List<Event>>, length: Fraction) -> Program {
+  proved require events.size == device.channels.size
+  proved require every own in events { schedule.can_be_played(own) }
+  claim if succeeds {
+    identical(result.device, device) and identical(result.events, old events)
+  }
+
   end = device.clock.send_tick(length, fraction.whole(0))
     else fail problem.at(device.line, "the experiment is too long to count in this clock's ticks")
 
-  var commands = List<Command>()
-  for column, channel_events in events {
-    for event in channel_events {
-      commands.push(Command { line: event.line, column, action: action_of(event) })
-    }
-  }
-
+  commands = commands_for(events)
   idle = device.channels.map(channel => ramp.nearest_code(channel.idle))
   compiled = device_table.compile(idle, commands, end, device.capacity) catch e {
     fail match e {
@@ -117,7 +144,48 @@ fn program(device: Device, take events: List<List<Event>>, length: Fraction) -> 
     }
   }
 
+  prove every column, code in idle {
+    device_table.duty_at(code, commands, column, end) is :hold(_)
+  } by {
+    every_ramp_ends(code, commands, column, events[column], end)
+  }
+
+  proof obeying_commands_plays_events(compiled, device, events, idle, commands, end)
   Program { device, events, table: compiled }
+}
+
+fn commands_for(events: [List<Event>]) -> List<Command> {
+  proved require every own in events { schedule.can_be_played(own) }
+  claim device_table.has_each_channel_in_order(result)
+  claim every column, own in events { conveys(result, column, own) }
+
+  var commands = List<Command>()
+  for column, own in events {
+    invariant device_table.has_each_channel_in_order(commands)
+    invariant every command in commands { command.column < column }
+    invariant every done in 0..column { conveys(commands, done, events[done]) }
+
+    for at, event in own {
+      invariant device_table.has_each_channel_in_order(commands)
+      invariant every command in commands {
+        command.column < column
+          or (command.column == column and at > 0 and command.action.tick() <= own[at - 1].tick)
+      }
+
+      invariant every done in 0..column { conveys(commands, done, events[done]) }
+      invariant conveys(commands, column, own[..at])
+
+      command = Command { line: event.line, column, action: action_of(event) }
+      proof own_command_conveys(commands, command, own, at)
+      prove every done in 0..column { conveys(commands + [command], done, events[done]) } by {
+        other_command_is_ignored(commands, command, done, events[done])
+      }
+
+      commands.push(command)
+    }
+  }
+
+  commands
 }
 
 fn action_of(event: Event) -> device_table.Action {

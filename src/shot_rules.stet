@@ -1,0 +1,120 @@
+// The terms in which a shot's claims are stated, and the lemmas about them.
+part of shot
+
+// Whether every channel that was written has its delays, a lead-in that covers them, and the events
+// of just its own instructions.
+pub spec fn Shot.follows(self, written: Experiment, values: Values) -> Bool {
+  (every _, channel in written.channels {
+    any each in @programs { each.device.name == channel.device }
+  })
+    and every each in @programs {
+      each.device.has_written_channels(written, values)
+        and (every channel in each.device.channels { channel.obeys_within(@lead_in) })
+        and is_scheduled(each.events, each.device, @lead_in, written, values)
+    }
+}
+
+spec fn is_scheduled(
+  events: [List<Event>],
+  device: Device,
+  lead_in: Fraction,
+  written: Experiment,
+  values: Values,
+) -> Bool {
+  events.size == device.channels.size and every column, own in events {
+    is_schedule_of(own, device.channels[column], device.clock, lead_in, written, values)
+  }
+}
+
+spec fn is_schedule_of(
+  events: [Event],
+  channel: Channel,
+  ticking: DeviceClock,
+  lead_in: Fraction,
+  written: Experiment,
+  values: Values,
+) -> Bool {
+  opaque
+  instructions = written.instructions.filter(each => each.channel == channel.name)
+  Track { channel, clock: ticking, lead_in }.schedule(instructions, values) returns scheduled
+    and identical(events, scheduled)
+}
+
+// Whether the table lasts until every event has been sent, and on each of its ticks every channel
+// is doing what its latest event asks.
+spec fn plays(compiled: Table, device: Device, events: [List<Event>]) -> Bool {
+  opaque
+  events.size == device.channels.size
+    and compiled.rows.last() is some(last)
+    and every column, own in events {
+      (every event in own { event.tick <= last.tick }) and every tick in 0..=last.tick {
+        device_table.output_at(compiled.rows, tick).get(column) is some(code)
+          and duty_from(ramp.nearest_code(device.channels[column].idle), own, tick)
+            .is_met_by(code, tick)
+      }
+    }
+}
+
+spec fn duty_from(idle: Code, events: [Event], tick: Int) -> Duty {
+  last = events.last() else return :hold(idle)
+  if last.tick <= tick { duty_of(last) } else { duty_from(idle, events[..events.size - 1], tick) }
+}
+
+spec fn duty_of(event: Event) -> Duty {
+  match event.curve {
+    some(curve) => :follow(curve)
+    none => :hold(ramp.nearest_code(event.level))
+  }
+}
+
+// Whether the commands tell this column to do just what its events ask.
+spec fn conveys(commands: [Command], column: Int, events: [Event]) -> Bool {
+  opaque
+  (every event in events {
+    any command in commands { command.action.tick() == event.tick }
+  })
+    and every idle: Code {
+      every tick: Tick {
+        identical(device_table.duty_at(idle, commands, column, tick), duty_from(idle, events, tick))
+      }
+    }
+}
+
+proof fn own_command_conveys(commands: [Command], next: Command, events: [Event], at: Int) {
+  require 0 <= at < events.size, conveys(commands, next.column, events[..at])
+  require next.action.tick() == events[at].tick, identical(next.action.duty(), duty_of(events[at]))
+  claim conveys(commands + [next], next.column, events[..at + 1])
+}
+
+proof fn other_command_is_ignored(
+  commands: [Command],
+  next: Command,
+  column: Int,
+  events: [Event],
+) {
+  require next.column != column, conveys(commands, column, events)
+  claim conveys(commands + [next], column, events)
+}
+
+proof fn obeying_commands_plays_events(
+  compiled: Table,
+  device: Device,
+  events: [List<Event>],
+  idle: [Code],
+  commands: [Command],
+  end: Tick,
+) {
+  require events.size == device.channels.size, idle.size == events.size
+  require every column, code in idle { code == ramp.nearest_code(device.channels[column].idle) }
+  require every column, own in events { conveys(commands, column, own) }
+  require every command in commands { command.action.tick() <= end }
+  require compiled.rows.last() is some(last) and last.tick == end
+  require device_table.obeys_until(compiled.rows, idle, commands, end + 1)
+  claim plays(compiled, device, events)
+}
+
+proof fn every_ramp_ends(idle: Code, commands: [Command], column: Int, events: [Event], end: Tick) {
+  require schedule.can_be_played(events), conveys(commands, column, events)
+  require every command in commands { command.action.tick() <= end }
+  claim device_table.duty_at(idle, commands, column, end) is :hold(_)
+}
