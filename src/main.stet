@@ -22,6 +22,9 @@ Build is cli.Cli { out as "-o --out FOLDER" }
 const exit_mistake: u8 = 1  // in the experiment
 const exit_trouble: u8 = 2  // with the command line or the files
 
+// Files change only by the one function that replaces a folder whole.
+claim never uses files except [files.read, output_folder.save]
+
 fn main() -> u8 {
   command = cli.read<Command>("coldtime") catch e { return cli.report(e) }
   file = command.file()
@@ -52,6 +55,9 @@ fn Command.file(self) -> cli.File {
 }
 
 fn run(command: Command, source: Str) {
+  claim output_folder.save.calls.size <= 1
+  claim if command is :check(_) { output_folder.save never called }
+
   shots = Series(source)
   summary = match command {
     :check(_) => shots.compile((_, _) => {})
