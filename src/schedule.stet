@@ -71,26 +71,19 @@ fn Track.place_all(self, instructions: [Instruction], values: Values) -> List<Pl
     every instruction in instructions { @accounts_for(result, instruction, values) }
   }
 
-  var by_start = instructions.map(each => (time_of(each, :start, values), each))
-  spec unsorted = by_start
-  by_start.sort_with((one, other) => one.0.is_below(other.0))
+  claim if succeeds and has_distinct_lines(instructions) { has_no_line_twice(result) }
 
+  by_start = in_start_order(instructions, values)
   var placed = List<Placed>(), level = @channel.idle
-  prove every entry in by_start {
-    any instruction in instructions { identical(entry.1, instruction) }
-  }
-
-  prove every at, instruction in instructions {
-    identical(unsorted[at].1, instruction)
-      and any entry in by_start { identical(entry, unsorted[at]) }
-  }
-
-  for at, (_, instruction) in by_start {
+  for at, instruction in by_start {
     invariant every each in placed {
-      any entry in by_start { @stands_for(each, entry.1, values) }
+      any done in 0..at {
+        @stands_for(each, by_start[done], values) and each.ends().0.line == by_start[done].line
+      }
     }
 
-    invariant every done in 0..at { @accounts_for(placed, by_start[done].1, values) }
+    invariant every done in 0..at { @accounts_for(placed, by_start[done], values) }
+    invariant if has_distinct_lines(by_start) { has_no_line_twice(placed) }
 
     next = @place(instruction, level, values) else continue
     level = next.last().level
@@ -98,6 +91,29 @@ fn Track.place_all(self, instructions: [Instruction], values: Values) -> List<Pl
   }
 
   placed
+}
+
+fn in_start_order(instructions: [Instruction], values: Values) -> List<Instruction> {
+  claim every each in result {
+    any given in instructions { identical(each, given) }
+  }
+
+  claim every given in instructions {
+    any each in result { identical(each, given) }
+  }
+
+  claim if has_distinct_lines(instructions) { has_distinct_lines(result) }
+
+  starts = instructions.map(each => time_of(each, :start, values))
+  var order = List.filled_by(instructions.size, at => at)
+  spec unsorted = order
+  order.sort_with((one, other) => starts[one].is_below(starts[other]))
+  prove every at in 0..instructions.size { unsorted[at] == at and order.has(unsorted[at]) }
+  prove every later in 0..order.size {
+    every earlier in 0..later { order[earlier] != order[later] }
+  }
+
+  order.map(at => instructions[at])
 }
 
 fn Track.check_conflicts(self, placed: [Placed]) {

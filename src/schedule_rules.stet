@@ -104,8 +104,32 @@ spec fn Track.stands_for(self, placed: Placed, instruction: Instruction, values:
           and first.curve is some(curve)
           and curve.from == first.level
           and curve.to == last.level
-          and scale.tolerance(written.tolerance, values) returns allowed
-          and curve.tolerance == allowed))
+          and @is_curve_of(curve, written, values)))
+  }
+}
+
+// Leaves out the time constant, and where a ramp starts if it has no `from`.
+spec fn Track.is_curve_of(self, curve: Ramp, written: experiment.Ramp, values: Values) -> Bool {
+  scale = @channel.scale
+  (curve.shape, written.shape) is (:linear, :linear)
+      | (:smooth, :smooth)
+      | (:exponential(_), :exponential(_))
+    and scale.tolerance(written.tolerance, values) returns allowed
+    and curve.tolerance == allowed
+    and if written.from is some(value) {
+      scale.evaluate(value, values) returns from and curve.from == from
+    }
+}
+
+spec fn has_distinct_lines(instructions: [Instruction]) -> Bool {
+  every at, later in instructions {
+    every earlier in 0..at { instructions[earlier].line != later.line }
+  }
+}
+
+spec fn has_no_line_twice(placed: [Placed]) -> Bool {
+  every at, later in placed {
+    every earlier in 0..at { placed[earlier].ends().0.line != later.ends().0.line }
   }
 }
 
