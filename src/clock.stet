@@ -23,13 +23,10 @@ pub proof fn equal_times_share_a_tick(clock: DeviceClock, one: Ratio, other: Rat
   claim first.rounds_within(0, last_tick) == (0 <= second.rounded() <= last_tick)
   claim every tick: Tick { first.rounds_to(tick) == (tick == second.rounded()) }
 
-  exact.equal_differences(one, other, delay)
-  exact.equal_products(one.minus(delay), other.minus(delay), clock.hertz.value())
   exact.equals_round_alike(first, second, 0, last_tick)
   exact.rounds_one_way(second, 0, last_tick)
   prove every tick: Tick { first.rounds_to(tick) == (tick == second.rounded()) } by {
     exact.equals_round_alike(first, second, tick, tick)
-    exact.rounds_one_way(second, tick, tick)
   }
 }
 

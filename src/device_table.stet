@@ -125,15 +125,15 @@ pub fn compile(idle: [Code], commands: [Command], end: Tick, capacity: Size) -> 
   var tick: Tick = 0, done: Size = 0
   loop {
     invariant tick <= end and outputs.is_up_to(idle, queue, done, tick)
-    invariant every at in done..queue.size { queue[at].action.tick() >= tick }
     invariant is_in_order(rows) and every row in rows { row.tick < tick }
+
+    // Each pass extends the ticks on which the rows are right by one step.
     invariant obeys_until(rows, idle, queue, tick)
 
     done = outputs.catch_up(queue, done, tick)
     if tick == end { break }
     limit = if done < queue.size { queue[done].action.tick() } else { end }
     next = outputs.step(tick, limit)
-    prove outputs.is_up_to(idle, queue, done, tick)
     prove every now in tick..next { obeys(outputs.codes, idle, queue, now) } by {
       doing_duties_obeys(outputs, idle, queue, done, tick, now)
     }
@@ -157,8 +157,6 @@ pub fn compile(idle: [Code], commands: [Command], end: Tick, capacity: Size) -> 
   prove if has_each_channel_in_order(commands) and ends_every_ramp {
     obeys_until(rows, idle, commands, end + 1)
   } by {
-    doing_duties_obeys(outputs, idle, queue, done, end, end)
-    prove outputs.meets_duties(end)
     row_extends_obeying(before, rows, outputs.codes, idle, queue, end, end + 1)
     same_duties_are_obeyed_alike(rows, idle, queue, commands, end + 1)
   }
@@ -175,10 +173,8 @@ fn in_tick_order(commands: [Command]) -> List<Command> {
   claim if has_each_channel_in_order(commands) { have_same_duties(result, commands) }
 
   var order = List.filled_by(commands.size, at => at)
-  spec unsorted = order
   order.sort_by(at => commands[at].action.tick())
   queue = order.map(at => commands[at])
-  prove every at in 0..commands.size { unsorted[at] == at and order.has(unsorted[at]) }
   proof sorting_keeps_duties(queue, commands, order)
   queue
 }
@@ -217,19 +213,7 @@ fn Outputs.catch_up(edit self, queue: [Command], first: Size, tick: Tick) -> Siz
   // A command that changes nothing is passed over early, so that it can't cut a step short.
   var done = first
   while done < queue.size and (queue[done].action.tick() == tick or @is_unchanged_by(queue[done])) {
-    invariant first <= done <= queue.size
-    invariant every idle: List<Code> {
-      if (old self).is_up_to(idle, queue, first, tick) { @is_up_to(idle, queue, done, tick) }
-    }
-
-    spec before = self
     @apply(queue[done])
-    prove every idle: List<Code> {
-      if before.is_up_to(idle, queue, done, tick) { @is_up_to(idle, queue, done + 1, tick) }
-    } by {
-      applying_keeps_up(before, self, idle, queue, done, tick)
-    }
-
     done += 1
   }
 

@@ -78,11 +78,6 @@ pub proof fn rounds_one_way(number: Ratio, least: Int, most: Int) {
   claim number.rounds_within(least, most) == (least <= number.rounded() <= most)
 }
 
-pub proof fn equal_differences(one: Ratio, other: Ratio, less: Ratio) {
-  require one.equals(other), less.bottom > 0
-  claim one.minus(less).equals(other.minus(less))
-}
-
 pub proof fn equal_products(one: Ratio, other: Ratio, factor: Ratio) {
   require one.equals(other), factor.bottom > 0
   claim one.times(factor).equals(other.times(factor))

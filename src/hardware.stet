@@ -246,7 +246,6 @@ fn Scale.level_of(self, amount: Fraction) -> Level? {
     @exact_level_size(),
     @exact_level_size(),
   )
-  proof exact.equals_chain(levels.value(), @in_levels(height.value()), @in_levels(exact_height))
   proof exact.equals_round_alike(levels.value(), @in_levels(exact_height), level, level)
   level
 }

@@ -83,7 +83,6 @@ fn Track.place_all(self, instructions: [Instruction], values: Values) -> List<Pl
     }
 
     invariant every done in 0..at { @accounts_for(placed, by_start[done], values) }
-    invariant if has_distinct_lines(by_start) { has_no_line_twice(placed) }
 
     next = @place(instruction, level, values) else continue
     level = next.last().level
@@ -106,9 +105,7 @@ fn in_start_order(instructions: [Instruction], values: Values) -> List<Instructi
 
   starts = instructions.map(each => time_of(each, :start, values))
   var order = List.filled_by(instructions.size, at => at)
-  spec unsorted = order
   order.sort_with((one, other) => starts[one].is_below(starts[other]))
-  prove every at in 0..instructions.size { unsorted[at] == at and order.has(unsorted[at]) }
   prove every later in 0..order.size {
     every earlier in 0..later { order[earlier] != order[later] }
   }

@@ -20,9 +20,7 @@ pub proof fn nothing_is_due_before_the_trigger(track: Track, time: Fraction, del
   require time.top() >= 0, delay.is_at_most(track.lead_in)
   claim track.nearest_tick(time, delay.value()) >= 0
 
-  spec ideal = track.clock.ideal_tick(track.lead_in.value().plus(time.value()), delay.value())
   prove track.lead_in.value().plus(time.value()).minus(delay.value()).top >= 0
-  prove ideal.top >= 0 and ideal.bottom > 0
 }
 
 // Whether no event overtakes another, and each ramp runs to its end and is then held.
@@ -168,6 +166,5 @@ proof fn turns_can_be_played(track: Track, placed: [Placed]) {
   if placed.last() is some(last) {
     spec before = placed[..placed.size - 1]
     turns_can_be_played(track, before)
-    prove identical(events, before.flat_map(each => each.events()) + last.events())
   }
 }

@@ -161,8 +161,6 @@ fn commands_for(events: [List<Event>]) -> List<Command> {
 
   var commands = List<Command>()
   for column, own in events {
-    invariant device_table.has_each_channel_in_order(commands)
-    invariant every command in commands { command.column < column }
     invariant every done in 0..column { conveys(commands, done, events[done]) }
 
     for at, event in own {
@@ -172,7 +170,6 @@ fn commands_for(events: [List<Event>]) -> List<Command> {
           or (command.column == column and at > 0 and command.action.tick() <= own[at - 1].tick)
       }
 
-      invariant every done in 0..column { conveys(commands, done, events[done]) }
       invariant conveys(commands, column, own[..at])
 
       command = Command { line: event.line, column, action: action_of(event) }

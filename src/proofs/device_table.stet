@@ -115,21 +115,6 @@ spec fn Outputs.is_up_to(self, idle: [Code], queue: [Command], done: Int, tick: 
   }
 }
 
-proof fn applying_keeps_up(
-  before: Outputs,
-  after: Outputs,
-  idle: [Code],
-  queue: [Command],
-  done: Int,
-  tick: Int,
-) {
-  require done < queue.size, before.is_up_to(idle, queue, done, tick)
-  require after.has_applied(before, queue[done])
-  require queue[done].action.tick() == tick
-    or identical(before.duty(queue[done].column), queue[done].action.duty())
-  claim after.is_up_to(idle, queue, done + 1, tick)
-}
-
 proof fn doing_duties_obeys(
   outputs: Outputs,
   idle: [Code],
@@ -145,10 +130,6 @@ proof fn doing_duties_obeys(
   }
 
   claim if outputs.meets_duties(now) { obeys(outputs.codes, idle, queue, now) }
-
-  prove every column in 0..idle.size {
-    latest(queue[..done], column, now) == latest(queue, column, now)
-  }
 }
 
 // Whether `after` outputs what `before` does until `tick`, and `codes` from then on.
