@@ -19,7 +19,7 @@
 
 ## Other rules
 - A time halfway between two ticks goes to the later one, and a value halfway between two codes to
-  the higher.
+  the higher. Values are first rounded to a millionth of a code.
 - Each edge of a pulse is rounded by itself, so a length that isn't a whole number of ticks can come
   out a tick longer in one place than in another.
 - The lead-in is the longest delay of any channel, rounded up to a whole tick on every clock. If the
@@ -34,7 +34,8 @@
 - A pulse of no length is left out, and a ramp of no length is a set. Any other that's shorter than
   a tick is refused, and so is a digital pulse to the state that the channel is already in.
 - A ramp's curve runs between the ticks of its two ends. Its tolerance includes the size of a code,
-  and holds between ticks too. Steps are centered on the curve, so the output moves on the first tick.
+  and holds between ticks too. Steps are centered on the curve, so the output moves on the first tick,
+  even where waiting would save a row.
 - Ramps on one device step together. They also step whenever a ramp on it starts or ends, or another
   of its outputs changes. A set or a pulse that changes no output makes no step.
 - Stages may overlap, and an instruction may lie outside its stage, but nothing starts before time

@@ -80,21 +80,44 @@ for you.
 
 ## What's proved, and what's only tested
 
-Proved, for all inputs:
-- Adding, subtracting, multiplying and dividing times loses nothing. (That a fraction reduces evenly
-  is checked on every call.)
-- The tick that's worked out for a time and a delay is the one nearest to that time less that delay.
-- If a channel's instructions pass the conflict check, no two of them share a tick, either as sent
-  or as they take effect, and none overtakes another. A pair that it reports really does conflict.
-- Each step that's chosen for a ramp is within the tolerance at both of its ends, and for a linear
-  ramp at every tick between. Curves are worked out to a millionth of a code.
-- A table has no more rows than its device holds, and its ticks only go forward.
+Proved for all inputs, unless the program panics or never ends, which is only tested. The proofs start
+from the values that the file's expressions and moments work out to, and stop at a table's rows.
+- **Arithmetic.** Adding, subtracting, multiplying and dividing times loses nothing. (That a fraction
+  reduces evenly is checked on every call.)
+- **Delays.** Every channel is on the device that it names. Its delay in each direction is the
+  device's plus its own, and the lead-in is at least as long as all of them.
+- **Ticks.** A command is sent on the tick nearest to lead-in + time - delay, with the delay for its
+  direction. That tick is refused only if it's past 2^62 or before the trigger, and nothing from time
+  zero on is due before the trigger.
+- **Instructions.** Each one, but a pulse of no length, becomes commands on its own channel, with the
+  times, values, shape and tolerance that were written. There are no other commands.
+- **Conflicts.** No two of a channel's instructions share a tick, as sent or as they take effect,
+  except where a ramp hands over, and none overtakes another. The conflict check refuses nothing
+  else, and the two lines that it names are those of a pair that conflicts.
+- **Values.** A value is refused as out of range only if it is. It's rounded to the nearest millionth
+  of a code, and that to the nearest code. A tolerance is rounded down to a millionth, or to the
+  channel's whole range.
+- **Tables.** On every tick of a table, each channel has the code of its latest command, or its idle
+  code before the first, or else is on a step of its ramp. The table has no more rows than its device
+  holds, and its ticks only go forward. (That it lasts until its last command is checked on every
+  call.)
+- **Ramps.** Each step is within the tolerance at both of its ends, and for a linear ramp on every
+  tick between. That's measured from the curve as it's worked out, which for a line is within a
+  millionth of a code of the line between its rounded ends. The search for a step gives up, or stops
+  short, only if some ramp has no code that would last a tick longer.
 
 Only tested:
-- What joins those parts: reading the file, placing stages, picking each command's delay and the
-  ticks that it occupies, turning values into codes, and merging commands and steps into rows.
-  Generated experiments are compared with a separate model at every tick.
-- The smooth and exponential curves, and that ramps take the fewest steps.
+- Reading the file, working out expressions, placing stages and stepping the scan.
+- The value that a pulse returns to, and that a ramp with no `from` starts at.
+- The smooth and exponential curves, their time constants, and their tolerance inside a step.
+- That the lead-in is no longer than it needs to be, where a shot ends, and that ramps take the
+  fewest steps.
+- That a whole experiment is refused only for a real mistake, such as a pulse that's too short or a
+  table that's too large.
 - The CSV files and the chart.
 - That a build replaces its folder whole or not at all, even if it's killed, loses power or meets
-  another build, and that it refuses a folder with a file of yours in it.
+  another build, and that it refuses a folder with a file of yours in it. (It's proved that nothing
+  else changes a file, and that `check` changes none.)
+
+For the first five of those, src/model.tests generates experiments, and compares each refusal and
+every tick of their CSV tables with a separate model. Tables that are too large have tests of their own.
