@@ -80,8 +80,10 @@ for you.
 
 ## What's proved, and what's only tested
 
-Proved for all inputs, unless the program panics or never ends, which is only tested. The proofs start
-from the values that the file's expressions and moments work out to, and stop at a table's rows.
+The proofs start from the values that the file's expressions and moments work out to, and stop at a
+table's rows. They hold for every input, but don't rule out a panic or a run that never ends.
+
+Proved:
 - **Arithmetic.** Adding, subtracting, multiplying and dividing times loses nothing. (That a fraction
   reduces evenly is checked on every call.)
 - **Delays.** Every channel is on the device that it names. Its delay in each direction is the
@@ -107,11 +109,13 @@ from the values that the file's expressions and moments work out to, and stop at
   short, only if some ramp has no code that would last a tick longer.
 
 Only tested:
-- Reading the file, working out expressions, placing stages and stepping the scan.
+- Reading the file, working out expressions, stepping the scan, and finding the moments at which
+  stages and instructions start and end.
+- Taking a device's clock and rows, and a channel's range, bits and idle value, from their clauses.
 - The value that a pulse returns to, and that a ramp with no `from` starts at.
 - The smooth and exponential curves, their time constants, and their tolerance inside a step.
-- That the lead-in is no longer than it needs to be, where a shot ends, and that ramps take the
-  fewest steps.
+- That a lead-in is found and is no longer than it needs to be, where a shot ends, and that ramps
+  take the fewest steps.
 - That a whole experiment is refused only for a real mistake, such as a pulse that's too short or a
   table that's too large.
 - The CSV files and the chart.
@@ -119,5 +123,5 @@ Only tested:
   another build, and that it refuses a folder with a file of yours in it. (It's proved that nothing
   else changes a file, and that `check` changes none.)
 
-For the first five of those, src/model.tests generates experiments, and compares each refusal and
+For the first six of those, src/model.tests generates experiments, and compares each refusal and
 every tick of their CSV tables with a separate model. Tables that are too large have tests of their own.
