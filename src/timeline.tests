@@ -26,6 +26,23 @@ test "a stage follows the one above it, unless it says otherwise" {
   expect values_of("c.end", source) == ["8 s"]
 }
 
+test "a start may be timed from an end that doesn't depend on it" {
+  load = "stage load for 1 s\n"
+  expect values_of("a.start", load + "stage a at end - 5 ms until load.end") == ["995 ms"]
+  expect values_of("b.start", load + "stage a until b.end - 5 ms\nstage b until load.start + 2 s")
+    == ["1.995 s"]
+}
+
+test "a stage may be timed from its own instruction, if that's timed from elsewhere" {
+  source = """
+    stage load for 1 s
+    stage image at flash.start - 1 ms for 9 ms
+      pulse probe at load.end + 5 ms for 2 ms as flash
+    digital probe on d
+    """
+  expect values_of("image.start", source) == ["1.004 s"]
+}
+
 test "three thousand thirds of a millisecond are exactly a second" {
   source = List.filled_by(3000, number => "stage s{number} for 1 ms / 3").join("\n")
   expect seconds_at(Timeline(parser.parse(source)).values(0), "s2999.end") == fraction.whole(1)
