@@ -75,3 +75,60 @@ test "impossible scans are explained" {
     == "2: the scan has too many values to count"
   expect mistake("stage a for 1 s\nscan t = 1, t") == "2: t depends on itself: t needs t"
 }
+
+// How a moment is written: from a moment, from a setting that holds one, or as a duration.
+type Form = direct | by_setting | relative
+
+// Moments may only refer to those that come before them in order of `rank`.
+data Wording { rank: u8, anchor: u8, form: Form }
+
+data Interval { start: u8, length: u8, wordings: [Wording; 2] }
+
+// A duration counts from `origin`.
+data Planned { name: Text, time: Int, origin: Text, wording: Wording }
+
+fn Interval.moments(self, name: Str, origin: Str) -> List<Planned> {
+  start = Planned { name: "{name}.start", time: @start, origin, wording: @wordings[0] }
+  time = start.time + @length
+  [start, Planned { name: "{name}.end", time, origin: start.name, wording: @wordings[1] }]
+}
+
+test "moments can be timed from one another in any order that has no circle" (
+  stages: [(Interval, Interval); 3],
+) {
+  var planned = List<Planned>()
+  for at, (stage, pulse) in stages {
+    planned += stage.moments("s{at}", "zero.start") + pulse.moments("p{at}", "s{at}.start")
+  }
+
+  var source = "digital c on d\nstage zero for 0 s\n", clauses = Map<Text, Text>()
+  var known: Map<Text, Int> = Map.of_pairs([("zero.start", 0)])
+  for at, moment in planned.sorted_by(each => each.wording.rank) {
+    anchor = known.entry_list()[Int(moment.wording.anchor) % known.size]
+    var written: Text = "{anchor.key} + {moment.time - anchor.value} ms", ending = "until"
+    if moment.wording.form is :relative and known.has(moment.origin) {
+      written.add(" - {moment.origin}")
+      ending = "for"
+    }
+
+    if moment.wording.form is not :direct {
+      source.add("let t{at} = {written}\n")
+      written = "t{at}"
+    }
+
+    (owner, edge) = moment.name.cut('.')
+    clauses.get_or_insert(owner, "").add(" {if edge == "end" { ending } else { "at" }} {written}")
+    known[moment.name] = moment.time
+  }
+
+  for at in 0..stages.size {
+    (some(stage), some(pulse)) =
+      (clauses.get("s{at}"), clauses.get("p{at}")) else panic("each has two moments")
+    source.add("stage s{at} {stage}\npulse c {pulse} as p{at}\n")
+  }
+
+  values = Timeline(parser.parse(source)).values(0)
+  for name, time in known {
+    expect seconds_at(values, name) == fraction.ratio(time, 1000)
+  }
+}
