@@ -1,5 +1,5 @@
 // An experiment as it's written, before any expression has a value.
-import ./expression { Expression }
+import ./expression { Expression, Kinds }
 
 pub data Experiment {
   devices: Map<Text, Device> = Map(),
@@ -41,19 +41,36 @@ pub type Rule =
   // `at` is a moment, or else a duration that counts from `origin`, or from time zero.
   | start(at: Expression, origin: Text?)
   | end_after(start: Text, length: Expression)
-  | end_at(start: Text, moment: Expression)
+  | end_at(moment: Expression)
 
 pub type Scan =
   | listed(List<Expression>)
   | stepped(first: Expression, last: Expression, step: Expression)
 
-// The names that need values before this rule can give one.
+// Returns none if `kinds` doesn't settle it.
+pub fn Rule.is_moment(self, kinds: Kinds) -> Bool? {
+  match self {
+    :setting(value) => value.is_moment(kinds)
+    :scan(:listed(values)) => {
+      first = values[0].is_moment(kinds)
+      if values.all(value => value.is_moment(kinds) == first) { first } else { none }
+    }
+    :scan(:stepped(_, _, _)) => false
+    :start(_, _) | :end_after(_, _) | :end_at(_) => true
+  }
+}
+
+// The names that always need values before this rule can give one.
 pub fn Rule.needs(self) -> List<Text> {
   match self {
-    :setting(value) | :start(value, none) => value.names()
+    :setting(value) | :start(value, _) | :end_at(value) => value.names()
     :scan(:listed(values)) => values.flat_map(value => value.names())
     :scan(:stepped(first, last, step)) => first.names() + last.names() + step.names()
-    :start(value, some(moment)) | :end_after(moment, value) | :end_at(moment, value) =>
-      value.names() + [moment]
+    :end_after(start, length) => length.names() + [start]
   }
+}
+
+// A start needs its origin too, unless it's known to be written as a moment.
+pub fn Rule.needed_origin(self, kinds: Kinds) -> Text? {
+  if self is :start(at, origin) and at.is_moment(kinds) != true { origin } else { none }
 }

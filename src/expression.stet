@@ -12,6 +12,9 @@ pub type Expression { steps: List<Step>, pub readonly line: Int }
 // The value of each setting, and of each moment such as `load.end`.
 pub type Values = Map<Text, Quantity>
 
+// Whether each name is a moment. A name is left out if that may change from shot to shot.
+pub type Kinds = Map<Text, Bool>
+
 pub type Edge = start | end
 
 pub fn Edge.of(self, owner: Str) -> Text { "{owner}.{@name}" }
@@ -84,6 +87,17 @@ fn eat_edge(edit tokens: Tokens) -> Edge? { Edge.all.first_where(edge => tokens.
 
 pub fn Expression.names(self) -> List<Text> {
   @steps.filter_map(step => if step is :name(name) { name } else { none })
+}
+
+// Whether the value will be a moment, or none if `kinds` doesn't settle it. Moments can only be
+// shifted, or subtracted from one another, so they cancel in pairs.
+pub fn Expression.is_moment(self, kinds: Kinds) -> Bool? {
+  var moments = 0
+  for name in @names() {
+    if try kinds.get(name) { moments += 1 }
+  }
+
+  moments % 2 == 1
 }
 
 pub fn Expression.evaluate(self, values: Values) -> Quantity {

@@ -187,7 +187,7 @@ fn parse_shape(edit tokens: Tokens, stage: Str) -> Shape {
 fn end_rule(owner: Str, given: Clauses, tokens: Tokens) -> Rule {
   match (given.get("for"), given.get("until")) {
     (some(length), none) => :end_after(Edge.start.of(owner), length)
-    (none, some(moment)) => :end_at(Edge.start.of(owner), moment)
+    (none, some(moment)) => :end_at(moment)
     (none, none) => fail tokens.unexpected("`for` or `until`")
     (some(_), some(_)) => fail problem.at(tokens.line, "give `for` or `until`, but not both")
   }

@@ -46,6 +46,8 @@ pub fn with_unit(number: Fraction, written: Str) -> Quantity {
 
 pub fn duration(seconds: Fraction) -> Quantity { Quantity { amount: seconds, unit: :duration } }
 
+pub fn moment(seconds: Fraction) -> Quantity { Quantity { amount: seconds, unit: :moment } }
+
 pub fn state(is_on: Bool) -> Quantity {
   Quantity { amount: fraction.whole(if is_on { 1 } else { 0 }), unit: :state }
 }
@@ -70,6 +72,11 @@ pub fn Unit.describe(self) -> Text {
 
 // Returns none if the operation makes no sense.
 fn result_unit(left: Unit, operator: Operator, right: Unit) -> Unit? {
+  // Expression.is_moment relies on this.
+  claim if result is some(unit) {
+    (unit is :moment) == ((left is :moment) != (right is :moment))
+  }
+
   match (left, operator, right) {
     (:moment, :add | :subtract, :duration) | (:duration, :add, :moment) => :moment
     (:moment, :subtract, :moment) => :duration

@@ -1,7 +1,7 @@
 // Works out every setting and moment exactly, for each value of the scan.
 import graph
 import ./experiment { Definition, Experiment, Scan }
-import ./expression { Values }
+import ./expression { Edge, Kinds, Values }
 import ./fraction { Fraction }
 import ./problem { Citation, Problem }
 import ./quantity { Quantity }
@@ -66,6 +66,21 @@ fn in_dependency_order(definitions: Map<Text, Definition>) -> List<(Text, Defini
     }
   }
 
+  // Whether a start needs its origin depends on the names that it uses, so those are sorted first.
+  var kinds: Kinds = Map()
+  for (name, definition) in sorted_along(definitions, edges) {
+    if definition.rule.is_moment(kinds) is some(is_moment) { kinds[name] = is_moment }
+    if definition.rule.needed_origin(kinds) is some(origin) { edges.push((name, origin)) }
+  }
+
+  sorted_along(definitions, edges)
+}
+
+// Each edge leads from a name to one that it needs.
+fn sorted_along(
+  definitions: Map<Text, Definition>,
+  edges: [(Text, Text)],
+) -> List<(Text, Definition)> {
   match graph.dependency_order(definitions.keys(), edges) {
     :sorted(names) => names.map(name => (name, look_up(definitions, name)))
     :cycle(names) => {
@@ -132,25 +147,25 @@ fn define(edit values: Values, name: Str, definition: Definition) {
         fail problem.at(definition.line, "this starts {early} before the experiment does")
       }
 
-      Quantity { amount: start, unit: :moment }
+      quantity.moment(start)
     }
-    :end_after(start, length) => {
-      from = seconds_at(values, start)
-      end_moment(from, from.add(length.amount(values, :duration)), definition.line)
-    }
-    :end_at(start, moment) =>
-      end_moment(seconds_at(values, start), moment.amount(values, :moment), definition.line)
+    :end_after(start, length) =>
+      quantity.moment(seconds_at(values, start).add(length.amount(values, :duration)))
+    :end_at(moment) => quantity.moment(moment.amount(values, :moment))
   }
 
   values[name] = value
+  if name.cut('.') is (owner, some(_)) { check_length(values, owner, definition.line) }
 }
 
-fn end_moment(start: Fraction, end: Fraction, line: Int) -> Quantity {
-  if end.is_below(start) {
-    fail problem.at(line, "this ends {quantity.duration(start.sub(end))} before it starts")
+// Either end of a stage or an instruction may be worked out first, so this waits for both.
+fn check_length(values: Values, owner: Str, line: Int) {
+  start = values.get(Edge.start.of(owner)) else return
+  end = values.get(Edge.end.of(owner)) else return
+  if end.amount.is_below(start.amount) {
+    early = quantity.duration(start.amount.sub(end.amount))
+    fail problem.at(line, "this ends {early} before it starts")
   }
-
-  Quantity { amount: end, unit: :moment }
 }
 
 // For a moment that the parser named, such as the start of a stage.

@@ -68,6 +68,18 @@ test "impossible times are explained" {
     == "1, 2: a.end depends on itself: a.end needs b.start needs a.end"
 }
 
+test "an end before its start is refused, whichever is worked out first" {
+  backward = each("at z.end + 1 ms until z.end", "at end + 1 ms until z.end", "until start - 1 ms")
+  expect mistake("stage z for 1 s\nstage a {backward}") == "2: this ends 1 ms before it starts"
+}
+
+test "a start that may be a duration in any shot depends on its stage" {
+  at = each("1 ms", "z.end - z.start", "t", "z.end - t")
+  source = "digital c on d\nscan t = {each("1 ms, z.start", "z.start, 1 ms")}\nstage z for 1 s"
+  expect mistake("{source}\nstage a at p.start for 1 s\nset c to on at {at} as p")
+    == "4, 5: a.start depends on itself: a.start needs p.start needs a.start"
+}
+
 test "impossible scans are explained" {
   expect mistake("stage a for 1 s\nscan t from 1 to 2 step {each("0", "-1")}")
     == "2: the scan's step doesn't lead from its first value to its last"
