@@ -86,6 +86,13 @@ test "a slow command can't be sent ahead of the one that it follows" {
     == "4: 2 ms is too short for `c`: its start would be sent on tick 8, and its end on tick 7"
 }
 
+test "rounding can't make a quick command act before the slow one that it follows" {
+  // They'd be sent on ticks 15 and 19, and so the shutter would close at 10.2 ms and open at 10.8.
+  uneven = "digital c on d on_delay 4.8 ms off_delay 0.2 ms"
+  expect mistake(uneven, "set c to on at 10.4 ms\nset c to off at 10.6 ms")
+    == "4, 5: two instructions need `c` at once, allowing for its delay"
+}
+
 test "impossible instructions are explained" {
   expect mistake(trigger, "pulse c for 1 us").contains("1 us is too short")
   expect mistake(trigger, "set c to on\npulse c for 1 ms at 5 ms")
