@@ -37,6 +37,7 @@ pub fn Track.schedule(self, instructions: [Instruction], values: Values) -> List
   }
 
   claim if succeeds { can_be_played(result) }
+  claim if succeeds { @act_in_order(result) }
 
   // Every instruction gets its events, unless two conflict, and then two that do are named.
   claim if @place_all(instructions, values) returns placed {

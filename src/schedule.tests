@@ -93,6 +93,25 @@ test "rounding can't make a quick command act before the slow one that it follow
     == "4, 5: two instructions need `c` at once, allowing for its delay"
 }
 
+test "two sets conflict just if they'd be asked for, sent or obeyed at once or out of order" {
+  // The times and delays are in quarters of a tick.
+  (first, second) = each(("on", "off"), ("off", "on"))
+  (first_delay, second_delay) = (each(0..8), each(0..8))
+  channel = "digital c on d {first}_delay {first_delay} ms / 4 {second}_delay {second_delay} ms / 4"
+  for early in 0..4 {
+    for late in early..=early + 4 {
+      first_sent = (early - first_delay + 2).floor_div(4) * 4
+      second_sent = (late - second_delay + 2).floor_div(4) * 4
+      is_in_order = (early + 2) / 4 < (late + 2) / 4
+        and first_sent < second_sent
+        and first_sent + first_delay < second_sent + second_delay
+      sets = "set c to {first} at {early} ms / 4\nset c to {second} at {late} ms / 4"
+      expected = if is_in_order { "it succeeded" } else { "4, 5: two instructions need `c`" }
+      expect mistake(channel, sets).starts_with(expected)
+    }
+  }
+}
+
 test "impossible instructions are explained" {
   expect mistake(trigger, "pulse c for 1 us").contains("1 us is too short")
   expect mistake(trigger, "set c to on\npulse c for 1 ms at 5 ms")

@@ -10,9 +10,12 @@ pub spec fn Track.nearest_tick(self, time: Fraction, delay: Ratio) -> Int {
   @clock.ideal_tick(@lead_in.value().plus(time.value()), delay).rounded()
 }
 
+spec fn Track.delay_of(self, event: Event) -> Ratio {
+  if event.level > 0 { @channel.on_delay.value() } else { @channel.off_delay.value() }
+}
+
 pub spec fn Track.is_sent_on_time(self, event: Event) -> Bool {
-  delay = if event.level > 0 { @channel.on_delay } else { @channel.off_delay }
-  event.tick == @nearest_tick(event.time, delay.value())
+  event.tick == @nearest_tick(event.time, @delay_of(event))
     and event.effect == @nearest_tick(event.time, exact.whole(0))
 }
 
@@ -34,6 +37,18 @@ pub spec fn can_be_played(events: [Event]) -> Bool {
           and next.curve is none
       }
   }
+}
+
+// Whether `later` is sent after `earlier`, but its shorter delay makes up all of the difference.
+spec fn Track.catches_up(self, later: Event, earlier: Event) -> Bool {
+  opaque
+  ticks_gained = @delay_of(earlier).minus(@delay_of(later)).times(@clock.hertz.value())
+  earlier.tick < later.tick and exact.whole(later.tick - earlier.tick).is_at_most(ticks_gained)
+}
+
+// Whether the channel obeys its commands in the order in which they're sent.
+pub spec fn Track.act_in_order(self, events: [Event]) -> Bool {
+  every at in 1..events.size { not @catches_up(events[at], events[at - 1]) }
 }
 
 spec fn Placed.ends(self) -> (Event, Event) {
