@@ -28,8 +28,8 @@
   instructions conflict even if they ask for the same value.
 - A ramp hands its channel over on its last tick. An instruction that starts there wins, though
   commands.csv lists both.
-- Instructions also conflict if different on and off delays would send them on one tick, or in the
-  wrong order.
+- Instructions also conflict if different on and off delays would send them on one tick or in the
+  wrong order, or if rounding to ticks would then make them act at once or in the wrong order.
 - A delay only shifts a command. A shutter may be told to close before it has begun to open.
 - A pulse of no length is left out, and a ramp of no length is a set. Any other that's shorter than
   a tick is refused, and so is a digital pulse to the state that the channel is already in.

@@ -93,3 +93,26 @@ pub proof fn parts_fit(size: Ratio, parts: Int, larger: Ratio) {
   require size.is_at_most(larger), parts > 0
   claim whole(parts).is_at_most(larger.over(size.over(whole(parts))))
 }
+
+// Rounding two numbers takes less than one off their difference.
+pub proof fn rounding_loses_under_one(first: Ratio, second: Ratio, gap: Ratio) {
+  require first.bottom > 0, second.bottom > 0, gap.bottom > 0
+  require whole(1).is_at_most(second.minus(first).minus(gap))
+  claim not whole(second.rounded() - first.rounded()).is_at_most(gap)
+}
+
+// The difference of two numbers survives a common offset, and a shift of each that's then undone.
+pub proof fn shifts_cancel(
+  offset: Ratio,
+  numbers: (Ratio, Ratio),
+  shifts: (Ratio, Ratio),
+  factor: Ratio,
+) {
+  require offset.bottom > 0, factor.bottom > 0
+  require numbers.0.bottom > 0, numbers.1.bottom > 0, shifts.0.bottom > 0, shifts.1.bottom > 0
+
+  spec first = offset.plus(numbers.0).minus(shifts.0).times(factor)
+  spec second = offset.plus(numbers.1).minus(shifts.1).times(factor)
+  spec undone = second.minus(first).minus(shifts.0.minus(shifts.1).times(factor))
+  claim undone.equals(numbers.1.minus(numbers.0).times(factor))
+}

@@ -245,6 +245,11 @@ fn Rig.edge(self, wire: Wire, time: Int, value: Int) -> Edge {
   Edge { time, tick: @tick_nearest(wire.device, time - @delay(wire, value)), value }
 }
 
+// In grains since the trigger.
+fn Rig.obeyed_at(self, wire: Wire, edge: Edge) -> Int {
+  edge.tick * @cards[wire.device].period + @delay(wire, edge.value)
+}
+
 fn Rig.lane(self, wire: Wire, script: Script) -> Lane {
   var lane = Lane { wire, idle: @idle(wire), top_code: @top_code(wire) }
   for timed in script.timed.filter(each => each.act.wire() == wire).sorted_by(each => each.start) {
@@ -355,7 +360,8 @@ fn Lane.objections(self, rig: Rig) -> List<Objection> {
             - rig.tick_nearest(@wire.device, earlier.last.time)
           < gap {
         found.push(Objection { message, line })
-      } else if use.first.tick - earlier.last.tick < gap {
+      } else if use.first.tick - earlier.last.tick < gap
+          or rig.obeyed_at(@wire, use.first) - rig.obeyed_at(@wire, earlier.last) < gap {
         found.push(Objection { message: "{message}, allowing for its delay", line })
       }
     }

@@ -41,11 +41,11 @@ pub fn Track.schedule(self, instructions: [Instruction], values: Values) -> List
 
   // Every instruction gets its events, unless two conflict, and then two that do are named.
   claim if @place_all(instructions, values) returns placed {
-    if take_turns(placed) {
+    if @never_conflict(placed) {
       fails == placed.any(each => @is_unseen_pulse(each))
         and if succeeds { identical(result, placed.flat_map(each => each.events())) }
     } else {
-      fails mistake and names_a_conflict(mistake, placed)
+      fails mistake and @names_a_conflict(mistake, placed)
     }
   }
 
@@ -53,6 +53,7 @@ pub fn Track.schedule(self, instructions: [Instruction], values: Values) -> List
   @check_conflicts(placed)
   for each in placed { @check_pulse_shows(each) }
   proof turns_can_be_played(self, placed)
+  proof turns_act_in_order(self, placed)
   placed.flat_map(each => each.events())
 }
 
@@ -115,12 +116,38 @@ fn in_start_order(instructions: [Instruction], values: Values) -> List<Instructi
 }
 
 fn Track.check_conflicts(self, placed: [Placed]) {
-  claim succeeds == take_turns(placed)
-  claim if fails mistake { names_a_conflict(mistake, placed) }
+  claim succeeds == @never_conflict(placed)
+  claim if fails mistake { @names_a_conflict(mistake, placed) }
 
   if booking.find_conflict(placed.map(each => each.booking())) is some(at) {
     fail @conflict(placed[at - 1], placed[at])
   }
+
+  for at, later in placed {
+    if at > 0 and @overtakes(later.first(), placed[at - 1].last()) {
+      fail @conflict(placed[at - 1], later)
+    }
+  }
+}
+
+// Rounding moves each command by up to half a tick, so two that are asked for less than a tick
+// apart can be sent in order, and still act out of order if their delays differ.
+fn Track.overtakes(self, later: Event, earlier: Event) -> Bool {
+  claim result == @catches_up(later, earlier)
+
+  gain = @channel.delay_to(earlier.level).sub(@channel.delay_to(later.level))
+  ticks_gained = gain.mul(@clock.hertz)
+
+  spec exact_gain = @delay_of(earlier).minus(@delay_of(later))
+  spec hertz = @clock.hertz.value()
+  proof exact.equal_products(gain.value(), exact_gain, hertz)
+  proof exact.equals_chain(ticks_gained.value(), gain.value().times(hertz), exact_gain.times(hertz))
+  proof exact.equals_compare_alike(
+    ticks_gained.value(),
+    exact_gain.times(hertz),
+    exact.whole(later.tick - earlier.tick),
+  )
+  earlier.tick < later.tick and not ticks_gained.is_below(fraction.whole(later.tick - earlier.tick))
 }
 
 fn time_of(instruction: Instruction, edge: Edge, values: Values) -> Fraction {
@@ -231,6 +258,8 @@ fn Track.edges(
       and result.0.tick < result.1.tick
   }
 
+  claim if succeeds { not @catches_up(result.1, result.0) }
+
   length = quantity.duration(end.sub(start))
   period = quantity.duration(@clock.seconds(1))
   if length.amount.is_below(period.amount) {
@@ -244,6 +273,17 @@ fn Track.edges(
     fail problem.at(line, "{length} is too short for `{@channel.name}`: {ticks}")
   }
 
+  proof exact.equals_compare_alike(
+    length.amount.value(),
+    end.value().minus(start.value()),
+    period.amount.value(),
+  )
+  proof exact.equals_compare_alike(
+    period.amount.value(),
+    exact.whole(1).over(@clock.hertz.value()),
+    end.value().minus(start.value()),
+  )
+  proof a_tick_apart_keeps_order(self, first, last)
   (first, last)
 }
 

@@ -73,12 +73,25 @@ spec fn take_turns(placed: [Placed]) -> Bool {
   }
 }
 
-spec fn names_a_conflict(mistake: Problem, placed: [Placed]) -> Bool {
-  any at in 1..placed.size {
-    cites_both(mistake, placed[at - 1], placed[at])
-      and not is_over_before(placed[at - 1], placed[at])
-      and not is_over_before(placed[at], placed[at - 1])
+spec fn Track.never_conflict(self, placed: [Placed]) -> Bool {
+  take_turns(placed) and @none_catches_up(placed)
+}
+
+spec fn Track.none_catches_up(self, placed: [Placed]) -> Bool {
+  every at in 1..placed.size {
+    not @catches_up(placed[at].ends().0, placed[at - 1].ends().1)
   }
+}
+
+spec fn Track.names_a_conflict(self, mistake: Problem, placed: [Placed]) -> Bool {
+  any at in 1..placed.size {
+    cites_both(mistake, placed[at - 1], placed[at]) and @clash(placed[at - 1], placed[at])
+  }
+}
+
+spec fn Track.clash(self, one: Placed, other: Placed) -> Bool {
+  not (is_over_before(one, other) or is_over_before(other, one))
+    or @catches_up(other.ends().0, one.ends().1)
 }
 
 spec fn cites_both(mistake: Problem, one: Placed, other: Placed) -> Bool {
@@ -92,6 +105,7 @@ spec fn Track.is_well_timed(self, placed: Placed) -> Bool {
   @is_sent_on_time(first)
     and @is_sent_on_time(last)
     and (placed is :step(_) or first.tick < last.tick)
+    and not @catches_up(last, first)
     and last.curve is none
     and if first.curve is some(curve) { curve.start == first.tick and curve.end == last.tick }
 }
@@ -182,4 +196,42 @@ proof fn turns_can_be_played(track: Track, placed: [Placed]) {
     spec before = placed[..placed.size - 1]
     turns_can_be_played(track, before)
   }
+}
+
+proof fn turns_act_in_order(track: Track, placed: [Placed]) {
+  require track.none_catches_up(placed)
+  require every each in placed { not track.catches_up(each.ends().1, each.ends().0) }
+
+  spec events = placed.flat_map(each => each.events())
+  claim track.act_in_order(events)
+  claim if placed.last() is some(last) {
+    events.size > 0 and identical(events[events.size - 1], last.ends().1)
+  }
+
+  if not placed.is_empty() { turns_act_in_order(track, placed[..placed.size - 1]) }
+}
+
+// Rounding can't make up a whole tick, so the two ends of a pulse always act in order.
+proof fn a_tick_apart_keeps_order(track: Track, earlier: Event, later: Event) {
+  require track.is_sent_on_time(earlier), track.is_sent_on_time(later)
+  require exact.whole(1)
+    .over(track.clock.hertz.value())
+    .is_at_most(later.time.value().minus(earlier.time.value()))
+  claim not track.catches_up(later, earlier)
+
+  spec hertz = track.clock.hertz.value()
+  spec lead_in = track.lead_in.value()
+  spec first = track.clock.ideal_tick(lead_in.plus(earlier.time.value()), track.delay_of(earlier))
+  spec second = track.clock.ideal_tick(lead_in.plus(later.time.value()), track.delay_of(later))
+  spec gained = track.delay_of(earlier).minus(track.delay_of(later)).times(hertz)
+  spec apart = later.time.value().minus(earlier.time.value()).times(hertz)
+  prove exact.whole(1).is_at_most(apart)
+  exact.shifts_cancel(
+    lead_in,
+    (earlier.time.value(), later.time.value()),
+    (track.delay_of(earlier), track.delay_of(later)),
+    hertz,
+  )
+  exact.equals_compare_alike(second.minus(first).minus(gained), apart, exact.whole(1))
+  exact.rounding_loses_under_one(first, second, gained)
 }
