@@ -39,6 +39,13 @@ test "a tolerance is rounded down to a level, and is at most the whole range" {
   expect scale.tolerance(stated, Map()) == levels
 }
 
+test "a value that's only just wrong is quoted in full" {
+  expect mistake(card + "analog c on card range 0 V to 10 V bits 8 idle 10.0000000001 V")
+    == "2: 10.0000000001 V is outside the channel's range, 0 V to 10 V"
+  expect mistake("device d clock 1 Hz rows 2.0000000001")
+    == "1: expected a whole number of rows above zero, but found 2.0000000001"
+}
+
 test "impossible devices are explained" {
   expect mistake("device d clock 0 Hz rows 9")
     == "1: expected a frequency or a period above zero, but found 0 Hz"

@@ -78,6 +78,22 @@ test "build writes a table for every value of the scan" with scenarios {
   })
 }
 
+test "a fine scan's values are told apart" with scenarios {
+  with_tool(() => {
+    write_file("clock.seq", "{single}\nscan f = 6.8346826109 GHz, 6.8346826111 GHz")
+    expect run_command("check clock.seq").stdout.contains("shot-002  f = 6.8346826111 GHz")
+  })
+}
+
+test "a tiny value of the scan isn't recorded as zero" with scenarios {
+  with_tool(() => {
+    write_file("recoil.seq", "{single}\nscan depth = 2.5e-30 J")
+    expect run_command("build recoil.seq -o o").exit_code == 0
+    expect read_file("o/shots.csv") is some(sheet)
+      and sheet.lines()[1] == "shot-001,depth,0.0000000000000000000000000000025,J,0,0.005"
+  })
+}
+
 test "a shorter scan leaves none of the last build's shots" with scenarios {
   with_tool(() => {
     write_file("single.seq", single)
