@@ -1,4 +1,6 @@
 import ./chart
+import ./helpers
+import ./sheets
 
 const example: [u8] = embed "../examples/rubidium.seq"
 
@@ -45,4 +47,35 @@ test "an example with one word changed compiles, or is explained" (position: u16
   _ = Series(source).compile((name, compiled) => { _ = chart.draw(name, compiled) }) catch e {
     e.explain("example", source)
   }
+}
+
+type Exponent = Int where -50 <= it <= 10
+
+// The value of the scan as a shot's title gives it, and as shots.csv does.
+fn spellings(compiled: Shot) -> List<Text> {
+  point = compiled.scan_point else panic("the test has a scan")
+  var shot_list = sheets.ShotList()
+  shot_list.add("shot", compiled)
+  sheet = shot_list.take_text()
+  cells = sheet.lines()[1].split(',').list()
+  ["{point}".trim_prefix("x = "), "{cells[2]} {cells[3]}"]
+}
+
+fn shot_with(value: Str) -> Shot {
+  helpers.shot_of("device d clock 1 Hz rows 9\nstage a for 1 s\nscan x = {value}")
+}
+
+test "a value of the scan reads back as itself, and a share of it differs from the next one's" (
+  digits: u64,
+  exponent: Exponent,
+) {
+  scale: Text = "e{exponent} {each("", "GHz", "ms", "J")}"
+  compiled = shot_with("{digits}1{scale}")
+  for spelling in spellings(compiled) {
+    expect shot_with(spelling).scan_point == compiled.scan_point
+  }
+
+  one = spellings(shot_with("{digits}1{scale} / 7"))
+  next = spellings(shot_with("{digits}2{scale} / 7"))
+  expect one[0] != next[0] and one[1] != next[1]
 }
