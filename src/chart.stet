@@ -59,7 +59,7 @@ fn Chart.grid(self) -> List<Html> {
     x = pixels(mark.x)
     lines.push("""
       <path class="grid" d="M{x} {pixels(stages_top)}V{pixels(@y + 4.0)}"/>
-      <text class="note" text-anchor="middle" x="{x}" y="{pixels(@y + 18.0)}">{quantity.duration(mark.time).text()}</text>
+      <text class="note" text-anchor="middle" x="{x}" y="{pixels(@y + 18.0)}">{quantity.duration(mark.time).rounded()}</text>
 
       """)
   }
@@ -79,7 +79,7 @@ fn Chart.draw_stages(edit self) {
 
     top = @y + F64(row) * stage_height
     middle = pixels((left + right) / 2.0)
-    length = quantity.duration(stage.end.sub(stage.start)).text()
+    length = quantity.duration(stage.end.sub(stage.start)).rounded()
     @shapes.push("""
       <rect class="stage" rx="4" x="{pixels(left)}" y="{pixels(top)}" width="{pixels(right - left)}" height="{pixels(stage_height)}"/>
       <text class="name" text-anchor="middle" x="{middle}" y="{pixels(top + 16.0)}">{stage.name}</text>

@@ -181,3 +181,15 @@ pub fn Fraction.decimal(self, places: Size) -> Text {
     "{sign}{digits[..point]}.{digits[point..end]}"
   }
 }
+
+// How many decimal places come before its digits end, or begin to repeat.
+pub fn Fraction.places_before_repeating(self) -> Size {
+  ten = big.Nat.from_u64(10)
+  var rest = copy @denominator, places: Size = 0
+  loop {
+    factor = rest.magnitude.gcd(ten)
+    if factor.to_u64() == 1 { return places }
+    rest = divide_exactly(rest, factor.to_integer())
+    places += 1
+  }
+}

@@ -303,7 +303,7 @@ pub fn Scale.label(self, level: Level) -> Text {
     if @level_of(rounded) == level { return "{@with_unit(rounded)}" }
   }
 
-  "{@with_unit(exact)}"
+  @with_unit(exact).rounded()
 }
 
 // The size of a difference of this many levels.

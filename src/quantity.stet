@@ -108,24 +108,35 @@ pub fn Quantity.apply(self, operator: Operator, other: Quantity) -> Quantity {
   Quantity { amount, unit }
 }
 
+const rounded_places = 9
+
+// It has all of its digits, unless they repeat forever, so that a fine scan's values look
+// different.
 pub Quantity is Shown {
   fn text(self) -> Text {
-    match @unit {
-      :plain => @amount.decimal(9)
-      :duration | :moment => with_prefix(@amount, "s", largest: :one)
-      :state => if @amount.sign() == 0 { "off" } else { "on" }
-      :named(name) if prefixed_units.has(name) => with_prefix(@amount, name, largest: :tera)
-      :named(name) => "{@amount.decimal(9)} {name}"
-    }
+    @spell(number => number.decimal(number.places_before_repeating() + rounded_places))
   }
 }
 
-fn with_prefix(amount: Fraction, base: Str, largest: Prefix) -> Text {
+// For a figure that only gives a sense of scale.
+pub fn Quantity.rounded(self) -> Text { @spell(number => number.decimal(rounded_places)) }
+
+fn Quantity.spell(self, digits: fn(Fraction) -> Text) -> Text {
+  match @unit {
+    :plain => digits(@amount)
+    :duration | :moment => with_prefix(@amount, "s", :one, digits)
+    :state => if @amount.sign() == 0 { "off" } else { "on" }
+    :named(name) if prefixed_units.has(name) => with_prefix(@amount, name, :tera, digits)
+    :named(name) => "{digits(@amount)} {name}"
+  }
+}
+
+fn with_prefix(amount: Fraction, base: Str, largest: Prefix, digits: fn(Fraction) -> Text) -> Text {
   if amount.sign() == 0 { return "0 {base}" }
 
   prefix = Prefix.all[Int(largest)..].first_where(prefix => {
     not amount.abs().is_below(fraction.power_of_ten(prefix.exponent))
   }) else Prefix.pico
 
-  "{amount.mul(fraction.power_of_ten(-prefix.exponent)).decimal(9)} {prefix.symbol}{base}"
+  "{digits(amount.mul(fraction.power_of_ten(-prefix.exponent)))} {prefix.symbol}{base}"
 }

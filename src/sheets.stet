@@ -47,7 +47,7 @@ pub fn ShotList.new() -> ShotList {
 
 pub fn ShotList.add(edit self, name: Str, shot: Shot) {
   scan: List<Text> = match shot.scan_point {
-    some(point) => [point.name, number(point.value.amount), point.value.unit.symbol()]
+    some(point) => [point.name, in_full(point.value.amount), point.value.unit.symbol()]
     none => ["", "", ""]
   }
 
@@ -62,4 +62,9 @@ fn new_sheet(heading: [Text]) -> csv.Writer {
   sheet
 }
 
-fn number(amount: Fraction) -> Text { amount.decimal(18) }
+const places = 18
+
+fn number(amount: Fraction) -> Text { amount.decimal(places) }
+
+// Unlike a time, a setting may be of any size.
+fn in_full(amount: Fraction) -> Text { amount.decimal(amount.places_before_repeating() + places) }

@@ -210,8 +210,8 @@ fn explain_overflow(device: Device, overflow: Overflow) -> Problem {
 
 fn explain_too_strict(device: Device, strict: TooStrict) -> Problem {
   channel = device.channels[strict.column]
-  code_size = channel.scale.size_of(ramp.levels_per_code)
-  speed = channel.scale.size_of(strict.levels_per_tick)
+  code_size = channel.scale.size_of(ramp.levels_per_code).rounded()
+  speed = channel.scale.size_of(strict.levels_per_tick).rounded()
   remark = "the channel's codes are {code_size} apart, and the ramp moves {speed} in one tick"
   Problem {
     message: "`{channel.name}` can't follow this ramp within its tolerance",
