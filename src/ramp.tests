@@ -43,3 +43,10 @@ test "every shape runs from end to end, however extreme" {
   expect ramp.level_at(0) == ramp.from and ramp.level_at(ticks) == 0
   for back in 0..1000 { expect ramp.level_at(ticks - back) <= ramp.from }
 }
+
+test "a long ramp that speeds up is still on its curve just before its end" {
+  // The time constant is a thousand ticks, and 4,000,000,000 / e is 1,471,517,764.69.
+  ticks = 1_000_000_000_000
+  ramp = in_codes(0, 4_000_000_000, ticks, 1, :exponential(-1e9))
+  expect nearest_code(ramp.level_at(ticks - 1000)) == 1_471_517_765
+}
