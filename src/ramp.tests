@@ -50,3 +50,19 @@ test "a long ramp that speeds up is still on its curve just before its end" {
   ramp = in_codes(0, 4_000_000_000, ticks, 1, :exponential(-1e9))
   expect nearest_code(ramp.level_at(ticks - 1000)) == 1_471_517_765
 }
+
+test "a steep curve is within a few millionths of a code, however long its ramp" {
+  ticks = Int(10).pow(each(4..=18))
+  time_constant = each(1, 7, 100)
+  time_constants = F64(ticks) / F64(time_constant)
+  slowing = in_codes(max_code, 0, ticks, 1, :exponential(time_constants))
+  quickening = in_codes(0, max_code, ticks, 1, :exponential(-time_constants))
+
+  // They last at least 100 time constants, so the flat end has no say at the steep one.
+  for distance in 0..500 {
+    ideal = F64(slowing.from) * (-F64(distance) / F64(time_constant)).exp()
+    for level in [slowing.level_at(distance), quickening.level_at(ticks - distance)] {
+      expect (F64(level) - ideal).abs() <= 3.0
+    }
+  }
+}
