@@ -36,10 +36,12 @@ pub fn Ramp.level_at(self, tick: Tick) -> Level {
 
   rise = @to - @from
   elapsed = F64(tick - @start) / F64(@end - @start)
+  remaining = F64(@end - tick) / F64(@end - @start)
   @from + match @shape {
     :linear => Int((i128(rise) * (tick - @start)).floor_div(@end - @start))
     :smooth => share(rise, elapsed * elapsed * (3.0 - 2.0 * elapsed))
-    :exponential(time_constants) => share(rise, exponential_progress(elapsed, time_constants))
+    :exponential(time_constants) =>
+      share(rise, exponential_progress(elapsed, remaining, time_constants))
   }
 }
 
@@ -48,10 +50,11 @@ fn share(rise: Int, progress: F64) -> Int {
     else panic("progress runs from 0 to 1")
 }
 
-fn exponential_progress(elapsed: F64, time_constants: F64) -> F64 {
+// `1.0 - elapsed` is too coarse to stand in for `remaining` where growth is steepest.
+fn exponential_progress(elapsed: F64, remaining: F64, time_constants: F64) -> F64 {
   // Growth is decay run backward, which can't overflow.
   if time_constants < 0.0 {
-    1.0 - decay(1.0 - elapsed, -time_constants)
+    1.0 - decay(remaining, -time_constants)
   } else {
     decay(elapsed, time_constants)
   }
