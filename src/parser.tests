@@ -8,6 +8,11 @@ test "comments, blank lines and a byte-order mark are skipped" {
   expect parse("\u{feff}# MOT\r\n\r\n\tstage load for 1 s # long\r\n").stages == ["load"]
 }
 
+test "a comment can't swallow an instruction that follows a bare carriage return" {
+  expect mistake("digital c on d\nstage a for 1 s # load\rset c to on")
+    == "2: this line has a break in it that isn't LF or CR LF"
+}
+
 test "a stage may share its name with a setting" {
   expect parse("let tof = 1 ms\nstage tof for tof").stages == ["tof"]
 }
