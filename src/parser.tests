@@ -13,6 +13,17 @@ test "a comment can't swallow an instruction that follows a bare carriage return
     == "2: this line has a break in it that isn't LF or CR LF"
 }
 
+test "a statement is read or refused, whichever of Unicode's line breaks comes before it" {
+  ending =
+    each("\n", "\r\n", "\r\r\n", "\n\r", "\r", "\u{b}", "\u{c}", "\u{85}", "\u{2028}", "\u{2029}")
+  source = "stage a for 1 s{each("", " # load", "\n#")}{ending}stage b for 1 s"
+  if ending.contains("\n") {
+    expect parse(source).stages == ["a", "b"]
+  } else {
+    expect parse(source) fails Problem { .. }
+  }
+}
+
 test "a stage may share its name with a setting" {
   expect parse("let tof = 1 ms\nstage tof for tof").stages == ["tof"]
 }
