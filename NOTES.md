@@ -40,6 +40,7 @@
   of its outputs changes. A set or a pulse that changes no output makes no step.
 - Stages may overlap, and an instruction may lie outside its stage, but nothing starts before time
   zero. A shot ends with its last stage or instruction, and channels keep their last values.
+- Lines end with LF or CR LF. Any other line break inside a line is refused, even in a comment.
 - A stepped scan stops at the last value that doesn't pass its end.
 - A build stops at its first mistake, and names the value of the scan that it was on.
 - The output folder is new, empty or an earlier build's, which `.coldtime-files` in it lists. A

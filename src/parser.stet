@@ -7,9 +7,16 @@ import ./problem { Citation, Problem }
 import ./quantity
 import ./tokens { Tokens }
 
+// An editor may show these as the end of a line, so a comment mustn't hide what comes after one.
+const other_line_breaks: List<Text> = ["\r", "\u{b}", "\u{c}", "\u{85}", "\u{2028}", "\u{2029}"]
+
 pub fn parse(source: Str) -> Experiment {
   var parsed = Experiment {}
   for index, text in source.trim_prefix("\u{feff}").lines() {
+    if other_line_breaks.any(ending => text.trim().contains(ending)) {
+      fail problem.at(index + 1, "this line has a break in it that isn't LF or CR LF")
+    }
+
     var tokens = Tokens(text, index + 1)
     if tokens.is_at_end() { continue }
     parse_statement(edit tokens, edit parsed)
