@@ -28,6 +28,11 @@ test "a stage may share its name with a setting" {
   expect parse("let tof = 1 ms\nstage tof for tof").stages == ["tof"]
 }
 
+test "a channel's device, and an instruction's name, can come among its other clauses" {
+  expect mistake("digital c delay 1 ms on d\nstage a for 1 s") == "it succeeded"
+  expect mistake("digital c on d\nstage a for 1 s\npulse c as flash for 1 ms") == "it succeeded"
+}
+
 test "mistakes in settings and stages are explained" {
   expect mistake("") == ": the experiment has no stages"
   expect mistake("stage a") == "1: expected `for` or `until`, but found the end of the line"
