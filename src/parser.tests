@@ -1,3 +1,4 @@
+import random
 import ./helpers
 
 fn mistake(source: Str) -> Text {
@@ -63,4 +64,27 @@ test "mistakes in instructions are explained" {
   expect mistake(top + "ramp c to 1 V for 1 s")
     == "3: expected `within`, but found the end of the line"
   expect mistake(top + "pulse c for 1 s as a") == "2, 3: `a` is defined twice"
+}
+
+// Each statement with all of its clauses, which are set off by bars.
+const every_clause = """
+  device d|clock 1 kHz|rows 9|delay 1 ms
+  digital c|on d|delay 1 ms|on_delay 2 ms|off_delay 3 ms|idle on
+  analog v|on d|range 0 to 9|bits 8|delay 1 ms|idle 2
+  scan n|from 1|to 3|step 2
+  stage a|for 1 s|at 2 s
+  set c|to on|at end|as opening
+  pulse c|to off|until end|at 1 ms|as blink
+  ramp v|from 1|to n|for 5 ms|within 2|exponential 3 ms|at 1 ms|as sweep
+  """
+
+test "the order of a statement's clauses makes no difference" (seed: u64) {
+  var rng = random.new(seed), shuffled = ""
+  for line in every_clause.lines() {
+    var parts = line.split('|').list()
+    rng.shuffle(edit parts[1..])
+    shuffled.add("{parts.join(" ")}\n")
+  }
+
+  expect parse(shuffled) == parse(every_clause.replace("|", " "))
 }
