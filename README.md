@@ -51,7 +51,7 @@ Each line is one statement. Its clauses may come in any order, and those in brac
 
 - LENGTH is `for DURATION` or `until MOMENT`.
 - A moment is `load.start` or `load.end`, plus or minus a duration. A bare `start` or `end` is the
-  current stage's. End an instruction with `as NAME` to give it moments of its own.
+  current stage's. Add `as NAME` to an instruction to give it moments of its own.
 - WHEN is a moment or a duration. A duration counts from the stage's start for an instruction, and
   from time zero for a stage.
 - SHAPE is `linear` (the default), `smooth` (3x² - 2x³) or `exponential T`. The ramp slows down

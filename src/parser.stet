@@ -75,11 +75,13 @@ fn parse_channel(edit tokens: Tokens, edit parsed: Experiment, is_analog: Bool) 
     fail defined_twice(name, earlier.line, tokens.line)
   }
 
+  own: List<Str> = if is_analog { ["range", "to", "bits"] } else { ["on_delay", "off_delay"] }
+  keywords = own + ["delay", "idle"]
+  var given = clauses.read(edit tokens, keywords)
   tokens.need("on")
   device = tokens.need_name()
+  given.read_more(edit tokens, keywords, none)
 
-  keywords: List<Str> = if is_analog { ["range", "to", "bits"] } else { ["on_delay", "off_delay"] }
-  given = clauses.read(edit tokens, keywords + ["delay", "idle"])
   signal: Signal = if is_analog {
     :analog(given.need("range", tokens), given.need("to", tokens), given.need("bits", tokens))
   } else {
@@ -157,10 +159,20 @@ fn parse_instruction(edit tokens: Tokens, edit parsed: Experiment, verb: Verb) {
   channel = tokens.need_name()
 
   var given = clauses.read(edit tokens, verb.keywords(), stage)
-  shape = if verb is :ramp { parse_shape(edit tokens, stage) } else { Shape.linear }
-  given.read_more(edit tokens, verb.keywords(), stage)
-  name: Text = if tokens.eat("as") { tokens.need_name() } else { "(line {line})" }
+  var label: Text? = none, shape: Shape? = none
+  loop {
+    if label is none and tokens.eat("as") {
+      label = tokens.need_name()
+    } else if verb is :ramp and shape is none and eat_shape(edit tokens, stage) is some(found) {
+      shape = found
+    } else {
+      break
+    }
 
+    given.read_more(edit tokens, verb.keywords(), stage)
+  }
+
+  name: Text = label else "(line {line})"
   action: Action = match verb {
     :set => :set(given.need("to", tokens))
     :pulse => :pulse(given.get("to") else expression.constant(quantity.state(true), line))
@@ -168,7 +180,7 @@ fn parse_instruction(edit tokens: Tokens, edit parsed: Experiment, verb: Verb) {
       from: given.get("from"),
       to: given.need("to", tokens),
       tolerance: given.need("within", tokens),
-      shape,
+      shape: shape else :linear,
     })
   }
 
@@ -184,11 +196,10 @@ fn parse_instruction(edit tokens: Tokens, edit parsed: Experiment, verb: Verb) {
   parsed.instructions.push(experiment.Instruction { line, name, channel, action })
 }
 
-fn parse_shape(edit tokens: Tokens, stage: Str) -> Shape {
+fn eat_shape(edit tokens: Tokens, stage: Str) -> Shape? {
   if tokens.eat("smooth") { return :smooth }
   if tokens.eat("exponential") { return :exponential(expression.parse(edit tokens, stage)) }
-  _ = tokens.eat("linear")
-  :linear
+  if tokens.eat("linear") { :linear } else { none }
 }
 
 fn end_rule(owner: Str, given: Clauses, tokens: Tokens) -> Rule {
