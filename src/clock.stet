@@ -30,6 +30,33 @@ pub proof fn equal_times_share_a_tick(clock: DeviceClock, one: Ratio, other: Rat
   }
 }
 
+// Each command acts within half a tick of its time, so two that are a tick apart act in order.
+pub proof fn a_tick_apart_keeps_order(
+  clock: DeviceClock,
+  offset: Ratio,
+  times: (Ratio, Ratio),
+  delays: (Ratio, Ratio),
+) {
+  require offset.bottom > 0, times.0.bottom > 0, times.1.bottom > 0
+  require delays.0.bottom > 0, delays.1.bottom > 0
+  require exact.whole(1).over(clock.hertz.value()).is_at_most(times.1.minus(times.0))
+
+  spec hertz = clock.hertz.value()
+  spec first = clock.ideal_tick(offset.plus(times.0), delays.0).rounded()
+  spec second = clock.ideal_tick(offset.plus(times.1), delays.1).rounded()
+  claim not exact.whole(second - first).is_at_most(delays.0.minus(delays.1).times(hertz))
+
+  spec due = (offset.plus(times.0), offset.plus(times.1))
+  spec due_ticks = (due.0.times(hertz), due.1.times(hertz))
+  spec delay_ticks = (delays.0.times(hertz), delays.1.times(hertz))
+  exact.offset_cancels(offset, times.1, times.0, exact.whole(1).over(hertz))
+  exact.product_distributes(due.1, due.0, hertz, 1)
+  exact.product_distributes(due.0, delays.0, hertz, first)
+  exact.product_distributes(due.1, delays.1, hertz, second)
+  exact.product_distributes(delays.0, delays.1, hertz, second - first)
+  exact.rounding_loses_under_one(due_ticks, delay_ticks, first, second)
+}
+
 // The tick on which to send a command that takes `delay` seconds to work, so that it works `time`
 // seconds after the trigger. Returns none if that tick is out of range.
 pub fn DeviceClock.send_tick(self, time: Fraction, delay: Fraction) -> Tick? {

@@ -94,25 +94,47 @@ pub proof fn parts_fit(size: Ratio, parts: Int, larger: Ratio) {
   claim whole(parts).is_at_most(larger.over(size.over(whole(parts))))
 }
 
-// Rounding two numbers takes less than one off their difference.
-pub proof fn rounding_loses_under_one(first: Ratio, second: Ratio, gap: Ratio) {
-  require first.bottom > 0, second.bottom > 0, gap.bottom > 0
-  require whole(1).is_at_most(second.minus(first).minus(gap))
-  claim not whole(second.rounded() - first.rounded()).is_at_most(gap)
+pub proof fn offset_cancels(offset: Ratio, one: Ratio, other: Ratio, bound: Ratio) {
+  require offset.bottom > 0, one.bottom > 0, other.bottom > 0
+
+  spec difference = offset.plus(one).minus(offset.plus(other))
+  claim bound.is_at_most(difference) == bound.is_at_most(one.minus(other))
+
+  equals_compare_alike(difference, one.minus(other), bound)
 }
 
-// The difference of two numbers survives a common offset, and a shift of each that's then undone.
-pub proof fn shifts_cancel(
-  offset: Ratio,
+pub proof fn product_distributes(one: Ratio, other: Ratio, factor: Ratio, number: Int) {
+  require one.bottom > 0, other.bottom > 0, factor.bottom > 0
+
+  spec product = one.minus(other).times(factor)
+  spec difference = one.times(factor).minus(other.times(factor))
+  claim product.rounds_to(number) == difference.rounds_to(number)
+  claim whole(number).is_at_most(product) == whole(number).is_at_most(difference)
+
+  equals_round_alike(product, difference, number, number)
+  equals_compare_alike(product, difference, whole(number))
+}
+
+// Two numbers that are at least one apart keep their order if each is shifted, rounded and shifted
+// back.
+pub proof fn rounding_loses_under_one(
   numbers: (Ratio, Ratio),
   shifts: (Ratio, Ratio),
-  factor: Ratio,
+  first: Int,
+  second: Int,
 ) {
-  require offset.bottom > 0, factor.bottom > 0
   require numbers.0.bottom > 0, numbers.1.bottom > 0, shifts.0.bottom > 0, shifts.1.bottom > 0
+  require whole(1).is_at_most(numbers.1.minus(numbers.0))
+  require numbers.0.minus(shifts.0).rounds_to(first), numbers.1.minus(shifts.1).rounds_to(second)
+  claim not whole(second - first).is_at_most(shifts.0.minus(shifts.1))
 
-  spec first = offset.plus(numbers.0).minus(shifts.0).times(factor)
-  spec second = offset.plus(numbers.1).minus(shifts.1).times(factor)
-  spec undone = second.minus(first).minus(shifts.0.minus(shifts.1).times(factor))
-  claim undone.equals(numbers.1.minus(numbers.0).times(factor))
+  spec low = shifts.0.plus(Ratio { top: 2 * first - 1, bottom: 2 })
+  spec middle = numbers.1.minus(whole(1))
+  spec high = shifts.1.plus(Ratio { top: 2 * second - 1, bottom: 2 })
+  prove low.is_at_most(numbers.0)
+  prove numbers.0.is_at_most(middle)
+  prove not high.is_at_most(middle)
+  at_most_chains(low, numbers.0, middle)
+  at_most_chains(high, low, middle)
+  prove not high.is_at_most(low)
 }

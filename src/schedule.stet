@@ -283,7 +283,7 @@ fn Track.edges(
     exact.whole(1).over(@clock.hertz.value()),
     end.value().minus(start.value()),
   )
-  proof a_tick_apart_keeps_order(self, first, last)
+  proof edges_act_in_order(self, first, last)
   (first, last)
 }
 

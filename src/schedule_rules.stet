@@ -211,27 +211,17 @@ proof fn turns_act_in_order(track: Track, placed: [Placed]) {
   if not placed.is_empty() { turns_act_in_order(track, placed[..placed.size - 1]) }
 }
 
-// Rounding can't make up a whole tick, so the two ends of a pulse always act in order.
-proof fn a_tick_apart_keeps_order(track: Track, earlier: Event, later: Event) {
+proof fn edges_act_in_order(track: Track, earlier: Event, later: Event) {
   require track.is_sent_on_time(earlier), track.is_sent_on_time(later)
   require exact.whole(1)
     .over(track.clock.hertz.value())
     .is_at_most(later.time.value().minus(earlier.time.value()))
   claim not track.catches_up(later, earlier)
 
-  spec hertz = track.clock.hertz.value()
-  spec lead_in = track.lead_in.value()
-  spec first = track.clock.ideal_tick(lead_in.plus(earlier.time.value()), track.delay_of(earlier))
-  spec second = track.clock.ideal_tick(lead_in.plus(later.time.value()), track.delay_of(later))
-  spec gained = track.delay_of(earlier).minus(track.delay_of(later)).times(hertz)
-  spec apart = later.time.value().minus(earlier.time.value()).times(hertz)
-  prove exact.whole(1).is_at_most(apart)
-  exact.shifts_cancel(
-    lead_in,
+  clock.a_tick_apart_keeps_order(
+    track.clock,
+    track.lead_in.value(),
     (earlier.time.value(), later.time.value()),
     (track.delay_of(earlier), track.delay_of(later)),
-    hertz,
   )
-  exact.equals_compare_alike(second.minus(first).minus(gained), apart, exact.whole(1))
-  exact.rounding_loses_under_one(first, second, gained)
 }
