@@ -61,7 +61,35 @@ spec fn adds_delays(
     and channel.off_delay.value().equals(device_delay.value().plus(off_delay.value()))
 }
 
+pub spec fn Device.has_written_clock_and_rows(self, written: Experiment, values: Values) -> Bool {
+  opaque
+  written.devices.get(@name) is some(device)
+    and is_written_clock(@clock, device.clock, values)
+    and is_written_count(@capacity, device.rows, values)
+}
+
+spec fn is_written_clock(ticking: DeviceClock, written: Expression, values: Values) -> Bool {
+  opaque
+  written.evaluate(values) returns stated
+    and if stated.unit is :duration {
+      ticking.hertz.value().times(stated.amount.value()).equals(exact.whole(1))
+    } else {
+      stated.unit == :named("Hz") and identical(ticking.hertz, stated.amount)
+    }
+}
+
+spec fn is_written_count(number: Int, written: Expression, values: Values) -> Bool {
+  opaque
+  written.evaluate(values) returns stated
+    and stated.unit is :plain
+    and stated.amount.is_ratio(number, 1)
+}
+
 pub fn resolve(written: Experiment, values: Values) -> List<Device> {
+  claim if succeeds {
+    every device in result { device.has_written_clock_and_rows(written, values) }
+  }
+
   claim if succeeds {
     every device in result { device.has_written_channels(written, values) }
   }
@@ -97,6 +125,8 @@ fn resolve_device(
     result.name == name and result.has_written_channels(written, values)
   }
 
+  claim if succeeds { result.has_written_clock_and_rows(written, values) }
+
   delay = resolve_delay(device.delay, values)
   var channels = List<Channel>()
   for channel_name, channel in written.channels {
@@ -115,6 +145,8 @@ fn resolve_device(
 }
 
 fn resolve_clock(written: Expression, values: Values) -> DeviceClock {
+  claim if succeeds { is_written_clock(result, written, values) }
+
   value = written.evaluate(values)
   if value.amount.sign() > 0 {
     if value.unit == :named("Hz") { return DeviceClock { hertz: value.amount } }
@@ -139,6 +171,8 @@ fn resolve_delay(written: Expression, values: Values) -> Fraction {
 }
 
 fn count(written: Expression, values: Values, most: Size, wanted: Str) -> Size {
+  claim if succeeds { is_written_count(result, written, values) }
+
   value = written.evaluate(values)
   number = value.amount.floor() else fail written.mismatch(wanted, value)
   is_whole = value == Quantity { amount: fraction.whole(number), unit: :plain }

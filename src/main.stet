@@ -22,8 +22,9 @@ Build is cli.Cli { out as "-o --out FOLDER" }
 const exit_mistake: u8 = 1  // in the experiment
 const exit_trouble: u8 = 2  // with the command line or the files
 
-// Files change only by the one function that replaces a folder whole.
+// Files change only by the one function that replaces a folder whole, and only `run` gets to it.
 claim never uses files except [files.read, output_folder.save]
+claim never uses files except [files.read, run]
 
 fn main() -> u8 {
   command = cli.read<Command>("coldtime") catch e { return cli.report(e) }

@@ -74,6 +74,7 @@ fn Track.place_all(self, instructions: [Instruction], values: Values) -> List<Pl
   }
 
   claim if succeeds and has_distinct_lines(instructions) { has_no_line_twice(result) }
+  claim if succeeds { @pulses_return(result) }
 
   by_start = in_start_order(instructions, values)
   var placed = List<Placed>(), level = @channel.idle
@@ -85,6 +86,7 @@ fn Track.place_all(self, instructions: [Instruction], values: Values) -> List<Pl
     }
 
     invariant every done in 0..at { @accounts_for(placed, by_start[done], values) }
+    invariant level == @level_before(placed, placed.size) and @pulses_return(placed)
 
     next = @place(instruction, level, values) else continue
     level = next.last().level
@@ -163,6 +165,8 @@ fn Track.place(self, instruction: Instruction, level: Level, values: Values) -> 
       none => is_empty_pulse(instruction, values)
     }
   }
+
+  claim if succeeds and result is some(:pulse(_, last)) { last.level == level }
 
   line = instruction.line
   start = time_of(instruction, :start, values)

@@ -148,6 +148,18 @@ spec fn Track.is_curve_of(self, curve: Ramp, written: experiment.Ramp, values: V
     }
 }
 
+// Where the first `count` instructions leave the channel.
+spec fn Track.level_before(self, placed: [Placed], count: Int) -> Int {
+  if placed.get(count - 1) is some(previous) { previous.ends().1.level } else { @channel.idle }
+}
+
+// Whether each pulse leaves the channel as it found it.
+spec fn Track.pulses_return(self, placed: [Placed]) -> Bool {
+  every at, each in placed {
+    if each is :pulse(_, last) { last.level == @level_before(placed, at) }
+  }
+}
+
 spec fn has_distinct_lines(instructions: [Instruction]) -> Bool {
   every at, later in instructions {
     every earlier in 0..at { instructions[earlier].line != later.line }

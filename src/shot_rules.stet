@@ -1,14 +1,15 @@
 // The terms in which a shot's claims are stated, and the lemmas about them.
 part of shot
 
-// Whether every channel that was written has its delays, a lead-in that covers them, and the events
-// of just its own instructions.
+// Whether every device has its own clock and size, and every channel that was written has its
+// delays, a lead-in that covers them, and the events of just its own instructions.
 pub spec fn Shot.follows(self, written: Experiment, values: Values) -> Bool {
   (every _, channel in written.channels {
     any each in @programs { each.device.name == channel.device }
   })
     and every each in @programs {
       each.device.has_written_channels(written, values)
+        and each.device.has_written_clock_and_rows(written, values)
         and (every channel in each.device.channels { channel.obeys_within(@lead_in) })
         and is_scheduled(each.events, each.device, @lead_in, written, values)
     }
