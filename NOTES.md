@@ -6,6 +6,18 @@
   those rows.
 - **Can more than one setting be scanned?** The spec speaks of "a scanned setting", so a second
   scan is refused.
+- **Should a table that I edited by hand stop the next build?** Whatever has a name that the last
+  build wrote is replaced or removed, even an edited file or a link. Keeping checksums would let a
+  build refuse instead.
+- **Is a ramp's tolerance measured from its ticks, or from the times that I wrote?** From its ticks,
+  since the spec's times are whole ticks. A ramp that's off the clock's grid shifts by up to half a
+  tick, so a very fast one can be up to twice its tolerance from the unshifted curve. Measuring from
+  that would take more rows, and refuse some ramps.
+- **Should a table have the fewest rows possible?** A ramp's start and end each begin a step for all
+  of its device's ramps, even if it's flat, which can cost a row each. Letting a step run across
+  them would fit a few more tables, but a ramp might then not move on its first tick.
+- **Should a ramp of no length hand its channel over?** It's a set, so a scan of its length that
+  reaches zero conflicts with an instruction at its end. The alternative is that the later one wins.
 
 ## Rules that must always hold
 1. **Rounding never builds up.** However many stages come before it, a change happens within half a
@@ -44,6 +56,8 @@
 - A stepped scan stops at the last value that doesn't pass its end.
 - A build stops at its first mistake, and names the value of the scan that it was on.
 - The output folder is new, empty or an earlier build's, which `.coldtime-files` in it lists. A
-  listed file is replaced even if it was edited. The folder can't be a link, and its parent has to
-  exist.
+  listed file is replaced even if it was edited. The folder can't be `.` or a link, and its parent
+  has to exist. It's made anew, so it loses any permission that the umask doesn't allow.
+- The summary is printed after the folder is replaced. If it can't be, the exit code is 2, though
+  the new tables are in place.
 - Device names that differ only in case are refused, since their files could collide.

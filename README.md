@@ -86,16 +86,19 @@ table's rows. They hold for every input, but don't rule out a panic or a run tha
 Proved:
 - **Arithmetic.** Adding, subtracting, multiplying and dividing times loses nothing. (That a fraction
   reduces evenly is checked on every call.)
+- **Devices.** Each has the clock and the number of rows that were written.
 - **Delays.** Every channel is on the device that it names. Its delay in each direction is the
   device's plus its own, and the lead-in is at least as long as all of them.
 - **Ticks.** A command is sent on the tick nearest to lead-in + time - delay, with the delay for its
   direction. That tick is refused only if it's past 2^62 or before the trigger, and nothing from time
   zero on is due before the trigger.
 - **Instructions.** Each one, but a pulse of no length, becomes commands on its own channel, with the
-  times, values, shape and tolerance that were written. There are no other commands.
-- **Conflicts.** No two of a channel's instructions share a tick, as sent or as they take effect,
-  except where a ramp hands over, and none overtakes another. The conflict check refuses nothing
-  else, and the two lines that it names are those of a pair that conflicts.
+  times, values, shape and tolerance that were written. A pulse returns to the value before it.
+  There are no other commands.
+- **Conflicts.** No two of a channel's instructions share a tick, as asked for or as sent, except
+  where a ramp hands over, and they're sent in order. Each command that's sent later than the one
+  before it also acts later, once their delays are added. The conflict check refuses nothing else,
+  and the two lines that it names are those of a pair that conflicts.
 - **Values.** A value is refused as out of range only if it is. It's rounded to the nearest millionth
   of a code, and that to the nearest code. A tolerance is rounded down to a millionth, or to the
   channel's whole range.
@@ -111,14 +114,14 @@ Proved:
 Only tested:
 - Reading the file, working out expressions, stepping the scan, and finding the moments at which
   stages and instructions start and end.
-- Taking a device's clock and rows, and a channel's range, bits and idle value, from their clauses.
-- The value that a pulse returns to, and that a ramp with no `from` starts at.
+- Taking a channel's range, bits and idle value from its clauses.
+- The value that a ramp with no `from` starts at.
 - The smooth and exponential curves, their time constants, and their tolerance inside a step.
 - That a lead-in is found and is no longer than it needs to be, where a shot ends, and that ramps
   take the fewest steps.
 - That a whole experiment is refused only for a real mistake, such as a pulse that's too short or a
   table that's too large.
-- The CSV files and the chart.
+- The summary, the CSV files and the chart.
 - That a build replaces its folder whole or not at all, even if it's killed, loses power or meets
   another build, and that it refuses a folder with a file of yours in it. (It's proved that nothing
   else changes a file, and that `check` changes none.)
