@@ -124,6 +124,7 @@ pub fn compile(idle: [Code], commands: [Command], end: Tick, capacity: Size) -> 
   var outputs = Outputs { codes: copy idle }, rows = List<Row>(), rows_by_line = Map<Int, Int>()
   var tick: Tick = 0, done: Size = 0
   loop {
+    // The outputs are doing what the commands so far have asked.
     invariant tick <= end and outputs.is_up_to(idle, queue, done, tick)
     invariant is_in_order(rows) and every row in rows { row.tick < tick }
 

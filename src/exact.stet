@@ -112,7 +112,6 @@ pub proof fn product_distributes(one: Ratio, other: Ratio, factor: Ratio, number
   claim whole(number).is_at_most(product) == whole(number).is_at_most(difference)
 
   equals_round_alike(product, difference, number, number)
-  equals_compare_alike(product, difference, whole(number))
 }
 
 // Two numbers that are at least one apart keep their order if each is shifted, rounded and shifted
@@ -134,7 +133,5 @@ pub proof fn rounding_loses_under_one(
   prove low.is_at_most(numbers.0)
   prove numbers.0.is_at_most(middle)
   prove not high.is_at_most(middle)
-  at_most_chains(low, numbers.0, middle)
   at_most_chains(high, low, middle)
-  prove not high.is_at_most(low)
 }

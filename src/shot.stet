@@ -164,7 +164,6 @@ fn commands_for(events: [List<Event>]) -> List<Command> {
     invariant every done in 0..column { conveys(commands, done, events[done]) }
 
     for at, event in own {
-      invariant device_table.has_each_channel_in_order(commands)
       invariant every command in commands {
         command.column < column
           or (command.column == column and at > 0 and command.action.tick() <= own[at - 1].tick)
