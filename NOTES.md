@@ -1,23 +1,7 @@
 # Notes
 
 ## Open questions
-- **What do the real devices load?** The spec names no hardware. A table is a CSV file with a row
-  for each change: the tick, and the code of every channel of that device. A table's size counts
-  those rows.
-- **Can more than one setting be scanned?** The spec speaks of "a scanned setting", so a second
-  scan is refused.
-- **Should a table that I edited by hand stop the next build?** Whatever has a name that the last
-  build wrote is replaced or removed, even an edited file or a link. Keeping checksums would let a
-  build refuse instead.
-- **Is a ramp's tolerance measured from its ticks, or from the times that I wrote?** From its ticks,
-  since the spec's times are whole ticks. A ramp that's off the clock's grid shifts by up to half a
-  tick, so a very fast one can be up to twice its tolerance from the unshifted curve. Measuring from
-  that would take more rows, and refuse some ramps.
-- **Should a table have the fewest rows possible?** A ramp's start and end each begin a step for all
-  of its device's ramps, even if it's flat, which can cost a row each. Letting a step run across
-  them would fit a few more tables, but a ramp might then not move on its first tick.
-- **Should a ramp of no length hand its channel over?** It's a set, so a scan of its length that
-  reaches zero conflicts with an instruction at its end. The alternative is that the later one wins.
+None.
 
 ## Rules that must always hold
 1. **Rounding never builds up.** However many stages come before it, a change happens within half a
@@ -28,6 +12,7 @@
 5. **A table always fits its device,** and its ticks only go forward.
 6. **I never run a mix of old and new tables.** A build writes every value of the scan or changes
    nothing, and it never deletes a file of mine.
+7. **Every device gets its own table,** and the chart shows what those tables do.
 
 ## Other rules
 - A time halfway between two ticks goes to the later one, and a value halfway between two codes to
@@ -40,20 +25,29 @@
   instructions conflict even if they ask for the same value.
 - A ramp hands its channel over on its last tick. An instruction that starts there wins, though
   commands.csv lists both.
+- A ramp of no length goes straight to its `to` value, and hands over to an instruction that starts
+  at a later moment, or at the same moment on a later line. That one finds the channel at the `to`
+  value, and may be another ramp of no length.
+- A ramp of no length conflicts inside a pulse or a longer ramp, and with a set, or anything that has
+  length, that starts at the same moment on an earlier line.
 - Instructions also conflict if different on and off delays would send them on one tick or in the
   wrong order, or if rounding to ticks would then make them act at once or in the wrong order.
 - A delay only shifts a command. A shutter may be told to close before it has begun to open.
-- A pulse of no length is left out, and a ramp of no length is a set. Any other that's shorter than
-  a tick is refused, and so is a digital pulse to the state that the channel is already in.
+- A pulse of no length is left out. A pulse or a ramp that has length but is shorter than a tick is
+  refused, and so is a digital pulse to the state that the channel is already in.
 - A ramp's curve runs between the ticks of its two ends. Its tolerance includes the size of a code,
   and holds between ticks too. Steps are centered on the curve, so the output moves on the first tick,
   even where waiting would save a row.
+- A tolerance is measured from that curve, and not from the times that I wrote. A very fast ramp
+  that's off the clock's grid can be up to twice its tolerance from those.
 - Ramps on one device step together. They also step whenever a ramp on it starts or ends, or another
-  of its outputs changes. A set or a pulse that changes no output makes no step.
+  of its outputs changes, even where that costs a row. A set, a pulse or a ramp of no length makes
+  no step if it asks for the code that its channel already has. A ramp of no length to another code
+  makes one, even if the instruction that takes over puts the old code back.
 - Stages may overlap, and an instruction may lie outside its stage, but nothing starts before time
   zero. A shot ends with its last stage or instruction, and channels keep their last values.
 - Lines end with LF or CR LF. Any other line break inside a line is refused, even in a comment.
-- A stepped scan stops at the last value that doesn't pass its end.
+- A second scan is refused. A stepped scan stops at the last value that doesn't pass its end.
 - A build stops at its first mistake, and names the value of the scan that it was on.
 - The output folder is new, empty or an earlier build's, which `.coldtime-files` in it lists. A
   listed file is replaced even if it was edited. The folder can't be `.` or a link, and its parent
