@@ -1,7 +1,8 @@
 // Decides whether two instructions need the same channel at once.
 
-// The ticks from `start` up to, but not including, `end`.
-pub data Span { start: Int, end: Int } where start < end
+// The ticks from `start` up to, but not including, `end`. One with no ticks still has its place, so
+// it can lie at either end of another, but not inside it.
+pub data Span { start: Int, end: Int } where start <= end
 
 // An instruction has its channel both while its commands are being sent and while they take effect.
 // The two differ by more than a shift if a shutter opens and closes at different speeds.
@@ -15,7 +16,7 @@ spec fn is_over_before(first: Booking, second: Booking) -> Bool {
 }
 
 // Takes one channel's bookings in the order in which they take effect. Returns the position of one
-// that conflicts with the booking before it.
+// that conflicts with the booking before it. One with no ticks may not go ahead of its turn.
 pub fn find_conflict(bookings: [Booking]) -> Int? {
   require every at in 1..bookings.size {
     bookings[at - 1].effect.start <= bookings[at].effect.start
@@ -24,7 +25,8 @@ pub fn find_conflict(bookings: [Booking]) -> Int? {
   claim match result {
     some(at) => 1 <= at < bookings.size
       and not is_over_before(bookings[at - 1], bookings[at])
-      and not is_over_before(bookings[at], bookings[at - 1])
+      and (bookings[at].effect.start == bookings[at].effect.end
+        or not is_over_before(bookings[at], bookings[at - 1]))
     none => every later in 0..bookings.size {
       every earlier in 0..later { is_over_before(bookings[earlier], bookings[later]) }
     }

@@ -232,13 +232,13 @@ fn script_of(rig: Rig, stages: [Stage], scanned: Int) -> Script {
   script
 }
 
-type Kind = set | pulse | ramp(Slack, Curve)
+type Kind = set | instant_ramp | pulse | ramp(Slack, Curve)
 
 // The channel goes to `value` at `time`, by a command that's sent on `tick`.
 data Edge { time: Int, tick: Int, value: Int }
 data Use { line: Int, kind: Kind, first: Edge, last: Edge }
 
-// One channel in one shot. Its uses are in the order in which they start.
+// One channel in one shot. Its uses are in the order in which they start, and then of their lines.
 data Lane { wire: Wire, idle: Int, top_code: Int, uses: List<Use> = [] }
 
 fn Rig.edge(self, wire: Wire, time: Int, value: Int) -> Edge {
@@ -252,7 +252,9 @@ fn Rig.obeyed_at(self, wire: Wire, edge: Edge) -> Int {
 
 fn Rig.lane(self, wire: Wire, script: Script) -> Lane {
   var lane = Lane { wire, idle: @idle(wire), top_code: @top_code(wire) }
-  for timed in script.timed.filter(each => each.act.wire() == wire).sorted_by(each => each.start) {
+  for timed in script.timed
+      .filter(each => each.act.wire() == wire)
+      .sorted_by(each => (each.start, each.line)) {
     before = lane.uses.last()?.last.value else lane.idle
     target = timed.act.target()
     is_instant = timed.start == timed.end
@@ -264,6 +266,7 @@ fn Rig.lane(self, wire: Wire, script: Script) -> Lane {
       }
       :ramp(_, stated, _, _, slack, curve) if not is_instant =>
         (:ramp(slack, curve), stated else before, target)
+      :ramp(_, _, _, _, _, _) => (:instant_ramp, target, target)
       else => (:set, target, target)
     }
 
@@ -322,8 +325,10 @@ fn Lane.held_at(self, tick: Int) -> Int {
     if use.last.tick <= tick { value = use.last.value }
   }
 
-  (2 * value * @top_code + full) / (2 * full)
+  @code_of(value)
 }
+
+fn Lane.code_of(self, value: Int) -> Int { (2 * value * @top_code + full) / (2 * full) }
 
 // A message with which the build could rightly stop, and a line to take out to get past it.
 data Objection { message: Text, line: Int, is_certain: Bool = true }
@@ -334,7 +339,7 @@ fn Lane.objections(self, rig: Rig) -> List<Objection> {
   for at, use in @uses {
     line = use.line
     is_brief = use.last.time - use.first.time < rig.cards[@wire.device].period
-    if use.kind is not :set and (is_brief or use.last.tick <= use.first.tick) {
+    if use.kind is :pulse | :ramp(_, _) and (is_brief or use.last.tick <= use.first.tick) {
       found.push(Objection { message: "{line}: too short", line })
     }
 
@@ -354,7 +359,7 @@ fn Lane.objections(self, rig: Rig) -> List<Objection> {
     }
 
     for earlier in @uses[..at] {
-      gap = if earlier.kind is :ramp(_, _) { 0 } else { 1 }
+      gap = if earlier.kind is :instant_ramp | :ramp(_, _) { 0 } else { 1 }
       message = "{earlier.line}, {line}: two instructions need {name} at once"
       if rig.tick_nearest(@wire.device, use.first.time)
             - rig.tick_nearest(@wire.device, earlier.last.time)
@@ -411,17 +416,51 @@ fn Lane.check_code(self, code: Int, tick: Int) {
 fn Lane.needs_row(self, tick: Int, previous: Int) -> Bool {
   ramp = @ramp_at(tick)
   if ramp != @ramp_at(tick - 1) { return true }
-  use = ramp else return @held_at(tick) != @held_at(tick - 1)
+  before = @held_at(tick - 1)
+  instant_ramps = @uses.filter(use => use.kind is :instant_ramp and use.last.tick == tick)
+  if instant_ramps.any(use => @code_of(use.last.value) != before) { return true }
+  use = ramp else return @held_at(tick) != before
   @strains(use, max(previous, use.first.tick), tick + 1)
 }
 
-// An instruction that's rightly refused is taken out, so that every experiment ends in tables.
 test "every tick of a table is what the model says" (
   rig: Rig,
   stages: [Stage; 6],
   is_second_shot: Bool,
 ) {
-  index = if is_second_shot { 1 } else { 0 }
+  check_shot(rig, stages, if is_second_shot { 1 } else { 0 })
+}
+
+// The stages above seldom meet on a tick. Here each has one move of the same coil, and lasts about
+// as long as that does.
+test "every tick is what the model says when a scan starts at zero" (
+  rig: Rig,
+  moves: [(Move, Value, Offset); 10],
+  background: Instruction,
+) {
+  stages = moves.map(((move, to, offset)) => {
+    act: Act = match move {
+      :set => :set(:left, to)
+      :pulse => :pulse(:left, to, :fixed(8))
+      :ramp => :ramp(:left, none, to, :fixed(8), 50, :linear)
+      :scanned_ramp => :ramp(:left, none, to, :scanned, 50, :linear)
+    }
+
+    at: ActStart = if offset % 4 == 3 { :after_start(offset / 4) } else { :with_stage }
+    Stage {
+      at: :next,
+      lasting: act.lasting() else :fixed(offset / 4),
+      instructions: [Instruction { at, act }, background],
+    }
+  })
+
+  check_shot(Rig { ..rig, scan: [0, rig.scan[1]] }, stages, 0)
+}
+
+type Move = scanned_ramp | set | pulse | ramp
+
+// An instruction that's rightly refused is taken out, so that every experiment ends in tables.
+fn check_shot(rig: Rig, stages: [Stage], index: Int) {
   var script = script_of(rig, stages, rig.scan[index])
   loop {
     objections = Wire.all.flat_map(wire => rig.lane(wire, script).objections(rig))

@@ -27,8 +27,13 @@ pub data Event {
 // What a channel's instructions are timed against.
 pub data Track { channel: read Channel, clock: read DeviceClock, lead_in: read Fraction }
 
-// An instruction, once its times and values are known.
-type Placed = step(Event) | pulse(first: Event, last: Event) | ramp(first: Event, last: Event)
+// An instruction, once its times and values are known. A step is a set, and a jump is a ramp of no
+// length.
+type Placed =
+  | step(Event)
+  | jump(Event)
+  | pulse(first: Event, last: Event)
+  | ramp(first: Event, last: Event)
 
 // Returns the events in the order in which they're sent.
 pub fn Track.schedule(self, instructions: [Instruction], values: Values) -> List<Event> {
@@ -57,7 +62,7 @@ pub fn Track.schedule(self, instructions: [Instruction], values: Values) -> List
   placed.flat_map(each => each.events())
 }
 
-// Returns them in the order in which they start.
+// Returns them in the order in which they start, or in the order given if that's the same moment.
 fn Track.place_all(self, instructions: [Instruction], values: Values) -> List<Placed> {
   claim if succeeds {
     every each in result { @is_well_timed(each) }
@@ -118,6 +123,7 @@ fn in_start_order(instructions: [Instruction], values: Values) -> List<Instructi
 }
 
 fn Track.check_conflicts(self, placed: [Placed]) {
+  proved require every each in placed { @is_well_timed(each) }
   claim succeeds == @never_conflict(placed)
   claim if fails mistake { @names_a_conflict(mistake, placed) }
 
@@ -157,7 +163,7 @@ fn time_of(instruction: Instruction, edge: Edge, values: Values) -> Fraction {
 }
 
 // `level` is where the instruction finds the channel. A scan of a length often begins at zero, so a
-// pulse of no length is left out, and a ramp of no length is a step.
+// pulse of no length is left out, and a ramp of no length is a jump.
 fn Track.place(self, instruction: Instruction, level: Level, values: Values) -> Placed? {
   claim if succeeds {
     match result {
@@ -185,7 +191,7 @@ fn Track.place(self, instruction: Instruction, level: Level, values: Values) -> 
       from = if written.from is some(value) { scale.evaluate(value, values) } else { level }
       to = scale.evaluate(written.to, values)
       tolerance = scale.tolerance(written.tolerance, values)
-      if start == end { return :step(@event(line, start, to)) }
+      if start == end { return :jump(@event(line, start, to)) }
 
       shape = resolve_shape(written.shape, end.sub(start), values)
       (first, last) = @edges(line, start, from, end, to)
@@ -260,6 +266,7 @@ fn Track.edges(
       and @is_sent_on_time(result.0)
       and @is_sent_on_time(result.1)
       and result.0.tick < result.1.tick
+      and result.0.effect < result.1.effect
   }
 
   claim if succeeds { not @catches_up(result.1, result.0) }
@@ -304,10 +311,10 @@ fn Track.check_pulse_shows(self, placed: Placed) {
   }
 }
 
-// A ramp hands its channel over on its last tick, so that another can carry on from there. A pulse
-// keeps its last tick, or the next instruction could swallow its closing edge.
+// A ramp of any length hands its channel over on its last tick, so that another can carry on from
+// there. A pulse keeps its last tick, or the next instruction could swallow its closing edge.
 fn Placed.booking(self) -> Booking {
-  kept = if self is :ramp(_, _) { 0 } else { 1 }
+  kept = if self is :jump(_) | :ramp(_, _) { 0 } else { 1 }
   Booking {
     sent: Span { start: @first().tick, end: @last().tick + kept },
     effect: Span { start: @first().effect, end: @last().effect + kept },
@@ -328,7 +335,7 @@ fn Track.conflict(self, earlier: Placed, later: Placed) -> Problem {
 fn Placed.citation(self) -> Citation {
   start = quantity.duration(@first().time)
   remark: Text = match self {
-    :step(only) => "at {start}, sent on tick {only.tick}"
+    :step(only) | :jump(only) => "at {start}, sent on tick {only.tick}"
     :pulse(first, last) | :ramp(first, last) =>
       "from {start} to {quantity.duration(last.time)}, sent on ticks {first.tick} to {last.tick}"
   }
@@ -338,19 +345,19 @@ fn Placed.citation(self) -> Citation {
 
 fn Placed.first(self) -> read Event {
   match self {
-    :step(event) | :pulse(event, _) | :ramp(event, _) => event
+    :step(event) | :jump(event) | :pulse(event, _) | :ramp(event, _) => event
   }
 }
 
 fn Placed.last(self) -> read Event {
   match self {
-    :step(event) | :pulse(_, event) | :ramp(_, event) => event
+    :step(event) | :jump(event) | :pulse(_, event) | :ramp(_, event) => event
   }
 }
 
 fn Placed.events(self) -> List<Event> {
-  claim result.size == if self is :step(_) { 1 } else { 2 }
+  claim result.size == if self is :step(_) | :jump(_) { 1 } else { 2 }
   claim identical((result[0], result[result.size - 1]), @ends())
 
-  if self is :step(only) { [only] } else { [@first(), @last()] }
+  if self is :step(only) | :jump(only) { [only] } else { [@first(), @last()] }
 }

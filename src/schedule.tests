@@ -79,6 +79,42 @@ test "a ramp hands over on its last tick" {
   expect sent(coil, "ramp c to 9 A for 9 ms within 1 A\nset c to 0 A at 9 ms") == "9:0 18:9 18:0"
 }
 
+const jump = "ramp c to 7 A for 0 s within 1 A"
+
+test "a ramp of no length hands over to a later moment, or to a later line at the same moment" {
+  expect sent(coil, "{jump}\nset c to 2 A") == "9:7 9:2"
+  expect sent(coil, "set c to 2 A at 0.4 ms\n{jump}") == "9:7 9:2"
+  expect mistake(coil, "set c to 2 A\n{jump}") == "4, 5: two instructions need `c` at once"
+  expect mistake(coil, "{jump} at 0.4 ms\nset c to 2 A")
+    == "5, 4: two instructions need `c` at once"
+}
+
+test "what follows a ramp of no length finds the channel at that ramp's end" {
+  first = "{jump} {each("", "from 90 A")}"
+  expect sent(coil, "{first}\nramp c to 2 A for 5 ms within 1 A") == "9:7 9:7 14:2"
+  expect sent(coil, "{first}\npulse c to 2 A for 5 ms") == "9:7 9:2 14:7"
+}
+
+test "any number of ramps of no length may follow one another" {
+  count = each(2, 3, 100)
+  jumps = List.filled_by(count, at => "ramp c to {at + 1} A for 0 s within 1 A\n").join("")
+  listed = List.filled_by(count, at => "9:{at + 1} ").join("")
+  expect sent(coil, "{jumps}pulse c to 0 A for 5 ms") == "{listed}9:0 14:{count}"
+}
+
+test "a ramp of no length conflicts with whatever already has the channel" {
+  clash = "4, 5: two instructions need `c` at once"
+  long_ramp = "ramp c to 9 A for 5 ms within 1 A"
+  expect mistake(coil, "pulse c to 9 A for 5 ms\n{jump} at {each(0..=5)} ms") == clash
+  expect mistake(coil, "{long_ramp}\n{jump} at {each(0..5)} ms") == clash
+  expect sent(coil, "{long_ramp}\n{jump} at 5 ms\nset c to 2 A at 5 ms") == "9:0 14:9 14:7 14:2"
+}
+
+test "a ramp of no length doesn't hide a conflict between the instructions that follow it" {
+  expect mistake(coil, "{jump}\nset c to 2 A\nset c to 3 A")
+    == "5, 6: two instructions need `c` at once"
+}
+
 test "a slow command can't be sent ahead of the one that it follows" {
   expect mistake(shutter, "set c to on\nset c to off at {each(1..4)} ms")
     == "4, 5: two instructions need `c` at once, allowing for its delay"

@@ -53,7 +53,7 @@ pub spec fn Track.act_in_order(self, events: [Event]) -> Bool {
 
 spec fn Placed.ends(self) -> (Event, Event) {
   match self {
-    :step(only) => (only, only)
+    :step(only) | :jump(only) => (only, only)
     :pulse(first, last) | :ramp(first, last) => (first, last)
   }
 }
@@ -64,7 +64,7 @@ spec fn is_over_before(one: Placed, other: Placed) -> Bool {
   closing = one.ends().1
   opening = other.ends().0
   gap = min(opening.tick - closing.tick, opening.effect - closing.effect)
-  gap > 0 or (gap == 0 and one is :ramp(_, _))
+  gap > 0 or (gap == 0 and one is :jump(_) | :ramp(_, _))
 }
 
 spec fn take_turns(placed: [Placed]) -> Bool {
@@ -89,8 +89,10 @@ spec fn Track.names_a_conflict(self, mistake: Problem, placed: [Placed]) -> Bool
   }
 }
 
+// `one` comes first. They couldn't take turns the other way round either, unless `other` is a ramp
+// of no length, which only hands over to what comes after it.
 spec fn Track.clash(self, one: Placed, other: Placed) -> Bool {
-  not (is_over_before(one, other) or is_over_before(other, one))
+  not (is_over_before(one, other) or (is_over_before(other, one) and other is not :jump(_)))
     or @catches_up(other.ends().0, one.ends().1)
 }
 
@@ -104,7 +106,7 @@ spec fn Track.is_well_timed(self, placed: Placed) -> Bool {
   (first, last) = placed.ends()
   @is_sent_on_time(first)
     and @is_sent_on_time(last)
-    and (placed is :step(_) or first.tick < last.tick)
+    and (placed is :step(_) | :jump(_) or (first.tick < last.tick and first.effect < last.effect))
     and not @catches_up(last, first)
     and last.curve is none
     and if first.curve is some(curve) { curve.start == first.tick and curve.end == last.tick }
@@ -126,7 +128,7 @@ spec fn Track.stands_for(self, placed: Placed, instruction: Instruction, values:
     :ramp(written) => last.marks(instruction, :end, values)
       and scale.evaluate(written.to, values) returns level
       and last.level == level
-      and (placed is :step(_)
+      and (placed is :jump(_)
         or (placed is :ramp(_, _)
           and first.curve is some(curve)
           and curve.from == first.level
@@ -228,8 +230,14 @@ proof fn edges_act_in_order(track: Track, earlier: Event, later: Event) {
   require exact.whole(1)
     .over(track.clock.hertz.value())
     .is_at_most(later.time.value().minus(earlier.time.value()))
-  claim not track.catches_up(later, earlier)
+  claim not track.catches_up(later, earlier) and earlier.effect < later.effect
 
+  clock.a_tick_apart_keeps_order(
+    track.clock,
+    track.lead_in.value(),
+    (earlier.time.value(), later.time.value()),
+    (exact.whole(0), exact.whole(0)),
+  )
   clock.a_tick_apart_keeps_order(
     track.clock,
     track.lead_in.value(),

@@ -12,6 +12,15 @@ test "the example has four shots" {
   expect names == ["shot-001", "shot-002", "shot-003", "shot-004"]
 }
 
+test "the example's `compress` stage can be scanned from zero" {
+  source = example_text()
+    .replace("stage compress for 30 ms", "stage compress for squeeze")
+    .replace("scan tof from 5 ms to 20 ms step 5 ms", "let tof = 5 ms\nscan squeeze = 0 ms, 30 ms")
+  var ends = List<Text>()
+  _ = Series(source).compile((_, compiled) => ends.push(compiled.end.decimal(9)))
+  expect ends == ["14.3161", "14.3461"]
+}
+
 const slips: List<Text> = [
   "",
   "0",

@@ -61,6 +61,21 @@ test "a command that changes no output costs a ramp no rows" {
   expect mistake("{source}\nset s to on at 1 ms") == "1, 5: `d` needs 5 rows, but holds 4"
 }
 
+test "a ramp of no length makes other ramps step if it asks for a new code, even in passing" {
+  source = """
+    device d clock 1 kHz rows 9
+    analog v on d range 0 V to 15 V bits 4
+    analog w on d range 0 V to 15 V bits 4
+    stage a for 8 ms
+      ramp v to 8 V until end within 2 V
+      ramp w to passing at 2 ms for 0 s within 1 V
+      set w to 0 V at 2 ms
+    """
+  expect listing(helpers.shot_of("{source}\nlet passing = 0 V"), 0) == "0:[2, 0] 4:[6, 0] 8:[8, 0]"
+  expect listing(helpers.shot_of("{source}\nlet passing = 9 V"), 0)
+    == "0:[1, 0] 2:[4, 0] 6:[7, 0] 8:[8, 0]"
+}
+
 test "a ramp moves on its first tick, even if waiting would save a row" {
   shot = helpers.shot_of("""
     device d clock 1 kHz rows 9
