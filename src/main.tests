@@ -2,6 +2,7 @@
 import server/scenarios {
   CommandResult, check_all_or_nothing, check_concurrent, read_file, run_command, write_file,
 }
+import ./rack { Rack }
 
 const drop = """
   device ttl clock 1 kHz rows 8
@@ -193,6 +194,61 @@ test "a ramp of no length conflicts inside a pulse" with scenarios {
       """
     expect run_command("check e.seq") == CommandResult { exit_code: 1, stderr: report }
   })
+}
+
+const two_devices = """
+  device ttl clock 1 kHz rows 8
+  device dac clock 2 kHz rows 9
+  digital camera on ttl
+  digital shutter on ttl delay 2 ms
+  analog coil on dac range 0 A to 15 A bits 4
+  stage image for 10 ms
+    pulse shutter for 6 ms
+    pulse camera for 1 ms at 3 ms
+    set coil to 9 A at 1 ms
+  """
+
+test "each of two devices gets its own table and its own count of rows" with scenarios {
+  with_tool(() => {
+    write_file("e.seq", two_devices)
+    summary = """
+      shot      scan  lead-in  length  ttl rows  dac rows
+      shot-001  -     2 ms     10 ms   4/8       3/9
+
+      """
+    expect run_command("build e.seq --out o") == CommandResult { stdout: summary }
+    expect read_file("o/shot-001/ttl.table.csv")
+      == "tick,camera,shutter\n0,0,1\n5,1,1\n6,0,0\n12,0,0\n"
+    expect read_file("o/shot-001/dac.table.csv") == "tick,coil\n0,0\n6,9\n24,9\n"
+  })
+}
+
+fn check_build(generated: Rack) {
+  write_file("rack.seq", generated.source())
+  outcome = run_command("build rack.seq -o o")
+  expect outcome.exit_code == 0 and run_command("check rack.seq") == outcome
+
+  summary = outcome.stdout.lines().map(line => line.words().list().join(" "))
+  counts = generated.row_counts()
+  expect summary.size == counts.size
+  expect summary[0] == "shot scan lead-in length {counts[0]}"
+  for index, wait in rack.waits {
+    name: Text = "shot-00{index + 1}"
+    expect summary[index + 1].ends_with(" ms {counts[index + 1]}")
+    for device in 0..generated.cards.size {
+      expect read_file("o/{name}/{rack.device_name(device)}.table.csv")
+        == "{generated.table_lines(device, wait).join("\n")}\n"
+    }
+  }
+}
+
+test "every device has its own output in every shot" (generated: Rack) with scenarios {
+  with_tool(() => check_build(generated))
+}
+
+// However few racks are generated, this one has devices and channels that all differ.
+test "every device of a full rack has its own output" with scenarios {
+  with_tool(() => check_build(rack.full()))
 }
 
 test "a fine scan's values are told apart" with scenarios {
