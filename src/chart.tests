@@ -1,3 +1,4 @@
+import ./chart_reader
 import ./helpers
 
 fn chart_of(source: Str) -> Text { draw("shot", helpers.shot_of(source)) }
@@ -25,6 +26,32 @@ test "an analog lane is labeled with the values that were asked for" {
     """)
   expect svg.contains(">1 A<") and svg.contains(">-7.3 A<")
   expect svg.size < 30_000
+}
+
+test "each lane follows its own column of the table, from its own idle value" {
+  svg = chart_of("""
+    device d clock 1 kHz rows 20
+    analog trap on d range 0 A to 15 A bits 4 idle 2 A
+    analog bias on d range -15 A to 15 A bits 4 idle 9 A delay 1 ms
+    digital shutter on d idle on on_delay 2 ms off_delay 3 ms
+    stage a for 10 ms
+      ramp trap to 14 A at 1 ms for 0 ms within 1 A
+      ramp trap from 0 A to 12 A at 1 ms for 6 ms within 2 A
+      set bias to -7 A at 2.4 ms
+      pulse shutter to off at 4 ms for 4 ms
+    """)
+  expect chart_reader.read_back(svg).join("\n") == """
+    d: 1 ms tick, 7 of 20 rows
+    trap: no delay
+    sent 2 A, 6 A at 3 ms, 9 A at 5 ms, 11 A at 6 ms, 12 A at 7 ms
+    acts 2 A, 6 A at 3 ms, 9 A at 5 ms, 11 A at 6 ms, 12 A at 7 ms
+    bias: sent 1 ms early
+    sent 9 A, -7 A at 1 ms
+    acts 9 A, -7 A at 2 ms
+    shutter: on 2 ms, off 3 ms early
+    sent on, off at 1 ms, on at 6 ms
+    acts on, off at 4 ms, on at 8 ms
+    """
 }
 
 test "an experiment of no length can be drawn" {

@@ -2,6 +2,7 @@
 import server/scenarios {
   CommandResult, check_all_or_nothing, check_concurrent, read_file, run_command, write_file,
 }
+import ./chart_reader
 import ./rack { Rack }
 
 const drop = """
@@ -223,6 +224,30 @@ test "each of two devices gets its own table and its own count of rows" with sce
   })
 }
 
+fn chart_in(folder: Str) -> List<Text> {
+  chart_reader.read_back(read_file("{folder}/chart.svg") else panic("every shot has a chart"))
+}
+
+test "the chart shows each channel of two devices" with scenarios {
+  with_tool(() => {
+    write_file("e.seq", two_devices)
+    expect run_command("build e.seq --out o").exit_code == 0
+    expect chart_in("o/shot-001").join("\n") == """
+      ttl: 1 ms tick, 4 of 8 rows
+      camera: no delay
+      sent off, on at 3 ms, off at 4 ms
+      acts off, on at 3 ms, off at 4 ms
+      shutter: sent 2 ms early
+      sent off, on at -2 ms, off at 4 ms
+      acts off, on at 0 ms, off at 6 ms
+      dac: 500 us tick, 3 of 9 rows
+      coil: no delay
+      sent 0 A, 9 A at 1 ms
+      acts 0 A, 9 A at 1 ms
+      """
+  })
+}
+
 fn check_build(generated: Rack) {
   write_file("rack.seq", generated.source())
   outcome = run_command("build rack.seq -o o")
@@ -235,6 +260,7 @@ fn check_build(generated: Rack) {
   for index, wait in rack.waits {
     name: Text = "shot-00{index + 1}"
     expect summary[index + 1].ends_with(" ms {counts[index + 1]}")
+    expect chart_in("o/{name}") == generated.chart_lines(wait)
     for device in 0..generated.cards.size {
       expect read_file("o/{name}/{rack.device_name(device)}.table.csv")
         == "{generated.table_lines(device, wait).join("\n")}\n"

@@ -84,6 +84,34 @@ pub fn Rack.row_counts(self) -> List<Text> {
   })
 }
 
+const tick_lengths: List<Text> = ["1 ms", "500 us", "333.333333333 us", "250 us", "200 us"]
+
+// What chart_reader has to find in a shot's chart.
+pub fn Rack.chart_lines(self, wait: Int) -> List<Text> {
+  var lines = List<Text>()
+  for device, card in @cards {
+    rows = "{@table_lines(device, wait).size - 1} of {capacity(device)} rows"
+    lines.push("{device_name(device)}: {tick_lengths[card.kilohertz - 1]} tick, {rows}")
+    for column, outlet in card.outlets {
+      delay: Text = if outlet.delay == 0 { "no delay" } else { "sent {outlet.delay} ms early" }
+      lines.push("{channel_name(device, column)}: {delay}")
+      lines.push("sent {outlet.trace(wait - outlet.delay)}")
+      lines.push("acts {outlet.trace(wait)}")
+    }
+  }
+
+  lines
+}
+
+fn Outlet.trace(self, wait: Int) -> Text {
+  (low, high): (Text, Text) = match @height {
+    some(height) => ("0 A", "{height} A")
+    none => ("off", "on")
+  }
+
+  "{low}, {high} at {@rise(wait)} ms, {low} at {@fall(wait)} ms"
+}
+
 // Five devices, with from four channels down to none.
 pub fn full() -> Rack {
   Rack {
