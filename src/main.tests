@@ -277,6 +277,22 @@ test "every device of a full rack has its own output" with scenarios {
   with_tool(() => check_build(rack.full()))
 }
 
+test "times may be given in picoseconds" with scenarios {
+  with_tool(() => {
+    write_file(
+      "e.seq",
+      """
+        device awg clock 500 ps rows 9
+        digital gate on awg delay 1200 ps
+        stage kick for 20000 ps
+          pulse gate for 5 ns at 2 ns
+        """,
+    )
+    summary = "shot      scan  lead-in  length  awg rows\nshot-001  -     1.5 ns   20 ns   4/9\n"
+    expect run_command("check e.seq") == CommandResult { stdout: summary }
+  })
+}
+
 test "a fine scan's values are told apart" with scenarios {
   with_tool(() => {
     write_file("clock.seq", "{single}\nscan f = 6.8346826109 GHz, 6.8346826111 GHz")
