@@ -248,6 +248,14 @@ test "the chart shows each channel of two devices" with scenarios {
   })
 }
 
+fn commands_in(folder: Str) -> List<Text> {
+  sheet = read_file("{folder}/commands.csv") else panic("every shot lists its commands")
+  sheet.lines()[1..].map(line => {
+    [device, channel, _, code, _, _, tick] = line.split(',').list() else panic("it has seven cells")
+    "{device} {channel} {code} {tick}"
+  })
+}
+
 fn check_build(generated: Rack) {
   write_file("rack.seq", generated.source())
   outcome = run_command("build rack.seq -o o")
@@ -261,6 +269,7 @@ fn check_build(generated: Rack) {
     name: Text = "shot-00{index + 1}"
     expect summary[index + 1].ends_with(" ms {counts[index + 1]}")
     expect chart_in("o/{name}") == generated.chart_lines(wait)
+    expect commands_in("o/{name}") == generated.commands(wait)
     for device in 0..generated.cards.size {
       expect read_file("o/{name}/{rack.device_name(device)}.table.csv")
         == "{generated.table_lines(device, wait).join("\n")}\n"

@@ -84,6 +84,21 @@ pub fn Rack.row_counts(self) -> List<Text> {
   })
 }
 
+// The device, channel, code and tick of each line of commands.csv, below its heading.
+pub fn Rack.commands(self, wait: Int) -> List<Text> {
+  var lines = List<Text>()
+  for device, card in @cards {
+    for column, outlet in card.outlets {
+      for (code, time) in [(Int(outlet.height else 1), outlet.rise(wait)), (0, outlet.fall(wait))] {
+        tick = (@lead_in() + time - outlet.delay) * card.kilohertz
+        lines.push("{device_name(device)} {channel_name(device, column)} {code} {tick}")
+      }
+    }
+  }
+
+  lines
+}
+
 const tick_lengths: List<Text> = ["1 ms", "500 us", "333.333333333 us", "250 us", "200 us"]
 
 // What chart_reader has to find in a shot's chart.
