@@ -33,8 +33,8 @@ None.
 - Instructions also conflict if different on and off delays would send them on one tick or in the
   wrong order, or if rounding to ticks would then make them act at once or in the wrong order.
 - A delay only shifts a command. A shutter may be told to close before it has begun to open.
-- A pulse of no length is left out. A pulse or a ramp that has length but is shorter than a tick is
-  refused, and so is a digital pulse to the state that the channel is already in.
+- A pulse or a ramp that has length but is shorter than a tick is refused, and so is a digital pulse
+  to the state that the channel is already in.
 - A ramp's curve runs between the ticks of its two ends. Its tolerance includes the size of a code,
   and holds between ticks too. Steps are centered on the curve, so the output moves on the first tick,
   even where waiting would save a row.
@@ -49,9 +49,8 @@ None.
 - Lines end with LF or CR LF. Any other line break inside a line is refused, even in a comment.
 - A second scan is refused. A stepped scan stops at the last value that doesn't pass its end.
 - A build stops at its first mistake, and names the value of the scan that it was on.
-- The output folder is new, empty or an earlier build's, which `.coldtime-files` in it lists. A
-  listed file is replaced even if it was edited. The folder can't be `.` or a link, and its parent
-  has to exist. It's made anew, so it loses any permission that the umask doesn't allow.
+- The output folder is new, empty or an earlier build's, which `.coldtime-files` in it lists. The
+  folder can't be `.` or a link, and its parent has to exist.
 - The summary is printed after the folder is replaced. If it can't be, the exit code is 2, though
   the new tables are in place.
 - Device names that differ only in case are refused, since their files could collide.

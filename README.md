@@ -56,6 +56,8 @@ Each line is one statement. Its clauses may come in any order, and those in brac
   from time zero for a stage.
 - SHAPE is `linear` (the default), `smooth` (3x² - 2x³) or `exponential T`. The ramp slows down
   with time constant T, or speeds up if T is negative.
+- A length can be scanned from zero. A pulse of no length is left out, and a ramp of no length goes
+  straight to its `to` value and hands its channel over, as any ramp does at its end.
 - Any value can use `+ - * /`, parentheses, and names from above or below it. Units have to agree.
   s, Hz, V, A, W, G, T and K take the prefixes p to T, and any other word is a unit of its own.
 
@@ -67,6 +69,10 @@ Each line is one statement. Its clauses may come in any order, and those in brac
 | `shot-001/DEVICE.table.csv` | A row for each change: the tick, and the code of every channel from then on. |
 | `shot-001/commands.csv` | For each command, the line that asked for it, its time, its delay and its tick. |
 | `shot-001/chart.svg` | Every channel as it's sent and as it takes effect. |
+
+**Don't edit a build's files where they are.** A file that a build wrote stays the build's, so the
+next one replaces or removes it even if you've edited it. The folder is made anew too, and so it
+loses any permission that your umask doesn't allow, such as a group's right to write to it.
 
 Tick 0 of every table is one shared trigger. It comes a *lead-in* before the experiment's time zero,
 so that the slowest channel can be ready in time. A command for time t is sent on the tick nearest
@@ -96,9 +102,10 @@ Proved:
   times, values, shape and tolerance that were written. A pulse returns to the value before it.
   There are no other commands.
 - **Conflicts.** No two of a channel's instructions share a tick, as asked for or as sent, except
-  where a ramp hands over, and they're sent in order. Each command that's sent later than the one
-  before it also acts later, once their delays are added. The conflict check refuses nothing else,
-  and the two lines that it names are those of a pair that conflicts.
+  where a ramp, even one of no length, hands over on its last tick, and they're sent in order. Each
+  command that's sent later than the one before it also acts later, once their delays are added.
+  Given the instructions' order, the conflict check refuses nothing else, and the two lines that it
+  names are those of a pair that conflicts.
 - **Values.** A value is refused as out of range only if it is. It's rounded to the nearest millionth
   of a code, and that to the nearest code. A tolerance is rounded down to a millionth, or to the
   channel's whole range.
@@ -115,16 +122,21 @@ Only tested:
 - Reading the file, working out expressions, stepping the scan, and finding the moments at which
   stages and instructions start and end.
 - Taking a channel's range, bits and idle value from its clauses.
+- That a channel's instructions are taken in order of their moments and then of their lines, which
+  decides whether a ramp of no length hands over or conflicts.
 - The value that a ramp with no `from` starts at.
 - The smooth and exponential curves, their time constants, and their tolerance inside a step.
 - That a lead-in is found and is no longer than it needs to be, where a shot ends, and that ramps
   take the fewest steps.
 - That a whole experiment is refused only for a real mistake, such as a pulse that's too short or a
   table that's too large.
-- The summary, the CSV files and the chart.
+- The size of each prefix.
+- The summary, the CSV files and the chart, and that every device is in them.
 - That a build replaces its folder whole or not at all, even if it's killed, loses power or meets
   another build, and that it refuses a folder with a file of yours in it. (It's proved that nothing
   else changes a file, and that `check` changes none.)
 
-For the first six of those, src/model.tests generates experiments, and compares each refusal and
+For the first seven of those, src/model.tests generates experiments, and compares each refusal and
 every tick of their CSV tables with a separate model. Tables that are too large have tests of their own.
+src/rack.tests generates experiments with up to five devices. Each is built, and its tables, row
+counts and commands are compared with a model's, as is its chart once that's read back from the SVG.
