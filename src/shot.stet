@@ -172,7 +172,6 @@ fn commands_for(events: [List<Event>]) -> List<Command> {
       invariant conveys(commands, column, own[..at])
 
       command = Command { line: event.line, column, action: action_of(event) }
-      proof own_command_conveys(commands, command, own, at)
       prove every done in 0..column { conveys(commands + [command], done, events[done]) } by {
         other_command_is_ignored(commands, command, done, events[done])
       }

@@ -81,12 +81,6 @@ spec fn conveys(commands: [Command], column: Int, events: [Event]) -> Bool {
     }
 }
 
-proof fn own_command_conveys(commands: [Command], next: Command, events: [Event], at: Int) {
-  require 0 <= at < events.size, conveys(commands, next.column, events[..at])
-  require next.action.tick() == events[at].tick, identical(next.action.duty(), duty_of(events[at]))
-  claim conveys(commands + [next], next.column, events[..at + 1])
-}
-
 proof fn other_command_is_ignored(
   commands: [Command],
   next: Command,
