@@ -8,15 +8,28 @@ None.
    tick of the time that I asked for.
 2. **Every command is sent early by its delay,** so that a slow shutter moves when I said it should.
 3. **Two instructions never have a channel at once.** If they would, the build stops and names both.
-4. **A ramp never strays further from its curve than the tolerance that I stated.**
+4. **A ramp's real output never strays further from its curve than the tolerance that I stated.**
 5. **A table always fits its device,** and its ticks only go forward.
 6. **I never run a mix of old and new tables.** A build writes every value of the scan or changes
    nothing, and it never deletes a file of mine.
 7. **Every device gets its own table,** and the chart shows what those tables do.
+8. **A calibrated channel is never driven outside what I measured.**
+9. **An experiment with no calibration and no percentage keeps its files and its summary.**
 
 ## Other rules
 - A time halfway between two ticks goes to the later one, and a value halfway between two codes to
-  the higher. Values are first rounded to a millionth of a code.
+  the higher code, even if that has the lower output.
+- Without a calibration, values are first rounded to a millionth of a code, and so are a ramp's curve
+  and tolerance unless that has a percentage. Other ramps, and a calibrated channel's values, are
+  worked out exactly, except that an exponential is good to about 15 digits.
+- A ramp with no `from` starts at the value that was last asked for, and not at its code's output.
+- A percentage alone is refused for a ramp that stays at zero too, even if a code outputs just that.
+  A ramp of no length may go to zero, but its tolerance still has to be a valid one.
+- `or` comes straight after the percentage. On a channel whose values are in %, `within 1 % or 2 %`
+  is a percentage and then a fixed amount. A calibrated channel's values are its outputs.
+- `or` and `calibrate` can be names and units. After a number, `or` is a unit unless a number, a name
+  or `(` comes next.
+- Where a calibration's outputs turn back, the three points around the first turn are named.
 - Each edge of a pulse is rounded by itself, so a length that isn't a whole number of ticks can come
   out a tick longer in one place than in another.
 - The lead-in is the longest delay of any channel, rounded up to a whole tick on every clock. If the
