@@ -121,13 +121,13 @@ fn Chart.draw_channel(edit self, program: Program, column: Size) {
   var lane = Lane {
     top: @y + lane_padding,
     bottom: @y + height - lane_padding,
-    lowest: if is_digital { 0 } else { channel.idle },
-    highest: if is_digital { ramp.levels_per_code } else { channel.idle },
+    lowest: if is_digital { 0 } else { channel.idle.level },
+    highest: if is_digital { ramp.levels_per_code } else { channel.idle.level },
   }
 
   for event in program.events[column] {
-    lane.lowest = min(lane.lowest, event.level)
-    lane.highest = max(lane.highest, event.level)
+    lane.lowest = min(lane.lowest, event.target.level)
+    lane.highest = max(lane.highest, event.target.level)
   }
 
   (sent, effect) = @traces(program, column, lane)
@@ -157,7 +157,7 @@ fn describe_delay(channel: Channel) -> Text {
 // The paths of a channel's commands as they're sent, and as they take effect.
 fn Chart.traces(self, program: Program, column: Size, lane: Lane) -> (Text, Text) {
   channel = program.device.channels[column]
-  var code = ramp.nearest_code(channel.idle), y = pixels(lane.y(code))
+  var code = ramp.nearest_code(channel.idle.level), y = pixels(lane.y(code))
   var sent = "M{pixels(@axis.left())} {y}", effect = "M{pixels(@axis.left())} {y}"
   for row in program.table.rows {
     if row.codes[column] == code { continue }

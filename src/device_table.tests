@@ -1,3 +1,5 @@
+import ./helpers
+
 fn hold(column: Size, tick: Tick, code: Code) -> Command {
   Command { line: 1, column, action: :hold(tick, code) }
 }
@@ -7,8 +9,8 @@ fn sweep(column: Size, start: Tick, end: Tick, to: Code, tolerance: Code) -> Lis
   curve = Ramp {
     start,
     end,
-    from: 0,
-    to: to * 1_000_000,
+    from: helpers.at_code(0),
+    to: helpers.at_code(to),
     shape: :linear,
     tolerance: tolerance * 1_000_000,
   }

@@ -6,7 +6,7 @@ import ./expression { Expression, Values }
 import ./fraction { Fraction }
 import ./problem
 import ./quantity { Quantity, Unit }
-import ./ramp { Code, Level }
+import ./ramp { Code, Level, Setpoint }
 
 pub data Device {
   name: Text,
@@ -17,7 +17,13 @@ pub data Device {
 }
 
 // The delays are in seconds, and include the device's. An analog channel's two are the same.
-pub data Channel { name: Text, scale: Scale, idle: Level, on_delay: Fraction, off_delay: Fraction }
+pub data Channel {
+  name: Text,
+  scale: Scale,
+  idle: Setpoint,
+  on_delay: Fraction,
+  off_delay: Fraction,
+}
 
 // Code 0 outputs `low`, and `top_code` outputs `high`. A digital channel has just those two codes.
 pub data Scale { unit: Unit, low: Fraction, high: Fraction, top_code: Code }
@@ -192,7 +198,7 @@ fn resolve_channel(
   scale = resolve_scale(written.signal, values)
   idle = match written.idle {
     some(value) => scale.evaluate(value, values)
-    none => scale.level_of(fraction.whole(0)) else fail problem.at(
+    none => scale.setpoint(fraction.whole(0)) else fail problem.at(
       written.line,
       "the range leaves out zero, so the channel needs an `idle` value",
     )
@@ -250,16 +256,24 @@ pub spec fn Scale.is_level_of(self, level: Int, amount: Fraction) -> Bool {
 }
 
 // Fails unless the channel can output the value.
-pub fn Scale.evaluate(self, written: Expression, values: Values) -> Level {
+pub fn Scale.evaluate(self, written: Expression, values: Values) -> Setpoint {
   claim if written.amount(values, @unit) returns stated {
-    if @includes(stated) { succeeds and @is_level_of(result, stated) } else { fails }
+    if @includes(stated) {
+      succeeds and identical(result.output, stated) and @is_level_of(result.level, stated)
+    } else {
+      fails
+    }
   }
 
   amount = written.amount(values, @unit)
-  @level_of(amount) else {
+  @setpoint(amount) else {
     range = "{@with_unit(@low)} to {@with_unit(@high)}"
     fail problem.at(written.line, "{@with_unit(amount)} is outside the channel's range, {range}")
   }
+}
+
+fn Scale.setpoint(self, output: Fraction) -> Setpoint? {
+  Setpoint { output, level: try @level_of(output) }
 }
 
 fn Scale.level_of(self, amount: Fraction) -> Level? {

@@ -20,16 +20,16 @@ test "a clock is a frequency or a period" {
 
 test "a channel's delays are added to its device's" {
   shutter = devices(card + "digital s on card delay 2 ms off_delay 4 ms idle on")[0].channels[0]
-  expect shutter.delay_to(shutter.idle) == fraction.ratio(3, 1000)
+  expect shutter.delay_to(shutter.idle.level) == fraction.ratio(3, 1000)
   expect shutter.delay_to(0) == fraction.ratio(5, 1000)
 }
 
 test "an analog channel's codes span its range" {
   coil = devices(card + "analog c on card range -10 V to 10 V bits 16")[0].channels[0]
-  expect ramp.nearest_code(coil.idle) == 32_768
+  expect ramp.nearest_code(coil.idle.level) == 32_768
   expect coil.scale.level_of(fraction.whole(-10)) == 0
   expect coil.scale.level_of(fraction.whole(10)) == 65_535_000_000
-  expect coil.scale.label(coil.idle) == "0 V"
+  expect coil.scale.label(coil.idle.level) == "0 V"
 }
 
 test "a tolerance is rounded down to a level, and is at most the whole range" {

@@ -1,5 +1,7 @@
+import ./fraction
 import ./parser
 import ./problem { Problem }
+import ./ramp { Code, Setpoint }
 import ./shot { Shot }
 import ./timeline { Timeline }
 
@@ -15,4 +17,9 @@ pub fn refusal(attempt: fn() fails Problem) -> Text {
   }
 
   "it succeeded"
+}
+
+// On a channel whose outputs are its codes.
+pub fn at_code(code: Code) -> Setpoint {
+  Setpoint { output: fraction.whole(code), level: code * 1_000_000 }
 }

@@ -1,5 +1,6 @@
 // Divides ramps into steps, each of which holds one code for as long as the tolerance allows.
 import ./clock { Tick }
+import ./fraction { Fraction }
 
 // What a device is told to output: 0 or 1, or the number for a converter of up to 32 bits.
 pub type Code = Int where 0 <= it <= max_code
@@ -16,14 +17,23 @@ pub fn nearest_code(level: Level) -> Code {
   (level + levels_per_code / 2) / levels_per_code
 }
 
+// An output that a channel is asked for, and the level that drives it there.
+pub data Setpoint { output: Fraction, level: Level }
+
 // Every shape only rises or only falls, so a step is furthest from it at one of the step's ends.
 pub type Shape =
   | linear
   | smooth                            // starts and ends at rest
   | exponential(time_constants: F64)  // slows down if that's positive, and speeds up if not
 
-pub data Ramp { start: Tick, end: Tick, from: Level, to: Level, shape: Shape, tolerance: Level }
-  where start < end
+pub data Ramp {
+  start: Tick,
+  end: Tick,
+  from: Setpoint,
+  to: Setpoint,
+  shape: Shape,
+  tolerance: Level,
+} where start < end
 
 // The ideal curve.
 pub fn Ramp.level_at(self, tick: Tick) -> Level {
@@ -31,13 +41,15 @@ pub fn Ramp.level_at(self, tick: Tick) -> Level {
 
   // A linear ramp is the straight line between its ends, to within one level.
   claim if @shape is :linear {
-    0 <= (@to - @from) * (tick - @start) - (result - @from) * (@end - @start) < @end - @start
+    0
+      <= (@to.level - @from.level) * (tick - @start) - (result - @from.level) * (@end - @start)
+      < @end - @start
   }
 
-  rise = @to - @from
+  rise = @to.level - @from.level
   elapsed = F64(tick - @start) / F64(@end - @start)
   remaining = F64(@end - tick) / F64(@end - @start)
-  @from + match @shape {
+  @from.level + match @shape {
     :linear => Int((i128(rise) * (tick - @start)).floor_div(@end - @start))
     :smooth => share(rise, elapsed * elapsed * (3.0 - 2.0 * elapsed))
     :exponential(time_constants) =>
@@ -155,8 +167,8 @@ pub proof fn line_never_comes_back_in_reach(ramp: Ramp, start: Tick, end: Tick, 
 
 proof fn line_never_turns_back(ramp: Ramp, earlier: Tick, later: Tick) {
   require ramp.shape is :linear and ramp.start <= earlier <= later <= ramp.end
-  claim if ramp.from <= ramp.to { ramp.level_at(earlier) <= ramp.level_at(later) }
-  claim if ramp.from >= ramp.to { ramp.level_at(earlier) >= ramp.level_at(later) }
+  claim if ramp.from.level <= ramp.to.level { ramp.level_at(earlier) <= ramp.level_at(later) }
+  claim if ramp.from.level >= ramp.to.level { ramp.level_at(earlier) >= ramp.level_at(later) }
 }
 
 // A code for each ramp, to hold until `end`.

@@ -1,9 +1,11 @@
+import ./helpers
+
 fn in_codes(from: Code, to: Code, ticks: Tick, tolerance: Code, shape: Shape = :linear) -> Ramp {
   Ramp {
     start: 0,
     end: ticks,
-    from: from * 1_000_000,
-    to: to * 1_000_000,
+    from: helpers.at_code(from),
+    to: helpers.at_code(to),
     shape,
     tolerance: tolerance * 1_000_000,
   }
@@ -40,8 +42,8 @@ test "every shape runs from end to end, however extreme" {
   shape: Shape = each(Shape.linear, Shape.smooth, Shape.exponential(rate))
   ticks = each(1000, 1 << 30, 1 << 40, 1 << 62)
   ramp = in_codes(max_code, 0, ticks, 1, shape)
-  expect ramp.level_at(0) == ramp.from and ramp.level_at(ticks) == 0
-  for back in 0..1000 { expect ramp.level_at(ticks - back) <= ramp.from }
+  expect ramp.level_at(0) == ramp.from.level and ramp.level_at(ticks) == 0
+  for back in 0..1000 { expect ramp.level_at(ticks - back) <= ramp.from.level }
 }
 
 test "a long ramp that speeds up is still on its curve just before its end" {
@@ -60,7 +62,7 @@ test "a steep curve is within a few millionths of a code, however long its ramp"
 
   // They last at least 100 time constants, so the flat end has no say at the steep one.
   for distance in 0..500 {
-    ideal = F64(slowing.from) * (-F64(distance) / F64(time_constant)).exp()
+    ideal = F64(slowing.from.level) * (-F64(distance) / F64(time_constant)).exp()
     for level in [slowing.level_at(distance), quickening.level_at(ticks - distance)] {
       expect (F64(level) - ideal).abs() <= 3.0
     }

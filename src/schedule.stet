@@ -10,15 +10,15 @@ import ./fraction { Fraction }
 import ./hardware { Channel }
 import ./problem { Citation, Problem }
 import ./quantity
-import ./ramp { Level, Ramp }
+import ./ramp { Ramp, Setpoint }
 import ./timeline
 
-// The channel goes to `level` at `time`, and follows `curve` from there if there is one. For that,
+// The channel goes to `target` at `time`, and follows `curve` from there if there is one. For that,
 // the command is sent on `tick`, and it takes effect on `effect`.
 pub data Event {
   line: Int,
   time: Fraction,
-  level: Level,
+  target: Setpoint,
   tick: Tick,
   effect: Tick,
   curve: Ramp? = none,
@@ -82,7 +82,7 @@ fn Track.place_all(self, instructions: [Instruction], values: Values) -> List<Pl
   claim if succeeds { @pulses_return(result) }
 
   by_start = in_start_order(instructions, values)
-  var placed = List<Placed>(), level = @channel.idle
+  var placed = List<Placed>(), present = @channel.idle
   for at, instruction in by_start {
     invariant every each in placed {
       any done in 0..at {
@@ -91,10 +91,10 @@ fn Track.place_all(self, instructions: [Instruction], values: Values) -> List<Pl
     }
 
     invariant every done in 0..at { @accounts_for(placed, by_start[done], values) }
-    invariant level == @level_before(placed, placed.size) and @pulses_return(placed)
+    invariant identical(present, @target_before(placed, placed.size)) and @pulses_return(placed)
 
-    next = @place(instruction, level, values) else continue
-    level = next.last().level
+    next = @place(instruction, present, values) else continue
+    present = next.last().target
     placed.push(next)
   }
 
@@ -143,7 +143,7 @@ fn Track.check_conflicts(self, placed: [Placed]) {
 fn Track.overtakes(self, later: Event, earlier: Event) -> Bool {
   claim result == @catches_up(later, earlier)
 
-  gain = @channel.delay_to(earlier.level).sub(@channel.delay_to(later.level))
+  gain = @channel.delay_to(earlier.target.level).sub(@channel.delay_to(later.target.level))
   ticks_gained = gain.mul(@clock.hertz)
 
   spec exact_gain = @delay_of(earlier).minus(@delay_of(later))
@@ -162,9 +162,9 @@ fn time_of(instruction: Instruction, edge: Edge, values: Values) -> Fraction {
   timeline.seconds_at(values, edge.of(instruction.name))
 }
 
-// `level` is where the instruction finds the channel. A scan of a length often begins at zero, so a
-// pulse of no length is left out, and a ramp of no length is a jump.
-fn Track.place(self, instruction: Instruction, level: Level, values: Values) -> Placed? {
+// `present` is where the instruction finds the channel. A scan of a length often begins at zero, so
+// a pulse of no length is left out, and a ramp of no length is a jump.
+fn Track.place(self, instruction: Instruction, present: Setpoint, values: Values) -> Placed? {
   claim if succeeds {
     match result {
       some(placed) => @is_well_timed(placed) and @stands_for(placed, instruction, values)
@@ -172,7 +172,7 @@ fn Track.place(self, instruction: Instruction, level: Level, values: Values) -> 
     }
   }
 
-  claim if succeeds and result is some(:pulse(_, last)) { last.level == level }
+  claim if succeeds and result is some(:pulse(_, last)) { identical(last.target, present) }
 
   line = instruction.line
   start = time_of(instruction, :start, values)
@@ -183,12 +183,12 @@ fn Track.place(self, instruction: Instruction, level: Level, values: Values) -> 
     :pulse(value) => {
       height = scale.evaluate(value, values)
       if start == end { return none }
-      (first, last) = @edges(line, start, height, end, level)
+      (first, last) = @edges(line, start, height, end, present)
       :pulse(first, last)
     }
     :ramp(written) => {
       if scale.unit is :state { fail problem.at(line, "a digital channel can't be ramped") }
-      from = if written.from is some(value) { scale.evaluate(value, values) } else { level }
+      from = if written.from is some(value) { scale.evaluate(value, values) } else { present }
       to = scale.evaluate(written.to, values)
       tolerance = scale.tolerance(written.tolerance, values)
       if start == end { return :jump(@event(line, start, to)) }
@@ -216,17 +216,17 @@ fn resolve_shape(written: experiment.Shape, length: Fraction, values: Values) ->
   }
 }
 
-fn Track.event(self, line: Int, time: Fraction, level: Level) -> Event {
+fn Track.event(self, line: Int, time: Fraction, target: Setpoint) -> Event {
   claim if succeeds { @is_sent_on_time(result) }
   claim if succeeds {
-    identical(result, Event { ..result, line, time, level, curve: none })
+    identical(result, Event { ..result, line, time, target, curve: none })
   }
 
   Event {
     line,
     time,
-    level,
-    tick: @tick(line, time, @channel.delay_to(level)),
+    target,
+    tick: @tick(line, time, @channel.delay_to(target.level)),
     effect: @tick(line, time, fraction.whole(0)),
   }
 }
@@ -251,16 +251,16 @@ fn Track.edges(
   self,
   line: Int,
   start: Fraction,
-  from: Level,
+  from: Setpoint,
   end: Fraction,
-  to: Level,
+  to: Setpoint,
 ) -> (Event, Event) {
   claim if succeeds {
     identical(
       result,
       (
-        Event { ..result.0, line, time: start, level: from, curve: none },
-        Event { ..result.1, line, time: end, level: to, curve: none },
+        Event { ..result.0, line, time: start, target: from, curve: none },
+        Event { ..result.1, line, time: end, target: to, curve: none },
       ),
     )
       and @is_sent_on_time(result.0)
@@ -302,8 +302,10 @@ fn Track.edges(
 fn Track.check_pulse_shows(self, placed: Placed) {
   claim fails == @is_unseen_pulse(placed)
 
-  if @channel.scale.unit is :state and placed is :pulse(first, last) and first.level == last.level {
-    state = @channel.scale.label(first.level)
+  if @channel.scale.unit is :state
+      and placed is :pulse(first, last)
+      and first.target.level == last.target.level {
+    state = @channel.scale.label(first.target.level)
     fail problem.at(
       first.line,
       "`{@channel.name}` is already {state}, so this pulse would do nothing",

@@ -11,7 +11,7 @@ pub spec fn Track.nearest_tick(self, time: Fraction, delay: Ratio) -> Int {
 }
 
 spec fn Track.delay_of(self, event: Event) -> Ratio {
-  if event.level > 0 { @channel.on_delay.value() } else { @channel.off_delay.value() }
+  if event.target.level > 0 { @channel.on_delay.value() } else { @channel.off_delay.value() }
 }
 
 pub spec fn Track.is_sent_on_time(self, event: Event) -> Bool {
@@ -118,21 +118,22 @@ spec fn Track.stands_for(self, placed: Placed, instruction: Instruction, values:
   scale = @channel.scale
   (first, last) = placed.ends()
   first.marks(instruction, :start, values) and match instruction.action {
-    :set(value) =>
-      placed is :step(_) and scale.evaluate(value, values) returns level and first.level == level
+    :set(value) => placed is :step(_)
+      and scale.evaluate(value, values) returns target
+      and identical(first.target, target)
     :pulse(value) => placed is :pulse(_, _)
       and last.marks(instruction, :end, values)
       and first.curve is none
-      and scale.evaluate(value, values) returns level
-      and first.level == level
+      and scale.evaluate(value, values) returns target
+      and identical(first.target, target)
     :ramp(written) => last.marks(instruction, :end, values)
-      and scale.evaluate(written.to, values) returns level
-      and last.level == level
+      and scale.evaluate(written.to, values) returns target
+      and identical(last.target, target)
       and (placed is :jump(_)
         or (placed is :ramp(_, _)
           and first.curve is some(curve)
-          and curve.from == first.level
-          and curve.to == last.level
+          and identical(curve.from, first.target)
+          and identical(curve.to, last.target)
           and @is_curve_of(curve, written, values)))
   }
 }
@@ -146,19 +147,19 @@ spec fn Track.is_curve_of(self, curve: Ramp, written: experiment.Ramp, values: V
     and scale.tolerance(written.tolerance, values) returns allowed
     and curve.tolerance == allowed
     and if written.from is some(value) {
-      scale.evaluate(value, values) returns from and curve.from == from
+      scale.evaluate(value, values) returns from and identical(curve.from, from)
     }
 }
 
 // Where the first `count` instructions leave the channel.
-spec fn Track.level_before(self, placed: [Placed], count: Int) -> Int {
-  if placed.get(count - 1) is some(previous) { previous.ends().1.level } else { @channel.idle }
+spec fn Track.target_before(self, placed: [Placed], count: Int) -> Setpoint {
+  if placed.get(count - 1) is some(previous) { previous.ends().1.target } else { @channel.idle }
 }
 
 // Whether each pulse leaves the channel as it found it.
 spec fn Track.pulses_return(self, placed: [Placed]) -> Bool {
   every at, each in placed {
-    if each is :pulse(_, last) { last.level == @level_before(placed, at) }
+    if each is :pulse(_, last) { identical(last.target, @target_before(placed, at)) }
   }
 }
 
@@ -194,7 +195,9 @@ spec fn is_empty_pulse(instruction: Instruction, values: Values) -> Bool {
 }
 
 spec fn Track.is_unseen_pulse(self, placed: Placed) -> Bool {
-  @channel.scale.unit is :state and placed is :pulse(first, last) and first.level == last.level
+  @channel.scale.unit is :state
+    and placed is :pulse(first, last)
+    and first.target.level == last.target.level
 }
 
 proof fn turns_can_be_played(track: Track, placed: [Placed]) {

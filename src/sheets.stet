@@ -26,9 +26,9 @@ pub fn commands(shot: Shot) -> Text {
           program.device.name,
           channel.name,
           "{event.line}",
-          if event.curve is none { "{ramp.nearest_code(event.level)}" } else { "ramp" },
+          if event.curve is none { "{ramp.nearest_code(event.target.level)}" } else { "ramp" },
           number(event.time),
-          number(channel.delay_to(event.level)),
+          number(channel.delay_to(event.target.level)),
           "{event.tick}",
         ])
       }

@@ -136,7 +136,7 @@ fn program(device: Device, take events: List<List<Event>>, length: Fraction) -> 
     else fail problem.at(device.line, "the experiment is too long to count in this clock's ticks")
 
   commands = commands_for(events)
-  idle = device.channels.map(channel => ramp.nearest_code(channel.idle))
+  idle = device.channels.map(channel => ramp.nearest_code(channel.idle.level))
   compiled = device_table.compile(idle, commands, end, device.capacity) catch e {
     fail match e {
       Overflow(overflow) => explain_overflow(device, overflow)
@@ -187,7 +187,7 @@ fn action_of(event: Event) -> device_table.Action {
   if event.curve is some(curve) {
     :follow(curve)
   } else {
-    :hold(event.tick, ramp.nearest_code(event.level))
+    :hold(event.tick, ramp.nearest_code(event.target.level))
   }
 }
 

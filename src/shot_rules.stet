@@ -50,7 +50,7 @@ spec fn plays(compiled: Table, device: Device, events: [List<Event>]) -> Bool {
     and every column, own in events {
       (every event in own { event.tick <= last.tick }) and every tick in 0..=last.tick {
         device_table.output_at(compiled.rows, tick).get(column) is some(code)
-          and duty_from(ramp.nearest_code(device.channels[column].idle), own, tick)
+          and duty_from(ramp.nearest_code(device.channels[column].idle.level), own, tick)
             .is_met_by(code, tick)
       }
     }
@@ -64,7 +64,7 @@ spec fn duty_from(idle: Code, events: [Event], tick: Int) -> Duty {
 spec fn duty_of(event: Event) -> Duty {
   match event.curve {
     some(curve) => :follow(curve)
-    none => :hold(ramp.nearest_code(event.level))
+    none => :hold(ramp.nearest_code(event.target.level))
   }
 }
 
@@ -100,7 +100,10 @@ proof fn obeying_commands_plays_events(
   end: Tick,
 ) {
   require events.size == device.channels.size, idle.size == events.size
-  require every column, code in idle { code == ramp.nearest_code(device.channels[column].idle) }
+  require every column, code in idle {
+    code == ramp.nearest_code(device.channels[column].idle.level)
+  }
+
   require every column, own in events { conveys(commands, column, own) }
   require every command in commands { command.action.tick() <= end }
   require compiled.rows.last() is some(last) and last.tick == end
