@@ -106,6 +106,8 @@ pub fn Fraction.abs(self) -> Fraction {
   if @sign() < 0 { @neg() } else { self }
 }
 
+pub fn Fraction.distance_to(self, other: Fraction) -> Fraction { @sub(other).abs() }
+
 pub fn Fraction.sign(self) -> Int {
   claim result == if @top() < 0 { -1 } else if @top() == 0 { 0 } else { 1 }
 
