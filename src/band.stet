@@ -13,3 +13,10 @@ pub fn Band.is_empty(self) -> Bool { @high.is_below(@low) }
 pub fn Band.clamp(self, output: Fraction) -> read Fraction {
   if output.is_below(@low) { @low } else if @high.is_below(output) { @high } else { output }
 }
+
+pub fn Band.overlap(self, other: Band) -> Band {
+  Band {
+    low: if @low.is_below(other.low) { other.low } else { @low },
+    high: if other.high.is_below(@high) { other.high } else { @high },
+  }
+}

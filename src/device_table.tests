@@ -12,7 +12,7 @@ fn sweep(column: Size, start: Tick, end: Tick, to: Code, tolerance: Code) -> Lis
     from: helpers.at_code(0),
     to: helpers.at_code(to),
     shape: :linear,
-    tolerance: tolerance * 1_000_000,
+    accuracy: :in_levels(tolerance * 1_000_000),
   }
 
   [Command { line: 10 + column, column, action: :follow(curve) }, hold(column, end, to)]

@@ -46,6 +46,16 @@ pub fn power_of_ten(exponent: Int) -> Fraction {
   if exponent >= 0 { power } else { whole(1).div(power) }
 }
 
+// The float's exact value.
+pub fn from_float(number: F64) -> Fraction {
+  (mantissa, exponent) = number.frexp()
+  digits = Integer.from_float(mantissa.ldexp(float_digits)) else panic("the float is finite")
+  shift = exponent - float_digits
+  reduced(digits.shl(max(shift, 0)), Integer.from_int(1).shl(max(-shift, 0)))
+}
+
+const float_digits = 53
+
 fn reduced(top: Integer, bottom: Integer) -> Fraction {
   proved require bottom.value() > 0
   claim result.is_ratio(top.value(), bottom.value())

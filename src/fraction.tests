@@ -32,3 +32,9 @@ test "each operation is undone by its opposite" (a: Small, b: Divisor, c: Small,
 }
 
 expect ratio(3, 2).gcd(ratio(5, 4)) == ratio(1, 4)
+
+test "a float's value is kept exactly" {
+  expect from_float(0.1) == ratio(3_602_879_701_896_397, 1 << 55)
+  number = each(0.0, 1.0, -0.375, 1e300, 5e-324)
+  expect from_float(number).to_float() == number
+}

@@ -1,6 +1,8 @@
 // Divides ramps into steps, each of which holds one code for as long as the tolerance allows.
 import ./clock { Tick }
 import ./fraction { Fraction }
+import ./response { Response }
+import ./tolerance { Tolerance }
 
 // What a device is told to output: 0 or 1, or the number for a converter of up to 32 bits.
 pub type Code = Int where 0 <= it <= max_code
@@ -26,16 +28,20 @@ pub type Shape =
   | smooth                            // starts and ends at rest
   | exponential(time_constants: F64)  // slows down if that's positive, and speeds up if not
 
+// Whole levels are much quicker than exact outputs, but they can only measure a fixed tolerance on
+// a channel whose codes are evenly spaced.
+pub type Accuracy = in_levels(tolerance: Level) | in_outputs(Tolerance, Frozen<Response>)
+
 pub data Ramp {
   start: Tick,
   end: Tick,
   from: Setpoint,
   to: Setpoint,
   shape: Shape,
-  tolerance: Level,
+  accuracy: Accuracy,
 } where start < end
 
-// The ideal curve.
+// The ideal curve, for a ramp that's measured in levels.
 pub fn Ramp.level_at(self, tick: Tick) -> Level {
   require @start <= tick <= @end
 
@@ -77,6 +83,42 @@ fn decay(elapsed: F64, time_constants: F64) -> F64 {
   (-time_constants * elapsed).expm1() / (-time_constants).expm1()
 }
 
+// The ideal curve, which is exact unless it's an exponential.
+pub fn Ramp.output_at(self, tick: Tick) -> Fraction {
+  require @start <= tick <= @end
+
+  @from.output.add(@to.output.sub(@from.output).mul(@progress_at(tick)))
+}
+
+fn Ramp.progress_at(self, tick: Tick) -> Fraction {
+  length = @end - @start
+  match @shape {
+    :linear => fraction.ratio(tick - @start, length)
+    :smooth => {
+      elapsed = fraction.ratio(tick - @start, length)
+      elapsed.mul(elapsed).mul(fraction.whole(3).sub(elapsed.add(elapsed)))
+    }
+    :exponential(time_constants) => {
+      elapsed = F64(tick - @start) / F64(length)
+      remaining = F64(@end - tick) / F64(length)
+      if time_constants < 0.0 {
+        fraction.whole(1).sub(fine_decay(remaining, elapsed, -time_constants))
+      } else {
+        fine_decay(elapsed, remaining, time_constants)
+      }
+    }
+  }
+}
+
+// In a long tail, a percentage can be less than the gap between 1 and the next float. So past the
+// halfway point, this works from the part that's left.
+fn fine_decay(elapsed: F64, remaining: F64, time_constants: F64) -> Fraction {
+  done = decay(elapsed, time_constants)
+  if done <= 0.5 { return fraction.from_float(done) }
+  left = (-time_constants * elapsed).exp() * decay(remaining, time_constants)
+  fraction.whole(1).sub(fraction.from_float(left))
+}
+
 spec fn is_within(code: Int, level: Int, tolerance: Int) -> Bool {
   -tolerance <= code * levels_per_code - level <= tolerance
 }
@@ -95,11 +137,19 @@ fn code_between(first: Level, last: Level, tolerance: Level) -> Code? {
   if max((held - first).abs(), (held - last).abs()) <= tolerance { middle } else { none }
 }
 
+spec fn Ramp.is_close(self, code: Code, tick: Tick) -> Bool {
+  require @start <= tick <= @end
+
+  match @accuracy {
+    :in_levels(allowed) => is_within(code, @level_at(tick), allowed)
+    :in_outputs(allowed, outputs) => outputs.first <= code <= outputs.last
+      and allowed.around(@output_at(tick)).has(outputs.value.output_of(code))
+  }
+}
+
 // Whether `code` is within the tolerance of the curve at both ends of a step.
 spec fn Ramp.can_hold(self, code: Code, start: Int, end: Int) -> Bool {
-  @start <= start <= end <= @end
-    and is_within(code, @level_at(start), @tolerance)
-    and is_within(code, @level_at(end), @tolerance)
+  @start <= start <= end <= @end and @is_close(code, start) and @is_close(code, end)
 }
 
 pub spec fn Ramp.outruns_every_code(self, start: Int, end: Int) -> Bool {
@@ -128,14 +178,19 @@ fn Ramp.code_for(self, start: Tick, end: Tick) -> Code? {
     every tick in start..end { @allows(code, tick) }
   }
 
-  code_between(@level_at(start), @level_at(end), @tolerance)
+  match @accuracy {
+    :in_levels(allowed) => code_between(@level_at(start), @level_at(end), allowed)
+    :in_outputs(allowed, outputs) => {
+      (first, last) = (@output_at(start), @output_at(end))
+      mean = first.add(last).div(fraction.whole(2))
+      outputs.value.nearest_within(mean, allowed.around(first).overlap(allowed.around(last)))
+    }
+  }
 }
 
 pub proof fn linear_step_never_strays(ramp: Ramp, start: Tick, tick: Tick, end: Tick) {
   require ramp.shape is :linear and ramp.start <= start <= tick <= end <= ramp.end
-  claim if ramp.code_for(start, end) is some(code) {
-    is_within(code, ramp.level_at(tick), ramp.tolerance)
-  }
+  claim if ramp.code_for(start, end) is some(code) { ramp.is_close(code, tick) }
 
   line_never_turns_back(ramp, start, tick)
   line_never_turns_back(ramp, tick, end)

@@ -1,4 +1,5 @@
 import ./helpers
+import ./segment { Point }
 
 fn in_codes(from: Code, to: Code, ticks: Tick, tolerance: Code, shape: Shape = :linear) -> Ramp {
   Ramp {
@@ -7,7 +8,7 @@ fn in_codes(from: Code, to: Code, ticks: Tick, tolerance: Code, shape: Shape = :
     from: helpers.at_code(from),
     to: helpers.at_code(to),
     shape,
-    tolerance: tolerance * 1_000_000,
+    accuracy: :in_levels(tolerance * 1_000_000),
   }
 }
 
@@ -67,4 +68,52 @@ test "a steep curve is within a few millionths of a code, however long its ramp"
       expect (F64(level) - ideal).abs() <= 3.0
     }
   }
+}
+
+// On a channel whose outputs are its codes.
+fn in_percent(from: Code, to: Code, ticks: Tick, percent: Int, amount: Int = 0) -> Ramp {
+  ends = [0, 1000].map(code => Point { drive: fraction.whole(code), output: fraction.whole(code) })
+  outputs = response.through(ends) else panic("it has codes")
+  allowed = Tolerance { share: fraction.ratio(percent, 100), amount: fraction.whole(amount) }
+  Ramp { ..in_codes(from, to, ticks, 0), accuracy: :in_outputs(allowed, Frozen.of(outputs)) }
+}
+
+test "a percentage is taken of the curve at each end of a step" {
+  // 120 is just a fifth above 100 and a fifth below 150, so their mean won't do.
+  expect longest_step([in_percent(100, 200, 100, 20)], 0, 100) == Step { end: 50, codes: [120] }
+  expect longest_step([in_percent(150, 50, 100, 20)], 0, 100) == Step { end: 50, codes: [120] }
+}
+
+test "a fixed amount counts where it's greater than the percentage" {
+  expect longest_step([in_percent(0, 100, 100, 20)], 0, 100) is none
+  expect longest_step([in_percent(0, 100, 100, 20, 3)], 0, 100) == Step { end: 6, codes: [3] }
+  expect longest_step([in_percent(0, 100, 100, 20, 3)], 13, 100) == Step { end: 20, codes: [16] }
+}
+
+test "a tie goes to the higher code, though the ends of the step are thirds" {
+  expect in_percent(0, 10, 30, 1, 2).code_for(1, 2) == 1
+}
+
+test "each shape has its textbook output" {
+  expect in_codes(1, 2, 3, 0).output_at(1) == fraction.ratio(4, 3)
+  expect in_codes(1, 2, 3, 0, :smooth).output_at(1) == fraction.ratio(34, 27)
+
+  (rate, tick) = (each(2.0, -2.0), each(0..=100))
+  ideal = (-rate * F64(tick) / 100.0).expm1() / (-rate).expm1()
+  output = in_codes(0, 1, 100, 0, :exponential(rate)).output_at(tick)
+  expect output.to_float() is some(found) and (found - ideal).abs() < 1e-15
+}
+
+test "every shape's output runs from end to end, however extreme" {
+  rate = each(0.0, 1e-300, 3.0, 1e300) * each(1.0, -1.0)
+  ticks = each(1, 1000, 1 << 62)
+  ramp = in_codes(max_code, 7, ticks, 1, each(Shape.linear, Shape.smooth, Shape.exponential(rate)))
+  expect ramp.output_at(0) == ramp.from.output and ramp.output_at(ticks) == ramp.to.output
+}
+
+test "an exponential keeps its digits far down its tail" {
+  ideal = (-50.0).exp()
+  ramp =
+    each(in_codes(1, 0, 100, 0, :exponential(100.0)), in_codes(0, 1, 100, 0, :exponential(-100.0)))
+  expect ramp.output_at(50).to_float() is some(found) and (found / ideal - 1.0).abs() < 1e-14
 }

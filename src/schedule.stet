@@ -195,7 +195,15 @@ fn Track.place(self, instruction: Instruction, present: Setpoint, values: Values
 
       shape = resolve_shape(written.shape, end.sub(start), values)
       (first, last) = @edges(line, start, from, end, to)
-      curve = Ramp { start: first.tick, end: last.tick, from, to, shape, tolerance }
+      curve = Ramp {
+        start: first.tick,
+        end: last.tick,
+        from,
+        to,
+        shape,
+        accuracy: :in_levels(tolerance),
+      }
+
       :ramp(Event { ..first, curve }, last)
     }
   }

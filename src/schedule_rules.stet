@@ -145,7 +145,7 @@ spec fn Track.is_curve_of(self, curve: Ramp, written: experiment.Ramp, values: V
       | (:smooth, :smooth)
       | (:exponential(_), :exponential(_))
     and scale.tolerance(written.tolerance, values) returns allowed
-    and curve.tolerance == allowed
+    and curve.accuracy == :in_levels(allowed)
     and if written.from is some(value) {
       scale.evaluate(value, values) returns from and identical(curve.from, from)
     }
