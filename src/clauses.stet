@@ -1,5 +1,5 @@
 // The clauses of one statement, such as `for 2 ms`. Each is a keyword and an expression, and they
-// may come in any order.
+// may come in any order, except that `or` only follows `within`.
 import ./expression { Expression }
 import ./problem
 import ./tokens { Tokens }
@@ -17,6 +17,9 @@ pub fn Clauses.read_more(edit self, edit tokens: Tokens, keywords: [Str], stage:
   while keywords.first_where(keyword => tokens.eat(keyword)) is some(keyword) {
     if @found.has(keyword) { fail problem.at(tokens.line, "`{keyword}` is given twice") }
     @found[keyword] = expression.parse(edit tokens, stage)
+    if keyword == "within" and tokens.eat("or") {
+      @found["or"] = expression.parse(edit tokens, stage)
+    }
   }
 }
 

@@ -28,7 +28,10 @@ pub data Instruction { line: Int, name: Text, channel: Text, action: Action }
 
 pub type Action = set(Expression) | pulse(Expression) | ramp(Ramp)
 
-pub data Ramp { from: Expression?, to: Expression, tolerance: Expression, shape: Shape }
+pub data Ramp { from: Expression?, to: Expression, tolerance: Tolerance, shape: Shape }
+
+// Whether a lone value is a percentage or an amount depends on its unit and on the channel's.
+pub type Tolerance = lone(Expression) | greater_of(percentage: Expression, amount: Expression)
 
 pub type Shape = linear | smooth | exponential(time_constant: Expression)
 

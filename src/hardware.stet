@@ -4,9 +4,12 @@ import ./exact { Ratio }
 import ./experiment { Experiment }
 import ./expression { Expression, Values }
 import ./fraction { Fraction }
-import ./problem
+import ./problem { Citation, Problem }
 import ./quantity { Quantity, Unit }
-import ./ramp { Code, Level, Setpoint }
+import ./ramp { Accuracy, Code, Level, Setpoint }
+import ./response
+import ./segment { Point }
+import ./tolerance { Tolerance }
 
 pub data Device {
   name: Text,
@@ -238,6 +241,13 @@ pub fn Channel.delay_to(self, level: Level) -> read Fraction {
   if level == 0 { @off_delay } else { @on_delay }
 }
 
+pub fn Channel.cannot_follow(self, line: Int, reason: Str) -> Problem {
+  Problem {
+    message: "`{@name}` can't follow this ramp within its tolerance",
+    citations: [Citation { line, remark: reason }],
+  }
+}
+
 // How many levels a difference of `amount` spans, before any rounding.
 pub spec fn Scale.in_levels(self, amount: Ratio) -> Ratio { amount.over(@exact_level_size()) }
 
@@ -298,21 +308,34 @@ fn Scale.level_of(self, amount: Fraction) -> Level? {
   level
 }
 
+pub spec fn Scale.is_accuracy_for(self, accuracy: Accuracy, stated: Tolerance) -> Bool {
+  match accuracy {
+    :in_levels(levels) => stated.share.top() == 0 and @is_rounded_down(levels, stated.amount)
+    :in_outputs(allowed, _) => identical(allowed, stated)
+  }
+}
+
+// It's never more than the amount. It's less by under a level, or else it's the whole range.
+spec fn Scale.is_rounded_down(self, levels: Int, amount: Fraction) -> Bool {
+  exact.whole(levels).is_at_most(@in_levels(amount.value()))
+    and (@in_levels(amount.value()).rounds_down_to(levels)
+      or levels == @top_code * ramp.levels_per_code)
+}
+
+pub fn Scale.accuracy(self, stated: Tolerance) -> Accuracy {
+  claim @is_accuracy_for(result, stated)
+
+  if stated.share.sign() == 0 { return :in_levels(@levels_within(stated.amount)) }
+
+  bottom = Point { drive: fraction.whole(0), output: @low }
+  top = Point { drive: fraction.whole(@top_code), output: @high }
+  :in_outputs(stated, Frozen.of(response.through([bottom, top]) else panic("a range has codes")))
+}
+
 // Rounds down, so that a ramp is never allowed more than was stated.
-pub fn Scale.tolerance(self, written: Expression, values: Values) -> Level {
-  claim if written.amount(values, @unit) returns stated { succeeds == (stated.top() > 0) }
-
-  // It's never more than was stated. It's less by under a level, or else it's the whole range.
-  claim if succeeds and written.amount(values, @unit) returns stated {
-    exact.whole(result).is_at_most(@in_levels(stated.value()))
-      and (@in_levels(stated.value()).rounds_down_to(result)
-        or result == @top_code * ramp.levels_per_code)
-  }
-
-  amount = written.amount(values, @unit)
-  if amount.sign() <= 0 {
-    fail problem.at(written.line, "a tolerance has to be above zero")
-  }
+fn Scale.levels_within(self, amount: Fraction) -> Level {
+  require amount.sign() > 0
+  claim @is_rounded_down(result, amount)
 
   // No output can be further from a curve than the whole range.
   width = @high.sub(@low)

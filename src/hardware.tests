@@ -35,8 +35,8 @@ test "an analog channel's codes span its range" {
 test "a tolerance is rounded down to a level, and is at most the whole range" {
   scale = devices(card + "analog c on card range -3 V to 6 V bits 2")[0].channels[0].scale
   (volts, levels) = each((2, 666_666), (3, 1_000_000), (9, 3_000_000), (1 << 62, 3_000_000))
-  stated = expression.constant(quantity.with_unit(fraction.whole(volts), "V"), 1)
-  expect scale.tolerance(stated, Map()) == levels
+  written = expression.constant(quantity.with_unit(fraction.whole(volts), "V"), 1)
+  expect scale.accuracy(tolerance.resolve(:lone(written), scale.unit, Map())) == :in_levels(levels)
 }
 
 test "a value that's only just wrong is quoted in full" {

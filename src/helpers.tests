@@ -2,6 +2,7 @@ import ./fraction
 import ./parser
 import ./problem { Problem }
 import ./ramp { Code, Setpoint }
+import ./sheets
 import ./shot { Shot }
 import ./timeline { Timeline }
 
@@ -22,4 +23,16 @@ pub fn refusal(attempt: fn() fails Problem) -> Text {
 // On a channel whose outputs are its codes.
 pub fn at_code(code: Code) -> Setpoint {
   Setpoint { output: fraction.whole(code), level: code * 1_000_000 }
+}
+
+// The rows of the first device's table, as in "0,0 1,4".
+pub fn rows_of(source: Str, index: Int = 0) -> Text {
+  sheet = sheets.device_table(shot_of(source, index).programs[0])
+  sheet.lines()[1..].join(" ")
+}
+
+// All that's said of a mistake in e.seq.
+pub fn report_on(source: Str) -> Text {
+  _ = shot_of(source) catch e { return e.explain("e.seq", source) }
+  "it succeeded"
 }

@@ -179,7 +179,7 @@ fn parse_instruction(edit tokens: Tokens, edit parsed: Experiment, verb: Verb) {
     :ramp => :ramp(experiment.Ramp {
       from: given.get("from"),
       to: given.need("to", tokens),
-      tolerance: given.need("within", tokens),
+      tolerance: tolerance_of(given, tokens),
       shape: shape else :linear,
     })
   }
@@ -194,6 +194,11 @@ fn parse_instruction(edit tokens: Tokens, edit parsed: Experiment, verb: Verb) {
   define(edit parsed, start, line, :start(given.get("at") else no_time(line), Edge.start.of(stage)))
   define(edit parsed, Edge.end.of(name), line, end)
   parsed.instructions.push(experiment.Instruction { line, name, channel, action })
+}
+
+fn tolerance_of(given: Clauses, tokens: Tokens) -> experiment.Tolerance {
+  first = given.need("within", tokens)
+  if given.get("or") is some(amount) { :greater_of(first, amount) } else { :lone(first) }
 }
 
 fn eat_shape(edit tokens: Tokens, stage: Str) -> Shape? {

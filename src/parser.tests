@@ -76,6 +76,7 @@ const every_clause = """
   set c|to on|at end|as opening
   pulse c|to off|until end|at 1 ms|as blink
   ramp v|from 1|to n|for 5 ms|within 2|exponential 3 ms|at 1 ms|as sweep
+  ramp v|to n|for 5 ms|within 2 % or 1|smooth|at 9 ms|as fade
   """
 
 test "the order of a statement's clauses makes no difference" (seed: u64) {

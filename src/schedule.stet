@@ -12,6 +12,7 @@ import ./problem { Citation, Problem }
 import ./quantity
 import ./ramp { Ramp, Setpoint }
 import ./timeline
+import ./tolerance
 
 // The channel goes to `target` at `time`, and follows `curve` from there if there is one. For that,
 // the command is sent on `tick`, and it takes effect on `effect`.
@@ -190,23 +191,25 @@ fn Track.place(self, instruction: Instruction, present: Setpoint, values: Values
       if scale.unit is :state { fail problem.at(line, "a digital channel can't be ramped") }
       from = if written.from is some(value) { scale.evaluate(value, values) } else { present }
       to = scale.evaluate(written.to, values)
-      tolerance = scale.tolerance(written.tolerance, values)
+      allowed = tolerance.resolve(written.tolerance, scale.unit, values)
       if start == end { return :jump(@event(line, start, to)) }
+      if allowed.vanishes_between(from.output, to.output) { fail @needs_an_amount(line) }
 
       shape = resolve_shape(written.shape, end.sub(start), values)
       (first, last) = @edges(line, start, from, end, to)
-      curve = Ramp {
-        start: first.tick,
-        end: last.tick,
-        from,
-        to,
-        shape,
-        accuracy: :in_levels(tolerance),
-      }
+      accuracy = scale.accuracy(allowed)
+      curve = Ramp { start: first.tick, end: last.tick, from, to, shape, accuracy }
 
       :ramp(Event { ..first, curve }, last)
     }
   }
+}
+
+fn Track.needs_an_amount(self, line: Int) -> Problem {
+  @channel.cannot_follow(
+    line,
+    "a percentage allows nothing at zero, so add `or` and a fixed amount after it",
+  )
 }
 
 fn resolve_shape(written: experiment.Shape, length: Fraction, values: Values) -> ramp.Shape {

@@ -144,8 +144,8 @@ spec fn Track.is_curve_of(self, curve: Ramp, written: experiment.Ramp, values: V
   (curve.shape, written.shape) is (:linear, :linear)
       | (:smooth, :smooth)
       | (:exponential(_), :exponential(_))
-    and scale.tolerance(written.tolerance, values) returns allowed
-    and curve.accuracy == :in_levels(allowed)
+    and tolerance.resolve(written.tolerance, scale.unit, values) returns allowed
+    and scale.is_accuracy_for(curve.accuracy, allowed)
     and if written.from is some(value) {
       scale.evaluate(value, values) returns from and identical(curve.from, from)
     }

@@ -211,8 +211,5 @@ fn explain_too_strict(device: Device, strict: TooStrict) -> Problem {
   code_size = channel.scale.size_of(ramp.levels_per_code).rounded()
   speed = channel.scale.size_of(strict.levels_per_tick).rounded()
   remark = "the channel's codes are {code_size} apart, and the ramp moves {speed} in one tick"
-  Problem {
-    message: "`{channel.name}` can't follow this ramp within its tolerance",
-    citations: [Citation { line: strict.line, remark }],
-  }
+  channel.cannot_follow(strict.line, remark)
 }

@@ -60,7 +60,16 @@ fn Tokens.eat_unit(edit self) -> Text? {
 
   // Keyboards give either the micro sign or the Greek letter.
   if @eat_symbol("\u{b5}") or @eat_symbol("\u{3bc}") { return "u{@scanner.eat_while(word_bytes)}" }
-  @eat_name()
+  if @is_at_alternative() { none } else { @eat_name() }
+}
+
+// `or` isn't reserved, but in `slack / 2 or 1 mW` it can't be a unit, since a value follows it.
+fn Tokens.is_at_alternative(self) -> Bool {
+  var ahead = copy self
+  ahead.eat("or")
+    and (ahead.eat_symbol("(")
+      or ahead.eat_name() is not none
+      or not ahead.scanner.eat_word(number_bytes).is_empty())
 }
 
 pub fn Tokens.need(edit self, keyword: Str) {
