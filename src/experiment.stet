@@ -4,6 +4,7 @@ import ./expression { Expression, Kinds }
 pub data Experiment {
   devices: Map<Text, Device> = Map(),
   channels: Map<Text, Channel> = Map(),
+  calibrations: Map<Text, List<Measurement>> = Map(),  // by channel
   definitions: Map<Text, Definition> = Map(),
   stages: List<Text> = [],
   instructions: List<Instruction> = [],
@@ -22,6 +23,8 @@ pub data Channel {
 }
 
 pub type Signal = digital | analog(low: Expression, high: Expression, bits: Expression)
+
+pub data Measurement { drive: Expression, output: Expression }
 
 // Its start and end are among the definitions, under `name`.
 pub data Instruction { line: Int, name: Text, channel: Text, action: Action }

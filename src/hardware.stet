@@ -1,4 +1,5 @@
 // The devices and channels of one shot, with their expressions worked out and checked.
+import ./calibration
 import ./clock { DeviceClock }
 import ./exact { Ratio }
 import ./experiment { Experiment }
@@ -7,7 +8,7 @@ import ./fraction { Fraction }
 import ./problem { Citation, Problem }
 import ./quantity { Quantity, Unit }
 import ./ramp { Accuracy, Code, Level, Setpoint }
-import ./response
+import ./response { Response }
 import ./segment { Point }
 import ./tolerance { Tolerance }
 
@@ -28,9 +29,15 @@ pub data Channel {
   off_delay: Fraction,
 }
 
-// Code 0 outputs `low`, and `top_code` outputs `high`. A digital channel has just those two codes.
-pub data Scale { unit: Unit, low: Fraction, high: Fraction, top_code: Code }
-  where low.is_below(high) and top_code > 0
+// A channel can be asked for any output from `low` to `high`. Unless it's calibrated, code 0
+// outputs `low`, and `top_code` outputs `high`. A digital channel has just those two codes.
+pub data Scale {
+  unit: Unit,
+  low: Fraction,
+  high: Fraction,
+  top_code: Code,
+  calibration: Frozen<Response>? = none,
+} where low.is_below(high) and top_code > 0
 
 // Whether the device has all the channels that were put on it and no others, each with its delays.
 pub spec fn Device.has_written_channels(self, written: Experiment, values: Values) -> Bool {
@@ -140,7 +147,8 @@ fn resolve_device(
   var channels = List<Channel>()
   for channel_name, channel in written.channels {
     if channel.device == name {
-      channels.push(resolve_channel(channel_name, channel, delay, values))
+      points: [experiment.Measurement] = written.calibrations.get(channel_name) else []
+      channels.push(resolve_channel(channel_name, channel, points, delay, values))
     }
   }
 
@@ -191,6 +199,7 @@ fn count(written: Expression, values: Values, most: Size, wanted: Str) -> Size {
 fn resolve_channel(
   name: Str,
   written: experiment.Channel,
+  points: [experiment.Measurement],
   device_delay: Fraction,
   values: Values,
 ) -> Channel {
@@ -198,12 +207,14 @@ fn resolve_channel(
     result.name == name and adds_delays(result, device_delay, written, values)
   }
 
-  scale = resolve_scale(written.signal, values)
+  drives = resolve_scale(written.signal, values)
+  scale = if points.is_empty() { drives } else { calibration.apply(drives, points, values) }
+  range = if points.is_empty() { "range" } else { "calibrated range" }
   idle = match written.idle {
     some(value) => scale.evaluate(value, values)
     none => scale.setpoint(fraction.whole(0)) else fail problem.at(
       written.line,
-      "the range leaves out zero, so the channel needs an `idle` value",
+      "the {range} leaves out zero, so the channel needs an `idle` value",
     )
   }
 
@@ -293,6 +304,8 @@ fn Scale.level_of(self, amount: Fraction) -> Level? {
   }
 
   if amount.is_below(@low) or @high.is_below(amount) { return none }
+  if @calibration is some(outputs) { return outputs.value.nearest(amount) * ramp.levels_per_code }
+
   height = amount.sub(@low)
   levels = @count_levels(height)
   level: Level = levels.nearest() else panic("it's within the range")
@@ -325,6 +338,7 @@ spec fn Scale.is_rounded_down(self, levels: Int, amount: Fraction) -> Bool {
 pub fn Scale.accuracy(self, stated: Tolerance) -> Accuracy {
   claim @is_accuracy_for(result, stated)
 
+  if @calibration is some(outputs) { return :in_outputs(stated, outputs) }
   if stated.share.sign() == 0 { return :in_levels(@levels_within(stated.amount)) }
 
   bottom = Point { drive: fraction.whole(0), output: @low }
@@ -349,6 +363,11 @@ fn Scale.levels_within(self, amount: Fraction) -> Level {
   allowed = levels.floor() else panic("it's within the range")
   proof exact.equals_round_alike(levels.value(), @in_levels(amount.value()), allowed, allowed)
   allowed
+}
+
+// Where a value lies among an uncalibrated channel's codes, with no rounding.
+pub fn Scale.in_codes(self, amount: Fraction) -> Fraction {
+  amount.sub(@low).div(@high.sub(@low)).mul(fraction.whole(@top_code))
 }
 
 fn Scale.count_levels(self, amount: Fraction) -> Fraction {

@@ -25,12 +25,16 @@ pub fn parse(source: Str) -> Experiment {
 
   if parsed.stages.is_empty() { fail Problem { message: "the experiment has no stages" } }
   for instruction in parsed.instructions {
-    if not parsed.channels.has(instruction.channel) {
-      fail problem.at(instruction.line, "there's no channel called `{instruction.channel}`")
-    }
+    need_channel(parsed, instruction.channel, instruction.line)
   }
 
+  for channel, points in parsed.calibrations { need_channel(parsed, channel, points[0].drive.line) }
+
   parsed
+}
+
+fn need_channel(parsed: Experiment, name: Str, line: Int) {
+  if not parsed.channels.has(name) { fail problem.at(line, "there's no channel called `{name}`") }
 }
 
 fn parse_statement(edit tokens: Tokens, edit parsed: Experiment) {
@@ -43,12 +47,14 @@ fn parse_statement(edit tokens: Tokens, edit parsed: Experiment) {
     return parse_channel(edit tokens, edit parsed, is_analog: true)
   }
 
+  if tokens.eat("calibrate") { return parse_calibration(edit tokens, edit parsed) }
   if tokens.eat("let") { return parse_setting(edit tokens, edit parsed) }
   if tokens.eat("scan") { return parse_scan(edit tokens, edit parsed) }
   if tokens.eat("stage") { return parse_stage(edit tokens, edit parsed) }
 
-  verb = Verb.all.first_where(verb => tokens.eat(verb.name))
-    else fail tokens.unexpected("device, digital, analog, let, scan, stage, set, pulse or ramp")
+  verb = Verb.all.first_where(verb => tokens.eat(verb.name)) else fail tokens.unexpected(
+    "device, digital, analog, calibrate, let, scan, stage, set, pulse or ramp"
+  )
   parse_instruction(edit tokens, edit parsed, verb)
 }
 
@@ -96,6 +102,16 @@ fn parse_channel(edit tokens: Tokens, edit parsed: Experiment, is_analog: Bool) 
     idle: given.get("idle"),
     on_delay: given.get("on_delay") else delay,
     off_delay: given.get("off_delay") else delay,
+  }
+}
+
+fn parse_calibration(edit tokens: Tokens, edit parsed: Experiment) {
+  edit points = parsed.calibrations.get_or_insert(tokens.need_name(), [])
+  loop {
+    drive = expression.parse(edit tokens)
+    tokens.need_symbol("=")
+    points.push(experiment.Measurement { drive, output: expression.parse(edit tokens) })
+    if not tokens.eat_symbol(",") { return }
   }
 }
 
