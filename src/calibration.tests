@@ -72,6 +72,18 @@ test "a ramp from end to end of what was measured uses no code outside it" {
     == "5: `power` can't follow this ramp within its tolerance"
 }
 
+test "a ramp that can't be followed says where, and how far apart the outputs are there" {
+  ramp = "ramp power to 95 mW until end within 3 mW"
+  expect helpers.report_on("{laser}\nstage rise for 95 ms\n{ramp}") == """
+    error: `power` can't follow this ramp within its tolerance
+      e.seq:5: {ramp}
+        at 11 mW, the channel's codes are 11 mW apart, and the ramp moves 1 mW in one tick
+    """
+
+  narrow = "{dac}\ncalibrate power 0 V = 0 W, 0.5 V = 1 W\nstage rise for 95 ms\n{ramp}"
+  expect helpers.report_on(narrow).contains("at 3 mW, the calibration spans only one code, and")
+}
+
 test "a value beyond the measured outputs is outside the range" {
   instruction = each(
     "set power to 99 mW",

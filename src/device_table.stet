@@ -2,6 +2,7 @@
 part proofs/device_table
 
 import ./clock { Tick }
+import ./fraction { Fraction }
 import ./ramp { Code, Ramp }
 
 // From `tick` on, the device outputs these codes, one for each of its channels.
@@ -93,8 +94,9 @@ pub spec fn has_each_channel_in_order(commands: [Command]) -> Bool {
   }
 }
 
-// No code stays within the tolerance of the ramp on this line for even one tick.
-pub data TooStrict { line: Int, column: Size, levels_per_tick: Int }
+// No code stays within the tolerance of the ramp on this line for the one tick in which its curve
+// goes between these two outputs.
+pub data TooStrict { line: Int, column: Size, from: Fraction, to: Fraction }
 
 // `rows_by_line` says how many rows each ramp made necessary.
 pub data Overflow { rows_needed: Int, is_full_count: Bool, rows_by_line: Map<Int, Int> }
@@ -259,8 +261,8 @@ fn Outputs.step(edit self, tick: Tick, limit: Tick) -> Tick {
 
   step = ramp.longest_step(@ramps, tick, limit) else {
     at = @strictest(tick, tick)
-    levels_per_tick = (@ramps[at].level_at(tick + 1) - @ramps[at].level_at(tick)).abs()
-    fail TooStrict { line: @owners[at].line, column: @owners[at].column, levels_per_tick }
+    (from, to) = (@ramps[at].output_at(tick), @ramps[at].output_at(tick + 1))
+    fail TooStrict { line: @owners[at].line, column: @owners[at].column, from, to }
   }
 
   for at, owner in @owners { @codes[owner.column] = step.codes[at] }

@@ -55,11 +55,14 @@ test "a ramp of a billion steps is refused without counting them all" {
 }
 
 test "a ramp that outruns the clock is refused" {
-  expect compile([0, 0], sweep(0, 0, 10, 10, 4) + sweep(1, 0, 10, 100, 4), 10, 99) fails TooStrict {
-    line: 11,
-    column: 1,
-    levels_per_tick: 10_000_000,
+  commands = sweep(0, 0, 10, 10, 4) + sweep(1, 0, 10, 100, 4)
+  _ = compile([0, 0], commands, 10, 99) catch TooStrict(strict) {
+    expect strict
+      == TooStrict { line: 11, column: 1, from: fraction.whole(0), to: fraction.whole(10) }
+    return
   }
+
+  expect false
 }
 
 type Height = Int where 1 <= it <= 24

@@ -396,8 +396,14 @@ pub fn Scale.label(self, level: Level) -> Text {
   @with_unit(exact).rounded()
 }
 
+// How far apart the codes' outputs are near this one, or none if there's only one code to use.
+pub fn Scale.spacing_at(self, output: Fraction) -> Quantity? {
+  outputs = @calibration else return @size_of(ramp.levels_per_code)
+  @with_unit(try outputs.value.spacing_at(output))
+}
+
 // The size of a difference of this many levels.
-pub fn Scale.size_of(self, levels: Int) -> Quantity {
+fn Scale.size_of(self, levels: Int) -> Quantity {
   @with_unit(@level_size().mul(fraction.whole(levels)))
 }
 
@@ -412,4 +418,4 @@ fn Scale.level_size(self) -> Fraction {
   size
 }
 
-fn Scale.with_unit(self, amount: Fraction) -> Quantity { Quantity { amount, unit: @unit } }
+pub fn Scale.with_unit(self, amount: Fraction) -> Quantity { Quantity { amount, unit: @unit } }

@@ -37,6 +37,11 @@ fn Response.codes_around(self, output: Fraction) -> (Code, Code) {
   (lower, min(lower + 1, @last))
 }
 
+pub fn Response.spacing_at(self, output: Fraction) -> Fraction? {
+  (lower, upper) = @codes_around(output)
+  if lower == upper { none } else { @output_of(lower).distance_to(@output_of(upper)) }
+}
+
 data Choice { code: Code, output: Fraction }
 
 // The nearer comes first, or the higher code in a tie.

@@ -208,8 +208,12 @@ fn explain_overflow(device: Device, overflow: Overflow) -> Problem {
 
 fn explain_too_strict(device: Device, strict: TooStrict) -> Problem {
   channel = device.channels[strict.column]
-  code_size = channel.scale.size_of(ramp.levels_per_code).rounded()
-  speed = channel.scale.size_of(strict.levels_per_tick).rounded()
-  remark = "the channel's codes are {code_size} apart, and the ramp moves {speed} in one tick"
-  channel.cannot_follow(strict.line, remark)
+  value = channel.scale.with_unit(strict.from).rounded()
+  speed = channel.scale.with_unit(strict.from.distance_to(strict.to)).rounded()
+  codes: Text = match channel.scale.spacing_at(strict.from) {
+    some(spacing) => "the channel's codes are {spacing.rounded()} apart"
+    none => "the calibration spans only one code"
+  }
+
+  channel.cannot_follow(strict.line, "at {value}, {codes}, and the ramp moves {speed} in one tick")
 }

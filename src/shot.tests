@@ -47,6 +47,12 @@ test "a ramp fits its table, or the value of the scan that doesn't is named" {
     == "5: with slack = 400 mA, `c` can't follow this ramp within its tolerance"
 }
 
+test "a ramp that can't be followed says at what value" {
+  expect helpers.report_on(
+    scanned_ramp.replace("slack =", "slack = 0.9 A,").replace("ramp c", "ramp c from 120 A")
+  ).ends_with("at 120 A, the channel's codes are 1 A apart, and the ramp moves 2 A in one tick")
+}
+
 test "a command that changes no output costs a ramp no rows" {
   source = """
     device d clock 1 kHz rows 4
