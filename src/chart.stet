@@ -2,9 +2,10 @@
 // shows what the devices will really do.
 import markup
 import ./fraction
-import ./hardware { Channel }
+import ./hardware { Channel, Scale }
 import ./quantity
-import ./ramp { Code, Level }
+import ./ramp { Code, Setpoint }
+import ./schedule { Event }
 import ./shot { Program, Shot }
 import ./time_axis { TimeAxis }
 
@@ -104,41 +105,60 @@ fn Chart.draw_device(edit self, program: Program) {
   for column in 0..device.channels.size { @draw_channel(program, column) }
 }
 
-// The strip in which a channel is drawn, which spans the levels that it's asked for.
-type Lane { top: F64, bottom: F64, lowest: Level, highest: Level }
+// The strip in which a channel is drawn. Its edges are the codes for the least and the most output
+// that it's asked for.
+type Lane { top: F64, bottom: F64, scale: read Scale, lowest: Code, highest: Code }
 
 fn Lane.y(self, code: Code) -> F64 {
-  low = ramp.nearest_code(@lowest)
-  high = ramp.nearest_code(@highest)
-  if low == high { return @bottom }
-  @bottom - (@bottom - @top) * F64(code - low) / F64(high - low)
+  if @lowest == @highest { return @bottom }
+  outputs = @scale.calibration
+    else return @bottom - (@bottom - @top) * F64(code - @lowest) / F64(@highest - @lowest)
+
+  low = outputs.value.output_of(@lowest)
+  span = outputs.value.output_of(@highest).sub(low)
+  share = outputs.value.output_of(code).sub(low).div(span).to_float() else panic("it's in the lane")
+  @bottom - (@bottom - @top) * share
+}
+
+// What a lane spans, which is both states of a digital channel.
+fn extremes(channel: Channel, events: [Event]) -> (Setpoint, Setpoint) {
+  if channel.scale.unit is :state {
+    return (
+      Setpoint { output: channel.scale.low, level: 0 },
+      Setpoint { output: channel.scale.high, level: ramp.levels_per_code },
+    )
+  }
+
+  var lowest = channel.idle, highest = channel.idle
+  for event in events {
+    if event.target.output.is_below(lowest.output) { lowest = event.target }
+    if highest.output.is_below(event.target.output) { highest = event.target }
+  }
+
+  (lowest, highest)
 }
 
 fn Chart.draw_channel(edit self, program: Program, column: Size) {
   channel = program.device.channels[column]
-  is_digital = channel.scale.unit is :state
-  height = if is_digital { digital_height } else { analog_height }
-  var lane = Lane {
+  height = if channel.scale.unit is :state { digital_height } else { analog_height }
+  (lowest, highest) = extremes(channel, program.events[column])
+  lane = Lane {
     top: @y + lane_padding,
     bottom: @y + height - lane_padding,
-    lowest: if is_digital { 0 } else { channel.idle.level },
-    highest: if is_digital { ramp.levels_per_code } else { channel.idle.level },
-  }
-
-  for event in program.events[column] {
-    lane.lowest = min(lane.lowest, event.target.level)
-    lane.highest = max(lane.highest, event.target.level)
+    scale: channel.scale,
+    lowest: ramp.nearest_code(lowest.level),
+    highest: ramp.nearest_code(highest.level),
   }
 
   (sent, effect) = @traces(program, column, lane)
   middle = @y + height / 2.0
   edge = pixels(@axis.right() + 8.0)
-  top_label: Text = if lane.lowest == lane.highest { "" } else { channel.scale.label(lane.highest) }
+  top_label: Text = if lowest.level == highest.level { "" } else { channel.scale.label(highest) }
   @shapes.push("""
     <text x="24" y="{pixels(middle - 2.0)}">{channel.name}</text>
     <text class="note" x="24" y="{pixels(middle + 12.0)}">{describe_delay(channel)}</text>
     <text class="note" x="{edge}" y="{pixels(lane.top + 4.0)}">{top_label}</text>
-    <text class="note" x="{edge}" y="{pixels(lane.bottom + 4.0)}">{channel.scale.label(lane.lowest)}</text>
+    <text class="note" x="{edge}" y="{pixels(lane.bottom + 4.0)}">{channel.scale.label(lowest)}</text>
     <path class="area" d="{effect}V{pixels(lane.bottom)}H{pixels(@axis.left())}"/>
     <path class="sent" d="{sent}"/>
     <path class="effect" d="{effect}"/>

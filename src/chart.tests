@@ -54,6 +54,31 @@ test "each lane follows its own column of the table, from its own idle value" {
     """
 }
 
+test "a calibrated lane shows the output, with more of it higher, whichever way the drive runs" {
+  points = each("0 V = 0 A, 12 V = 12 A, 15 V = 24 A", "15 V = 0 A, 3 V = 12 A, 0 V = 24 A")
+  svg = chart_of("""
+    device d clock 1 kHz rows 20
+    analog trap on d range 0 V to 15 V bits 4
+    calibrate trap {points}
+    stage a for 10 ms
+      ramp trap to 24 A at 1 ms for 6 ms within 4 A
+    """)
+  expect chart_reader.read_back(svg)[3]
+    == "acts 0 A, 4 A at 1 ms, 12 A at 3 ms, 20 A at 5 ms, 24 A at 7 ms"
+  expect svg.contains(`y="145.0">24 A<`) and svg.contains(`y="211.0">0 A<`)
+}
+
+test "a calibrated lane whose values all share a code is flat" {
+  svg = chart_of("""
+    device d clock 1 kHz rows 20
+    analog trap on d range 0 V to 15 V bits 4
+    calibrate trap 0 V = 0 A, 1 V = 9 A
+    stage a for 10 ms
+      set trap to 1 A at 1 ms
+    """)
+  expect chart_reader.read_back(svg)[3] == "acts 0 A"
+}
+
 test "an experiment of no length can be drawn" {
   svg = chart_of("device d clock 1 Hz rows 1\ndigital c on d\nstage a for 0 s\nset c to on")
   expect svg.contains("</svg>") and not svg.lower_ascii().contains("nan")

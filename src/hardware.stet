@@ -384,8 +384,16 @@ fn Scale.count_levels(self, amount: Fraction) -> Fraction {
   levels
 }
 
-// The roundest value that has this level, which is as a rule the one that was written.
-pub fn Scale.label(self, level: Level) -> Text {
+pub fn Scale.label(self, target: Setpoint) -> Text {
+  if @calibration is none {
+    @roundest_value_at(target.level)
+  } else {
+    "{@with_unit(target.output)}"
+  }
+}
+
+// As a rule, that's the one that was written.
+fn Scale.roundest_value_at(self, level: Level) -> Text {
   exact = @low.add(@size_of(level).amount)
   for exponent in reverse -18..12 {
     grain = fraction.power_of_ten(exponent)

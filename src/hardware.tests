@@ -29,7 +29,7 @@ test "an analog channel's codes span its range" {
   expect ramp.nearest_code(coil.idle.level) == 32_768
   expect coil.scale.level_of(fraction.whole(-10)) == 0
   expect coil.scale.level_of(fraction.whole(10)) == 65_535_000_000
-  expect coil.scale.label(coil.idle.level) == "0 V"
+  expect coil.scale.label(coil.idle) == "0 V"
 }
 
 test "a tolerance is rounded down to a level, and is at most the whole range" {

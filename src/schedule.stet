@@ -316,7 +316,7 @@ fn Track.check_pulse_shows(self, placed: Placed) {
   if @channel.scale.unit is :state
       and placed is :pulse(first, last)
       and first.target.level == last.target.level {
-    state = @channel.scale.label(first.target.level)
+    state = @channel.scale.label(first.target)
     fail problem.at(
       first.line,
       "`{@channel.name}` is already {state}, so this pulse would do nothing",
