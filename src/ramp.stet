@@ -1,4 +1,6 @@
 // Divides ramps into steps, each of which holds one code for as long as the tolerance allows.
+part step_guess
+
 import ./clock { Tick }
 import ./fraction { Fraction }
 import ./response { Response }
@@ -53,13 +55,17 @@ pub fn Ramp.level_at(self, tick: Tick) -> Level {
   }
 
   rise = @to.level - @from.level
+  if @shape is not :linear { return @from.level + share(rise, @rough_progress_at(tick)) }
+  @from.level + Int((i128(rise) * (tick - @start)).floor_div(@end - @start))
+}
+
+fn Ramp.rough_progress_at(self, tick: Tick) -> F64 {
   elapsed = F64(tick - @start) / F64(@end - @start)
   remaining = F64(@end - tick) / F64(@end - @start)
-  @from.level + match @shape {
-    :linear => Int((i128(rise) * (tick - @start)).floor_div(@end - @start))
-    :smooth => share(rise, elapsed * elapsed * (3.0 - 2.0 * elapsed))
-    :exponential(time_constants) =>
-      share(rise, exponential_progress(elapsed, remaining, time_constants))
+  match @shape {
+    :linear => elapsed
+    :smooth => elapsed * elapsed * (3.0 - 2.0 * elapsed)
+    :exponential(time_constants) => exponential_progress(elapsed, remaining, time_constants)
   }
 }
 
@@ -248,14 +254,16 @@ pub fn longest_step(ramps: [Ramp], start: Tick, limit: Tick) -> Step? {
     none => any ramp in ramps { ramp.outruns_every_code(start, start + 1) }
   }
 
-  var best = try step_until(ramps, start, start + 1)
+  guess = guess_end(ramps, start, limit)
+  var best = try (step_until(ramps, start, guess) else step_until(ramps, start, start + 1))
+  origin = best.end - 1
   var too_far = limit + 1
   while best.end + 1 < too_far {
     invariant start < best.end < too_far <= limit + 1 and best.codes.size == ramps.size
     invariant too_far > limit or any ramp in ramps { ramp.outruns_every_code(start, too_far) }
 
-    // Doubling first finds a short step quickly in a long ramp.
-    end = best.end + min(best.end - start, (too_far - best.end) / 2)
+    // Doubling first finds an end that's close by quickly, even in a long ramp.
+    end = best.end + min(best.end - origin, (too_far - best.end) / 2)
     if step_until(ramps, start, end) is some(step) { best = step } else { too_far = end }
   }
 

@@ -117,3 +117,24 @@ test "an exponential keeps its digits far down its tail" {
     each(in_codes(1, 0, 100, 0, :exponential(100.0)), in_codes(0, 1, 100, 0, :exponential(-100.0)))
   expect ramp.output_at(50).to_float() is some(found) and (found / ideal - 1.0).abs() < 1e-14
 }
+
+test "a step's end is guessed to within a tick, even beside a ramp that's measured in levels" {
+  shape = each(Shape.linear, Shape.smooth, Shape.exponential(4.0), Shape.exponential(-4.0))
+  fading = Ramp { ..in_percent(1000, 100, 100_000, 2), shape }
+  ramps = [fading, in_codes(0, 1000, 100_000, each(1, 1000))]
+  start = each(0, 50_000, 99_990)
+  step = longest_step(ramps, start, 100_000) else panic("both can be followed")
+  expect 0 <= step.end - guess_end(ramps, start, 100_000) <= 1
+}
+
+test "a step is just as long where floats can't tell the outputs apart, or can't hold them" {
+  source = """
+    device d clock 1 kHz rows 9
+    analog v on d range 0 V to 15 V bits 4 idle base
+    let base = {each("0", "1e17", "1e30", "1e400")} W
+    calibrate v 0 V = base, 15 V = base + 15 W
+    stage a for 120 ms
+      ramp v to base + 12 W until end within 2 W
+    """
+  expect helpers.rows_of(source) == "0,2 40,6 80,10 120,12"
+}
