@@ -124,8 +124,8 @@ fn Lane.y(self, code: Code) -> F64 {
 fn extremes(channel: Channel, events: [Event]) -> (Setpoint, Setpoint) {
   if channel.scale.unit is :state {
     return (
-      Setpoint { output: channel.scale.low, level: 0 },
-      Setpoint { output: channel.scale.high, level: ramp.levels_per_code },
+      ramp.setpoint(channel.scale.low, 0),
+      ramp.setpoint(channel.scale.high, ramp.levels_per_code),
     )
   }
 

@@ -294,7 +294,7 @@ pub fn Scale.evaluate(self, written: Expression, values: Values) -> Setpoint {
 }
 
 fn Scale.setpoint(self, output: Fraction) -> Setpoint? {
-  Setpoint { output, level: try @level_of(output) }
+  ramp.setpoint(output, try @level_of(output))
 }
 
 fn Scale.level_of(self, amount: Fraction) -> Level? {

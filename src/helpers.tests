@@ -21,9 +21,7 @@ pub fn refusal(attempt: fn() fails Problem) -> Text {
 }
 
 // On a channel whose outputs are its codes.
-pub fn at_code(code: Code) -> Setpoint {
-  Setpoint { output: fraction.whole(code), level: code * 1_000_000 }
-}
+pub fn at_code(code: Code) -> Setpoint { ramp.setpoint(fraction.whole(code), code * 1_000_000) }
 
 // The rows of the first device's table, as in "0,0 1,4".
 pub fn rows_of(source: Str, index: Int = 0) -> Text {

@@ -21,8 +21,15 @@ pub fn nearest_code(level: Level) -> Code {
   (level + levels_per_code / 2) / levels_per_code
 }
 
-// An output that a channel is asked for, and the level that drives it there.
-pub data Setpoint { output: Fraction, level: Level }
+// An output that a channel is asked for, and the level that drives it there. Many events and
+// commands hold the same one, so it's shared.
+pub type Setpoint = Frozen<OutputAndLevel>
+
+pub data OutputAndLevel { output: Fraction, level: Level }
+
+pub fn setpoint(output: Fraction, level: Level) -> Setpoint {
+  Frozen.of(OutputAndLevel { output, level })
+}
 
 // Every shape only rises or only falls, so a step is furthest from it at one of the step's ends.
 pub type Shape =
