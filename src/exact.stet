@@ -30,6 +30,15 @@ pub spec fn Ratio.equals(self, other: Ratio) -> Bool {
   @bottom > 0 and other.bottom > 0 and @top * other.bottom == other.top * @bottom
 }
 
+pub spec fn Ratio.abs(self) -> Ratio { Ratio { top: max(@top, -@top), bottom: @bottom } }
+
+pub spec fn Ratio.distance_to(self, other: Ratio) -> Ratio { @minus(other).abs() }
+
+// Whether a value that rises, or else falls, gets here no later than it gets to `other`.
+pub spec fn Ratio.precedes(self, other: Ratio, is_rising: Bool) -> Bool {
+  if is_rising { @is_at_most(other) } else { other.is_at_most(self) }
+}
+
 // Whether `number` is the nearest whole number. A tie always goes up, so that adding a whole number
 // never changes which way a value rounds.
 pub spec fn Ratio.rounds_to(self, number: Int) -> Bool { @rounds_within(number, number) }
@@ -78,9 +87,73 @@ pub proof fn rounds_one_way(number: Ratio, least: Int, most: Int) {
   claim number.rounds_within(least, most) == (least <= number.rounded() <= most)
 }
 
+pub proof fn equal_sums(one: Ratio, other: Ratio, term: Ratio) {
+  require one.equals(other), term.bottom > 0
+  claim term.plus(one).equals(term.plus(other))
+  claim term.minus(one).equals(term.minus(other))
+}
+
+pub proof fn equal_sizes(one: Ratio, other: Ratio) {
+  require one.equals(other)
+  claim one.abs().equals(other.abs())
+}
+
+pub proof fn equal_distances(one: Ratio, other: Ratio, target: Ratio) {
+  require one.equals(other), target.bottom > 0
+  claim one.distance_to(target).equals(other.distance_to(target))
+
+  equal_sums(one, other, target)
+  equal_sizes(target.minus(one), target.minus(other))
+}
+
+// Of two numbers on the same side of a target, the one in between is the nearer.
+pub proof fn between_is_nearer(far: Ratio, near: Ratio, target: Ratio, is_rising: Bool) {
+  require far.bottom > 0, near.bottom > 0, target.bottom > 0
+  claim if near.precedes(target, is_rising) and not near.precedes(far, is_rising) {
+    not far.distance_to(target).is_at_most(near.distance_to(target))
+  }
+
+  at_most_chains(far, near, target)
+  at_most_chains(target, near, far)
+  differences_turn_order(near, far, target)
+  differences_turn_order(far, near, target)
+}
+
+pub proof fn distance_bounds(number: Ratio, center: Ratio, margin: Ratio) {
+  require number.bottom > 0, center.bottom > 0, margin.bottom > 0
+  claim number.distance_to(center).is_at_most(margin)
+    == (center.minus(margin).is_at_most(number) and number.is_at_most(center.plus(margin)))
+}
+
+pub proof fn differences_turn_order(one: Ratio, other: Ratio, term: Ratio) {
+  require one.bottom > 0, other.bottom > 0, term.bottom > 0
+  claim term.minus(other).is_at_most(term.minus(one)) == one.is_at_most(other)
+}
+
+pub proof fn sums_keep_order(one: Ratio, other: Ratio, term: Ratio) {
+  require one.bottom > 0, other.bottom > 0, term.bottom > 0
+  claim term.plus(one).is_at_most(term.plus(other)) == one.is_at_most(other)
+}
+
+pub proof fn products_keep_order(one: Ratio, other: Ratio, factor: Ratio) {
+  require one.bottom > 0, other.bottom > 0, factor.bottom > 0, factor.top != 0
+  claim factor.times(one).precedes(factor.times(other), factor.top > 0) == one.is_at_most(other)
+}
+
 pub proof fn equal_products(one: Ratio, other: Ratio, factor: Ratio) {
   require one.equals(other), factor.bottom > 0
   claim one.times(factor).equals(other.times(factor))
+}
+
+pub proof fn product_of_equals(product: Ratio, factors: (Ratio, Ratio), others: (Ratio, Ratio)) {
+  require product.equals(factors.0.times(factors.1))
+  require factors.0.equals(others.0), factors.1.equals(others.1)
+  claim product.equals(others.0.times(others.1))
+
+  equal_products(factors.0, others.0, factors.1)
+  equal_products(factors.1, others.1, others.0)
+  equals_chain(product, factors.0.times(factors.1), others.0.times(factors.1))
+  equals_chain(product, others.0.times(factors.1), others.0.times(others.1))
 }
 
 pub proof fn equal_quotients(one: Ratio, other: Ratio, divisor: Ratio, other_divisor: Ratio) {

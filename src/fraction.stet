@@ -36,6 +36,7 @@ pub fn whole(number: Int) -> Fraction {
 
 pub fn ratio(top: Int, bottom: Int) -> Fraction {
   require bottom > 0
+  claim result.is_ratio(top, bottom)
 
   reduced(Integer.from_int(top), Integer.from_int(bottom))
 }
@@ -113,10 +114,18 @@ pub fn Fraction.neg(self) -> Fraction {
 }
 
 pub fn Fraction.abs(self) -> Fraction {
+  claim result.value() == @value().abs()
+
   if @sign() < 0 { @neg() } else { self }
 }
 
-pub fn Fraction.distance_to(self, other: Fraction) -> Fraction { @sub(other).abs() }
+pub fn Fraction.distance_to(self, other: Fraction) -> Fraction {
+  claim result.value().equals(@value().distance_to(other.value()))
+
+  difference = @sub(other)
+  proof exact.equal_sizes(difference.value(), @value().minus(other.value()))
+  difference.abs()
+}
 
 pub fn Fraction.sign(self) -> Int {
   claim result == if @top() < 0 { -1 } else if @top() == 0 { 0 } else { 1 }

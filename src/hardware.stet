@@ -9,7 +9,6 @@ import ./problem { Citation, Problem }
 import ./quantity { Quantity, Unit }
 import ./ramp { Accuracy, Code, Level, Setpoint }
 import ./response { Response }
-import ./segment { Point }
 import ./tolerance { Tolerance }
 
 pub data Device {
@@ -70,11 +69,19 @@ spec fn adds_delays(
   own: experiment.Channel,
   values: Values,
 ) -> Bool {
+  is_total_delay(channel.on_delay, device_delay, own.on_delay, values)
+    and is_total_delay(channel.off_delay, device_delay, own.off_delay, values)
+}
+
+spec fn is_total_delay(
+  total: Fraction,
+  device_delay: Fraction,
+  own: Expression,
+  values: Values,
+) -> Bool {
   opaque
-  own.on_delay.amount(values, :duration) returns on_delay
-    and own.off_delay.amount(values, :duration) returns off_delay
-    and channel.on_delay.value().equals(device_delay.value().plus(on_delay.value()))
-    and channel.off_delay.value().equals(device_delay.value().plus(off_delay.value()))
+  own.amount(values, :duration) returns delay
+    and total.value().equals(device_delay.value().plus(delay.value()))
 }
 
 pub spec fn Device.has_written_clock_and_rows(self, written: Experiment, values: Values) -> Bool {
@@ -209,22 +216,28 @@ fn resolve_channel(
 
   drives = resolve_scale(written.signal, values)
   scale = if points.is_empty() { drives } else { calibration.apply(drives, points, values) }
-  range = if points.is_empty() { "range" } else { "calibrated range" }
-  idle = match written.idle {
-    some(value) => scale.evaluate(value, values)
-    none => scale.setpoint(fraction.whole(0)) else fail problem.at(
-      written.line,
-      "the {range} leaves out zero, so the channel needs an `idle` value",
-    )
-  }
-
   Channel {
     name,
     scale,
-    idle,
-    on_delay: device_delay.add(resolve_delay(written.on_delay, values)),
-    off_delay: device_delay.add(resolve_delay(written.off_delay, values)),
+    idle: resolve_idle(written, scale, values),
+    on_delay: add_delay(device_delay, written.on_delay, values),
+    off_delay: add_delay(device_delay, written.off_delay, values),
   }
+}
+
+fn resolve_idle(written: experiment.Channel, scale: Scale, values: Values) -> Setpoint {
+  if written.idle is some(value) { return scale.evaluate(value, values) }
+  range = if scale.calibration is none { "range" } else { "calibrated range" }
+  scale.setpoint(fraction.whole(0)) else fail problem.at(
+    written.line,
+    "the {range} leaves out zero, so the channel needs an `idle` value",
+  )
+}
+
+fn add_delay(device_delay: Fraction, own: Expression, values: Values) -> Fraction {
+  claim if succeeds { is_total_delay(result, device_delay, own, values) }
+
+  device_delay.add(resolve_delay(own, values))
 }
 
 fn resolve_scale(signal: experiment.Signal, values: Values) -> Scale {
@@ -273,7 +286,11 @@ spec fn Scale.includes(self, amount: Fraction) -> Bool {
 }
 
 pub spec fn Scale.is_level_of(self, level: Int, amount: Fraction) -> Bool {
-  @includes(amount) and @in_levels(amount.value().minus(@low.value())).rounds_to(level)
+  @includes(amount) and match @calibration {
+    some(outputs) => level % ramp.levels_per_code == 0
+      and outputs.value.is_nearest(level / ramp.levels_per_code, amount.value())
+    none => @in_levels(amount.value().minus(@low.value())).rounds_to(level)
+  }
 }
 
 // Fails unless the channel can output the value.
@@ -323,8 +340,12 @@ fn Scale.level_of(self, amount: Fraction) -> Level? {
 
 pub spec fn Scale.is_accuracy_for(self, accuracy: Accuracy, stated: Tolerance) -> Bool {
   match accuracy {
-    :in_levels(levels) => stated.share.top() == 0 and @is_rounded_down(levels, stated.amount)
-    :in_outputs(allowed, _) => identical(allowed, stated)
+    :in_levels(levels) =>
+      @calibration is none and stated.share.top() == 0 and @is_rounded_down(levels, stated.amount)
+    :in_outputs(allowed, outputs) => identical(allowed, stated) and match @calibration {
+      some(measured) => identical(outputs, measured)
+      none => outputs.value.is_straight(@low, @high, @top_code)
+    }
   }
 }
 
@@ -340,10 +361,7 @@ pub fn Scale.accuracy(self, stated: Tolerance) -> Accuracy {
 
   if @calibration is some(outputs) { return :in_outputs(stated, outputs) }
   if stated.share.sign() == 0 { return :in_levels(@levels_within(stated.amount)) }
-
-  bottom = Point { drive: fraction.whole(0), output: @low }
-  top = Point { drive: fraction.whole(@top_code), output: @high }
-  :in_outputs(stated, Frozen.of(response.through([bottom, top]) else panic("a range has codes")))
+  :in_outputs(stated, Frozen.of(response.straight(@low, @high, @top_code)))
 }
 
 // Rounds down, so that a ramp is never allowed more than was stated.

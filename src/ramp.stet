@@ -2,6 +2,7 @@
 part step_guess
 
 import ./clock { Tick }
+import ./exact { Ratio }
 import ./fraction { Fraction }
 import ./response { Response }
 import ./tolerance { Tolerance }
@@ -96,30 +97,97 @@ fn decay(elapsed: F64, time_constants: F64) -> F64 {
   (-time_constants * elapsed).expm1() / (-time_constants).expm1()
 }
 
-// The ideal curve, which is exact unless it's an exponential.
-pub fn Ramp.output_at(self, tick: Tick) -> Fraction {
+// The ideal curve, for a ramp that's measured in outputs. It's exact unless it's an exponential.
+spec fn Ramp.ideal_at(self, tick: Tick) -> Ratio {
+  opaque
+
   require @start <= tick <= @end
 
-  @from.output.add(@to.output.sub(@from.output).mul(@progress_at(tick)))
+  @from.output.value().plus(@exact_rise().times(@exact_progress_at(tick)))
+}
+
+spec fn Ramp.exact_rise(self) -> Ratio { @to.output.value().minus(@from.output.value()) }
+
+spec fn Ramp.exact_progress_at(self, tick: Tick) -> Ratio {
+  opaque
+
+  require @start <= tick <= @end
+
+  elapsed = Ratio { top: tick - @start, bottom: @end - @start }
+  match @shape {
+    :linear => elapsed
+    :smooth => elapsed.times(elapsed).times(exact.whole(3).minus(exact.whole(2).times(elapsed)))
+    :exponential(time_constants) => @exponential_at(tick, time_constants).value()
+  }
+}
+
+pub fn Ramp.output_at(self, tick: Tick) -> Fraction {
+  require @start <= tick <= @end
+  claim result.value().equals(@ideal_at(tick))
+
+  rise = @to.output.sub(@from.output)
+  progress = @progress_at(tick)
+  risen = rise.mul(progress)
+  output = @from.output.add(risen)
+
+  spec from = @from.output.value()
+  proof exact.product_of_equals(
+    risen.value(),
+    (rise.value(), progress.value()),
+    (@exact_rise(), @exact_progress_at(tick)),
+  )
+  proof exact.equal_sums(risen.value(), @exact_rise().times(@exact_progress_at(tick)), from)
+  proof exact.equals_chain(output.value(), from.plus(risen.value()), @ideal_at(tick))
+  output
 }
 
 fn Ramp.progress_at(self, tick: Tick) -> Fraction {
-  length = @end - @start
+  require @start <= tick <= @end
+  claim result.value().equals(@exact_progress_at(tick))
+
   match @shape {
-    :linear => fraction.ratio(tick - @start, length)
-    :smooth => {
-      elapsed = fraction.ratio(tick - @start, length)
-      elapsed.mul(elapsed).mul(fraction.whole(3).sub(elapsed.add(elapsed)))
-    }
-    :exponential(time_constants) => {
-      elapsed = F64(tick - @start) / F64(length)
-      remaining = F64(@end - tick) / F64(length)
-      if time_constants < 0.0 {
-        fraction.whole(1).sub(fine_decay(remaining, elapsed, -time_constants))
-      } else {
-        fine_decay(elapsed, remaining, time_constants)
-      }
-    }
+    :linear => fraction.ratio(tick - @start, @end - @start)
+    :smooth => smooth_progress(tick - @start, @end - @start)
+    :exponential(time_constants) => @exponential_at(tick, time_constants)
+  }
+}
+
+fn smooth_progress(ticks: Int, length: Int) -> Fraction {
+  require length > 0
+
+  spec x = Ratio { top: ticks, bottom: length }
+  spec exact_rest = exact.whole(3).minus(exact.whole(2).times(x))
+  claim result.value().equals(x.times(x).times(exact_rest))
+
+  elapsed = fraction.ratio(ticks, length)
+  square = elapsed.mul(elapsed)
+  double = fraction.whole(2).mul(elapsed)
+  rest = fraction.whole(3).sub(double)
+  progress = square.mul(rest)
+
+  proof exact.product_of_equals(square.value(), (elapsed.value(), elapsed.value()), (x, x))
+  proof exact.product_of_equals(
+    double.value(),
+    (exact.whole(2), elapsed.value()),
+    (exact.whole(2), x),
+  )
+  proof exact.equal_sums(double.value(), exact.whole(2).times(x), exact.whole(3))
+  proof exact.equals_chain(rest.value(), exact.whole(3).minus(double.value()), exact_rest)
+  proof exact.product_of_equals(
+    progress.value(),
+    (square.value(), rest.value()),
+    (x.times(x), exact_rest),
+  )
+  progress
+}
+
+fn Ramp.exponential_at(self, tick: Tick, time_constants: F64) -> Fraction {
+  elapsed = F64(tick - @start) / F64(@end - @start)
+  remaining = F64(@end - tick) / F64(@end - @start)
+  if time_constants < 0.0 {
+    fraction.whole(1).sub(fine_decay(remaining, elapsed, -time_constants))
+  } else {
+    fine_decay(elapsed, remaining, time_constants)
   }
 }
 
@@ -134,6 +202,10 @@ fn fine_decay(elapsed: F64, remaining: F64, time_constants: F64) -> Fraction {
 
 spec fn is_within(code: Int, level: Int, tolerance: Int) -> Bool {
   -tolerance <= code * levels_per_code - level <= tolerance
+}
+
+spec fn outputs_within(code: Code, ideal: Ratio, allowed: Tolerance, outputs: Response) -> Bool {
+  outputs.uses(code) and allowed.allows(outputs.output_at(code), ideal)
 }
 
 // The code that's closest to both levels, or none if no code is close enough to both.
@@ -151,12 +223,13 @@ fn code_between(first: Level, last: Level, tolerance: Level) -> Code? {
 }
 
 spec fn Ramp.is_close(self, code: Code, tick: Tick) -> Bool {
+  opaque
+
   require @start <= tick <= @end
 
   match @accuracy {
     :in_levels(allowed) => is_within(code, @level_at(tick), allowed)
-    :in_outputs(allowed, outputs) => outputs.first <= code <= outputs.last
-      and allowed.around(@output_at(tick)).has(outputs.value.output_of(code))
+    :in_outputs(allowed, outputs) => outputs_within(code, @ideal_at(tick), allowed, outputs.value)
   }
 }
 
@@ -193,20 +266,48 @@ fn Ramp.code_for(self, start: Tick, end: Tick) -> Code? {
 
   match @accuracy {
     :in_levels(allowed) => code_between(@level_at(start), @level_at(end), allowed)
-    :in_outputs(allowed, outputs) => {
-      (first, last) = (@output_at(start), @output_at(end))
-      mean = first.add(last).div(fraction.whole(2))
-      outputs.value.nearest_within(mean, allowed.around(first).overlap(allowed.around(last)))
+    :in_outputs(allowed, outputs) => @code_by_output(start, end, allowed, outputs.value)
+  }
+}
+
+fn Ramp.code_by_output(
+  self,
+  start: Tick,
+  end: Tick,
+  allowed: Tolerance,
+  outputs: Response,
+) -> Code? {
+  require @start <= start <= end <= @end
+
+  spec ideals = (@ideal_at(start), @ideal_at(end))
+  claim match result {
+    some(code) => outputs_within(code, ideals.0, allowed, outputs)
+      and outputs_within(code, ideals.1, allowed, outputs)
+    none => every code: Code {
+      not (outputs_within(code, ideals.0, allowed, outputs)
+        and outputs_within(code, ideals.1, allowed, outputs))
     }
   }
+
+  (first, last) = (@output_at(start), @output_at(end))
+  both = allowed.around(first).overlap(allowed.around(last))
+  prove every code: Code {
+    outputs.is_within(code, both)
+      == (outputs_within(code, ideals.0, allowed, outputs)
+        and outputs_within(code, ideals.1, allowed, outputs))
+  } by {
+    tolerance.allows_equals_alike(allowed, outputs.output_at(code), first.value(), ideals.0)
+    tolerance.allows_equals_alike(allowed, outputs.output_at(code), last.value(), ideals.1)
+  }
+
+  outputs.nearest_within(first.add(last).div(fraction.whole(2)), both)
 }
 
 pub proof fn linear_step_never_strays(ramp: Ramp, start: Tick, tick: Tick, end: Tick) {
   require ramp.shape is :linear and ramp.start <= start <= tick <= end <= ramp.end
   claim if ramp.code_for(start, end) is some(code) { ramp.is_close(code, tick) }
 
-  line_never_turns_back(ramp, start, tick)
-  line_never_turns_back(ramp, tick, end)
+  if ramp.code_for(start, end) is some(code) { line_stays_close(ramp, code, start, tick, end) }
 }
 
 pub proof fn line_allows_only_what_is_close(ramp: Ramp, code: Code, tick: Tick) {
@@ -218,9 +319,8 @@ pub proof fn line_allows_only_what_is_close(ramp: Ramp, code: Code, tick: Tick) 
       if ramp.can_hold(code, start, end) { ramp.can_hold(code, tick, tick + 1) }
     }
   } by {
-    line_never_turns_back(ramp, start, tick)
-    line_never_turns_back(ramp, tick, tick + 1)
-    line_never_turns_back(ramp, tick + 1, end)
+    line_stays_close(ramp, code, start, tick, end)
+    line_stays_close(ramp, code, start, tick + 1, end)
   }
 }
 
@@ -229,8 +329,46 @@ pub proof fn line_never_comes_back_in_reach(ramp: Ramp, start: Tick, end: Tick, 
   require ramp.shape is :linear and ramp.start <= start <= end <= later <= ramp.end
   claim if ramp.outruns_every_code(start, end) { ramp.outruns_every_code(start, later) }
 
-  line_never_turns_back(ramp, start, end)
-  line_never_turns_back(ramp, end, later)
+  prove every code: Code {
+    if ramp.can_hold(code, start, later) { ramp.can_hold(code, start, end) }
+  } by {
+    line_stays_close(ramp, code, start, end, later)
+  }
+}
+
+proof fn line_stays_close(ramp: Ramp, code: Code, start: Tick, tick: Tick, end: Tick) {
+  require ramp.shape is :linear and ramp.start <= start <= tick <= end <= ramp.end
+  claim if ramp.is_close(code, start) and ramp.is_close(code, end) { ramp.is_close(code, tick) }
+
+  if ramp.accuracy is :in_outputs(allowed, outputs) {
+    exact_line_never_turns_back(ramp, start, tick)
+    exact_line_never_turns_back(ramp, tick, end)
+    tolerance.allows_between(
+      allowed,
+      outputs.value.output_at(code),
+      ramp.ideal_at(start),
+      ramp.ideal_at(tick),
+      ramp.ideal_at(end),
+      ramp.exact_rise().top > 0,
+    )
+  } else {
+    line_never_turns_back(ramp, start, tick)
+    line_never_turns_back(ramp, tick, end)
+  }
+}
+
+proof fn exact_line_never_turns_back(ramp: Ramp, earlier: Tick, later: Tick) {
+  require ramp.shape is :linear and ramp.start <= earlier <= later <= ramp.end
+  claim ramp.ideal_at(earlier).bottom > 0 and ramp.ideal_at(later).bottom > 0
+  claim ramp.ideal_at(earlier).precedes(ramp.ideal_at(later), ramp.exact_rise().top > 0)
+
+  spec rise = ramp.exact_rise()
+  spec less = ramp.exact_progress_at(earlier)
+  spec more = ramp.exact_progress_at(later)
+  prove less.bottom > 0 and more.bottom > 0 and less.is_at_most(more)
+  if rise.top != 0 { exact.products_keep_order(less, more, rise) }
+  exact.sums_keep_order(rise.times(less), rise.times(more), ramp.from.output.value())
+  exact.sums_keep_order(rise.times(more), rise.times(less), ramp.from.output.value())
 }
 
 proof fn line_never_turns_back(ramp: Ramp, earlier: Tick, later: Tick) {

@@ -200,6 +200,7 @@ fn Track.place(self, instruction: Instruction, present: Setpoint, values: Values
       accuracy = scale.accuracy(allowed)
       curve = Ramp { start: first.tick, end: last.tick, from, to, shape, accuracy }
 
+      proof curve_keeps_timing(self, first, last, curve)
       :ramp(Event { ..first, curve }, last)
     }
   }

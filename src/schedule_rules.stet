@@ -248,3 +248,9 @@ proof fn edges_act_in_order(track: Track, earlier: Event, later: Event) {
     (track.delay_of(earlier), track.delay_of(later)),
   )
 }
+
+proof fn curve_keeps_timing(track: Track, first: Event, last: Event, curve: Ramp) {
+  spec curved = Event { ..first, curve }
+  claim track.is_sent_on_time(curved) == track.is_sent_on_time(first)
+  claim track.catches_up(last, curved) == track.catches_up(last, first)
+}
