@@ -20,13 +20,14 @@ pub data Device {
 }
 
 // The delays are in seconds, and include the device's. An analog channel's two are the same.
-pub data Channel {
-  name: Text,
-  scale: Scale,
-  idle: Setpoint,
-  on_delay: Fraction,
-  off_delay: Fraction,
+pub type Channel {
+  pub readonly name: Text,
+  pub readonly scale: Scale,
+  pub readonly idle: Setpoint,
+  pub readonly on_delay: Fraction,
+  pub readonly off_delay: Fraction,
 }
+  claim @scale.may_hold(@idle)
 
 // A channel can be asked for any output from `low` to `high`. Unless it's calibrated, code 0
 // outputs `low`, and `top_code` outputs `high`. A digital channel has just those two codes.
@@ -226,6 +227,8 @@ fn resolve_channel(
 }
 
 fn resolve_idle(written: experiment.Channel, scale: Scale, values: Values) -> Setpoint {
+  claim if succeeds { scale.may_hold(result) }
+
   if written.idle is some(value) { return scale.evaluate(value, values) }
   range = if scale.calibration is none { "range" } else { "calibrated range" }
   scale.setpoint(fraction.whole(0)) else fail problem.at(
@@ -293,6 +296,24 @@ pub spec fn Scale.is_level_of(self, level: Int, amount: Fraction) -> Bool {
   }
 }
 
+// A calibrated channel may only be driven within what was measured.
+pub spec fn Scale.may_use(self, code: Code) -> Bool {
+  if @calibration is some(outputs) { outputs.value.uses(code) }
+}
+
+pub spec fn Scale.may_hold(self, target: Setpoint) -> Bool {
+  opaque
+  @may_use(ramp.nearest_code(target.level))
+}
+
+// Whether the ramp's steps are chosen by the channel's own calibration, if it has one.
+pub spec fn Scale.may_follow(self, accuracy: Accuracy) -> Bool {
+  opaque
+  if @calibration is some(own) {
+    accuracy is :in_outputs(_, outputs) and identical(outputs, own)
+  }
+}
+
 // Fails unless the channel can output the value.
 pub fn Scale.evaluate(self, written: Expression, values: Values) -> Setpoint {
   claim if written.amount(values, @unit) returns stated {
@@ -303,6 +324,8 @@ pub fn Scale.evaluate(self, written: Expression, values: Values) -> Setpoint {
     }
   }
 
+  claim if succeeds { @may_hold(result) }
+
   amount = written.amount(values, @unit)
   @setpoint(amount) else {
     range = "{@with_unit(@low)} to {@with_unit(@high)}"
@@ -311,6 +334,8 @@ pub fn Scale.evaluate(self, written: Expression, values: Values) -> Setpoint {
 }
 
 fn Scale.setpoint(self, output: Fraction) -> Setpoint? {
+  claim if result is some(target) { @may_hold(target) }
+
   ramp.setpoint(output, try @level_of(output))
 }
 
@@ -357,7 +382,7 @@ spec fn Scale.is_rounded_down(self, levels: Int, amount: Fraction) -> Bool {
 }
 
 pub fn Scale.accuracy(self, stated: Tolerance) -> Accuracy {
-  claim @is_accuracy_for(result, stated)
+  claim @is_accuracy_for(result, stated) and @may_follow(result)
 
   if @calibration is some(outputs) { return :in_outputs(stated, outputs) }
   if stated.share.sign() == 0 { return :in_levels(@levels_within(stated.amount)) }

@@ -44,6 +44,9 @@ pub fn Track.schedule(self, instructions: [Instruction], values: Values) -> List
 
   claim if succeeds { can_be_played(result) }
   claim if succeeds { @act_in_order(result) }
+  claim if succeeds {
+    every event in result { event.is_safe_on(@channel) }
+  }
 
   // Every instruction gets its events, unless two conflict, and then two that do are named.
   claim if @place_all(instructions, values) returns placed {
@@ -60,6 +63,7 @@ pub fn Track.schedule(self, instructions: [Instruction], values: Values) -> List
   for each in placed { @check_pulse_shows(each) }
   proof turns_can_be_played(self, placed)
   proof turns_act_in_order(self, placed)
+  proof events_are_safe(@channel, placed)
   placed.flat_map(each => each.events())
 }
 
@@ -81,6 +85,9 @@ fn Track.place_all(self, instructions: [Instruction], values: Values) -> List<Pl
 
   claim if succeeds and has_distinct_lines(instructions) { has_no_line_twice(result) }
   claim if succeeds { @pulses_return(result) }
+  claim if succeeds {
+    every each in result { each.is_safe_on(@channel) }
+  }
 
   by_start = in_start_order(instructions, values)
   var placed = List<Placed>(), present = @channel.idle
@@ -93,6 +100,8 @@ fn Track.place_all(self, instructions: [Instruction], values: Values) -> List<Pl
 
     invariant every done in 0..at { @accounts_for(placed, by_start[done], values) }
     invariant identical(present, @target_before(placed, placed.size)) and @pulses_return(placed)
+    invariant @channel.scale.may_hold(present)
+      and every each in placed { each.is_safe_on(@channel) }
 
     next = @place(instruction, present, values) else continue
     present = next.last().target
@@ -174,6 +183,9 @@ fn Track.place(self, instruction: Instruction, present: Setpoint, values: Values
   }
 
   claim if succeeds and result is some(:pulse(_, last)) { identical(last.target, present) }
+  claim if succeeds and result is some(placed) and @channel.scale.may_hold(present) {
+    placed.is_safe_on(@channel)
+  }
 
   line = instruction.line
   start = time_of(instruction, :start, values)

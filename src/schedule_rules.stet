@@ -51,6 +51,17 @@ pub spec fn Track.act_in_order(self, events: [Event]) -> Bool {
   every at in 1..events.size { not @catches_up(events[at], events[at - 1]) }
 }
 
+// Whether it can only drive the channel within its calibration.
+pub spec fn Event.is_safe_on(self, channel: Channel) -> Bool {
+  channel.scale.may_hold(@target)
+    and if @curve is some(curve) { channel.scale.may_follow(curve.accuracy) }
+}
+
+spec fn Placed.is_safe_on(self, channel: Channel) -> Bool {
+  opaque
+  @ends().0.is_safe_on(channel) and @ends().1.is_safe_on(channel)
+}
+
 spec fn Placed.ends(self) -> (Event, Event) {
   match self {
     :step(only) | :jump(only) => (only, only)
@@ -226,6 +237,13 @@ proof fn turns_act_in_order(track: Track, placed: [Placed]) {
   }
 
   if not placed.is_empty() { turns_act_in_order(track, placed[..placed.size - 1]) }
+}
+
+proof fn events_are_safe(channel: Channel, placed: [Placed]) {
+  require every each in placed { each.is_safe_on(channel) }
+  claim every event in placed.flat_map(each => each.events()) { event.is_safe_on(channel) }
+
+  if not placed.is_empty() { events_are_safe(channel, placed[..placed.size - 1]) }
 }
 
 proof fn edges_act_in_order(track: Track, earlier: Event, later: Event) {

@@ -31,6 +31,7 @@ pub type Program {
 }
   claim @table.rows.size <= @device.capacity
   claim plays(@table, @device, @events)
+  claim stays_within_calibrations(@table, @device)
 
 pub fn compile(written: Experiment, plan: Timeline, index: Int) -> Shot {
   claim if succeeds {
@@ -77,6 +78,8 @@ fn from_values(written: Experiment, values: Values, scan_point: ScanPoint?) -> S
       invariant every done, own in events {
         is_schedule_of(own, device.channels[done], device.clock, lead_in, written, values)
       }
+
+      invariant every done, own in events { are_safe(own, device.channels[done]) }
 
       track = Track { channel, clock: device.clock, lead_in }
       instructions: [Instruction] = by_channel.get(channel.name) else []
@@ -127,6 +130,7 @@ fn greatest(times: [Fraction]) -> Fraction {
 
 fn program(device: Device, take events: List<List<Event>>, length: Fraction) -> Program {
   proved require events.size == device.channels.size
+  proved require every column, own in events { are_safe(own, device.channels[column]) }
   proved require every own in events { schedule.can_be_played(own) }
   claim if succeeds {
     identical(result.device, device) and identical(result.events, old events)
@@ -151,6 +155,7 @@ fn program(device: Device, take events: List<List<Event>>, length: Fraction) -> 
   }
 
   proof obeying_commands_plays_events(compiled, device, events, idle, commands, end)
+  proof playing_safe_events_is_safe(compiled, device, events)
   Program { device, events, table: compiled }
 }
 

@@ -56,6 +56,22 @@ spec fn plays(compiled: Table, device: Device, events: [List<Event>]) -> Bool {
     }
 }
 
+// Whether no tick of the table drives a calibrated channel outside what was measured.
+spec fn stays_within_calibrations(compiled: Table, device: Device) -> Bool {
+  opaque
+  compiled.rows.last() is some(last) and every column, channel in device.channels {
+    every tick in 0..=last.tick {
+      device_table.output_at(compiled.rows, tick).get(column) is some(code)
+        and channel.scale.may_use(code)
+    }
+  }
+}
+
+spec fn are_safe(events: [Event], channel: Channel) -> Bool {
+  opaque
+  every event in events { event.is_safe_on(channel) }
+}
+
 spec fn duty_from(idle: Code, events: [Event], tick: Int) -> Duty {
   last = events.last() else return :hold(idle)
   if last.tick <= tick { duty_of(last) } else { duty_from(idle, events[..events.size - 1], tick) }
@@ -115,4 +131,35 @@ proof fn every_ramp_ends(idle: Code, commands: [Command], column: Int, events: [
   require schedule.can_be_played(events), conveys(commands, column, events)
   require every command in commands { command.action.tick() <= end }
   claim device_table.duty_at(idle, commands, column, end) is :hold(_)
+}
+
+proof fn safe_events_give_safe_duties(channel: Channel, events: [Event], tick: Int, code: Code) {
+  require are_safe(events, channel)
+  claim if duty_from(ramp.nearest_code(channel.idle.level), events, tick).is_met_by(code, tick) {
+    channel.scale.may_use(code)
+  }
+
+  if not events.is_empty() {
+    safe_events_give_safe_duties(channel, events[..events.size - 1], tick, code)
+  }
+}
+
+proof fn playing_safe_events_is_safe(compiled: Table, device: Device, events: [List<Event>]) {
+  require plays(compiled, device, events), events.size == device.channels.size
+  require every column, own in events { are_safe(own, device.channels[column]) }
+  claim stays_within_calibrations(compiled, device)
+
+  prove every column, channel in device.channels {
+    every tick in 0..=compiled.rows[compiled.rows.size - 1].tick {
+      device_table.output_at(compiled.rows, tick).get(column) is some(code)
+        and channel.scale.may_use(code)
+    }
+  } by {
+    safe_events_give_safe_duties(
+      channel,
+      events[column],
+      tick,
+      device_table.output_at(compiled.rows, tick)[column],
+    )
+  }
 }
