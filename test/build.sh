@@ -47,3 +47,24 @@ END
 test "$(wc -l < tables/shot-001/synth.table.csv)" -eq 1000002
 expect_line tables/shot-001/synth.table.csv 1999998000,10000010
 test ! -e tables/shot-002
+
+# A falling calibration of 801 points, from 1 V to 9 V, under a ramp of 20,000 steps and a ramp
+# within a percentage.
+{
+  echo 'device dac clock 10 MHz rows 30000'
+  echo 'analog trap on dac range 0 V to 10 V bits 32'
+  for number in $(seq 0 800); do
+    echo "calibrate trap $((9000 - 10 * number)) mV = $((number * number)) * 10 uW"
+  done
+  echo 'stage load for 1 s'
+  echo '  ramp trap to 6.4 W until end within 160.1 uW'
+  echo 'stage evaporate for 6 s'
+  echo '  ramp trap to 6.4 uW until end within 1 % exponential 0.4 s'
+} > laser.seq
+"$PROGRAM" build laser.seq -o tables > summary
+
+# Each step of the second ramp falls by 1.01 / 0.99, and 691 of those make a millionfold.
+test "$(wc -l < tables/shot-001/dac.table.csv)" -eq 20693  # with the heading and the last row
+
+# These are the first code above 1 V and the last below 9 V.
+awk -F, 'NR > 1 && ($2 < 429496730 || $2 > 3865470565) { exit 1 }' tables/shot-001/dac.table.csv
