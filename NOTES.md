@@ -1,7 +1,10 @@
 # Notes
 
 ## Open questions
-None.
+- Should a ramp with no calibration and no percentage be worked out exactly too? Its curve is rounded
+  to a millionth of a code, so it can pass its tolerance by about that much, and a step whose mean is
+  just halfway between two codes can get the lower. Mending that would change some tables that build
+  today, so it's left as it was.
 
 ## Rules that must always hold
 1. **Rounding never builds up.** However many stages come before it, a change happens within half a
@@ -29,6 +32,8 @@ None.
   is a percentage and then a fixed amount. A calibrated channel's values are its outputs.
 - `or` and `calibrate` can be names and units. After a number, `or` is a unit unless a number, a name
   or `(` comes next.
+- A chart's lane spans the values that were asked for, and the codes nearest to those are drawn at
+  its edges.
 - Where a calibration's outputs turn back, the three points around the first turn are named.
 - Each edge of a pulse is rounded by itself, so a length that isn't a whole number of ticks can come
   out a tick longer in one place than in another.

@@ -42,24 +42,46 @@ Each line is one statement. Its clauses may come in any order, and those in brac
 | `device NAME clock RATE rows N [delay T]` | The clock is a frequency or a period. The table holds N rows. |
 | `digital NAME on DEVICE [delay T] [on_delay T] [off_delay T] [idle on]` | A channel's delay is added to its device's. `on_delay` and `off_delay` replace `delay` for one direction. |
 | `analog NAME on DEVICE range LOW to HIGH bits N [delay T] [idle V]` | Code 0 outputs LOW, and code 2^N - 1 outputs HIGH. N is up to 32. A channel idles at zero, or off, unless you say otherwise. |
+| `calibrate CHANNEL DRIVE = OUTPUT, …` | Measured points for an analog channel. See below. |
 | `let NAME = V` | A setting. |
 | `scan NAME from V to V step V`, or `scan NAME = V, V, …` | The setting that changes from shot to shot. |
 | `stage NAME LENGTH [at WHEN]` | It starts when the stage above it ends, unless it has an `at`. |
 | `set CHANNEL to V [at WHEN]` | An instruction starts with the stage above it, unless it has an `at`. |
 | `pulse CHANNEL LENGTH [to V] [at WHEN]` | Goes to V, or on, and then back to the value before. |
-| `ramp CHANNEL [from V] to V LENGTH within V [SHAPE] [at WHEN]` | Goes from the channel's present value, in steps that stay `within` this much of the curve. |
+| `ramp CHANNEL [from V] to V LENGTH within TOLERANCE [SHAPE] [at WHEN]` | Goes from the channel's present value, in steps that stay `within` this much of the curve. |
 
 - LENGTH is `for DURATION` or `until MOMENT`.
 - A moment is `load.start` or `load.end`, plus or minus a duration. A bare `start` or `end` is the
   current stage's. Add `as NAME` to an instruction to give it moments of its own.
 - WHEN is a moment or a duration. A duration counts from the stage's start for an instruction, and
   from time zero for a stage.
+- TOLERANCE is an amount, a percentage, or both. `1 %` allows that share of the curve's absolute
+  value at each instant, so it can't follow a ramp to, from or through zero. `1 % or 2 mW` allows
+  whichever is greater. A percentage is above 0 and below 100. Where a channel's own values are in %,
+  a lone `1 %` is a fixed amount.
 - SHAPE is `linear` (the default), `smooth` (3x² - 2x³) or `exponential T`. The ramp slows down
   with time constant T, or speeds up if T is negative.
 - A length can be scanned from zero. A pulse of no length is left out, and a ramp of no length goes
   straight to its `to` value and hands its channel over, as any ramp does at its end.
 - Any value can use `+ - * /`, parentheses, and names from above or below it. Units have to agree.
   s, Hz, V, A, W, G, T and K take the prefixes p to T, and any other word is a unit of its own.
+
+### Calibrating a channel
+
+    analog trap on dac range 0 V to 10 V bits 16
+    calibrate trap 0 V = 0 W, 2 V = 477 mW, 6 V = 3.273 W, 10 V = 5 W
+    stage evaporate for 6 s
+      ramp trap from 5 W to 50 mW until end within 1 % exponential 1.5 s
+
+- A channel's points may be on several lines, anywhere in the file and in any order, and may use the
+  scan. There are at least two, each with its own drive within the range. Their outputs share a
+  unit, and strictly rise or strictly fall.
+- The output is a straight line between neighboring points. Only the codes from the lowest point's
+  drive to the highest's are used, and a value beyond the measured outputs is refused.
+- The channel's `to`, `from`, `idle` and `within` are outputs, and so are a ramp's shape, the chart
+  and the messages. The channel idles at zero output unless you say otherwise. Tables and
+  commands.csv still hold codes.
+- A value takes the code whose output is nearest, or the higher code in a tie.
 
 ## What a build writes
 
@@ -84,6 +106,10 @@ take as few steps as their tolerances allow, and a step takes at most one row. I
 doesn't fit, the build stops and names the ramps that cost the most. It never loosens a tolerance
 for you.
 
+Of the codes that would do for a step, it holds the one whose output is nearest the mean of the curve
+at the step's two ends. If no code lasts a tick, the build says at what value, and how far apart the
+codes' outputs are there.
+
 ## What's proved, and what's only tested
 
 The proofs start from the values that the file's expressions and moments work out to, and stop at a
@@ -106,26 +132,36 @@ Proved:
   command that's sent later than the one before it also acts later, once their delays are added.
   Given the instructions' order, the conflict check refuses nothing else, and the two lines that it
   names are those of a pair that conflicts.
-- **Values.** A value is refused as out of range only if it is. It's rounded to the nearest millionth
-  of a code, and that to the nearest code. A tolerance is rounded down to a millionth, or to the
-  channel's whole range.
+- **Values.** A value is refused as out of range only if it is. With a calibration, it takes the
+  code whose output is nearest, or the higher in a tie. Without one, it's rounded to the nearest
+  millionth of a code, and that to the nearest code.
+- **Tolerances.** Each has the percentage and the amount that were written, and is refused only if
+  those aren't valid. One with no percentage, on a channel with no calibration, is rounded down to a
+  millionth of a code, or to the channel's whole range. No other is rounded.
+- **Calibrations.** Given the points in order, with their drives counted in codes, a code's output is
+  on the line between its two neighboring points. No tick of a table has a code below the lowest
+  point or above the highest.
 - **Tables.** On every tick of a table, each channel has the code of its latest command, or its idle
   code before the first, or else is on a step of its ramp. The table has no more rows than its device
   holds, and its ticks only go forward. (That it lasts until its last command is checked on every
   call.)
 - **Ramps.** Each step is within the tolerance at both of its ends, and for a linear ramp on every
-  tick between. That's measured from the curve as it's worked out, which for a line is within a
+  tick between. That's measured from the curve as it's worked out, to the code's real output. With
+  a calibration or a percentage, a linear or smooth curve is exact. With neither, a line is within a
   millionth of a code of the line between its rounded ends. The search for a step gives up, or stops
   short, only if some ramp has no code that would last a tick longer.
 
 Only tested:
 - Reading the file, working out expressions, stepping the scan, and finding the moments at which
   stages and instructions start and end.
-- Taking a channel's range, bits and idle value from its clauses.
+- Taking a channel's range, bits and idle value from its clauses, and gathering, checking and sorting
+  its calibration's points and counting their drives in codes.
 - That a channel's instructions are taken in order of their moments and then of their lines, which
   decides whether a ramp of no length hands over or conflicts.
-- The value that a ramp with no `from` starts at.
-- The smooth and exponential curves, their time constants, and their tolerance inside a step.
+- The value that a ramp with no `from` starts at, which of the codes that would do a step holds, and
+  that a percentage alone is refused at zero.
+- Exponential curves and their time constants, smooth curves with no calibration or percentage, and
+  the tolerance of both shapes inside a step.
 - That a lead-in is found and is no longer than it needs to be, where a shot ends, and that ramps
   take the fewest steps.
 - That a whole experiment is refused only for a real mistake, such as a pulse that's too short or a
@@ -138,5 +174,7 @@ Only tested:
 
 For the first seven of those, src/model.tests generates experiments, and compares each refusal and
 every tick of their CSV tables with a separate model. Tables that are too large have tests of their own.
+src/output_model.tests does the same for linear and smooth ramps with calibrations and percentages.
+Exponential ones, and mistakes in calibrations and tolerances, are tested by examples.
 src/rack.tests generates experiments with up to five devices. Each is built, and its tables, row
 counts and commands are compared with a model's, as is its chart once that's read back from the SVG.
