@@ -77,7 +77,11 @@ pub fn DeviceClock.send_tick(self, time: Fraction, delay: Fraction) -> Tick? {
   Tick.of(nearest)
 }
 
-pub fn DeviceClock.seconds(self, ticks: Int) -> Fraction { fraction.whole(ticks).div(@hertz) }
+pub fn DeviceClock.seconds(self, ticks: Int) -> Fraction {
+  claim result.value().equals(exact.whole(ticks).over(@hertz.value()))
+
+  fraction.whole(ticks).div(@hertz)
+}
 
 // How long before the experiment's time zero the trigger comes, so that even the slowest command
 // can be sent in time. Returns none if that's too long to count.
@@ -126,5 +130,9 @@ fn DeviceClock.round_up(self, time: Fraction) -> Fraction? {
     exact.whole(ticks).over(@hertz.value()),
     back.value(),
   )
+
+  // Rounding down before time zero is rounding up after it.
+  prove exact.whole(ticks).over(@hertz.value()).is_at_most(back.value())
+  prove rounded_back.value().is_at_most(back.value())
   rounded_back.neg()
 }

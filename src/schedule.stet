@@ -108,6 +108,8 @@ fn Track.place_all(self, instructions: [Instruction], values: Values) -> List<Pl
     placed.push(next)
   }
 
+  // Sorting lost no instruction, so this covers those that were given.
+  proof same_instructions_are_accounted_for(self, placed, by_start, instructions, values)
   placed
 }
 

@@ -272,3 +272,18 @@ proof fn curve_keeps_timing(track: Track, first: Event, last: Event, curve: Ramp
   claim track.is_sent_on_time(curved) == track.is_sent_on_time(first)
   claim track.catches_up(last, curved) == track.catches_up(last, first)
 }
+
+proof fn same_instructions_are_accounted_for(
+  track: Track,
+  placed: [Placed],
+  sorted: [Instruction],
+  instructions: [Instruction],
+  values: Values,
+) {
+  require every at in 0..sorted.size { track.accounts_for(placed, sorted[at], values) }
+  require every given in instructions {
+    any each in sorted { identical(each, given) }
+  }
+
+  claim every given in instructions { track.accounts_for(placed, given, values) }
+}

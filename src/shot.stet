@@ -105,8 +105,16 @@ fn lead_in_of(devices: [Device]) -> Fraction {
   }
 
   longest_delay = greatest(devices.map(device => longest_delay_of(device)))
-  clock.lead_in(devices.map(device => device.clock), longest_delay)
+  length = clock.lead_in(devices.map(device => device.clock), longest_delay)
     else fail Problem { message: "the longest delay is too long to count in ticks" }
+
+  // Each delay is at most the longest, and that's at most the lead-in.
+  prove longest_delay.is_at_most(length)
+  prove every device in devices {
+    every channel in device.channels { channel.obeys_within(longest_delay) }
+  }
+
+  length
 }
 
 fn longest_delay_of(device: Device) -> Fraction {
