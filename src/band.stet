@@ -12,18 +12,12 @@ pub spec fn Band.includes(self, output: Ratio) -> Bool {
 pub proof fn includes_equals_alike(outputs: Band, one: Ratio, other: Ratio) {
   require one.equals(other)
   claim outputs.includes(one) == outputs.includes(other)
-
-  exact.equals_compare_alike(one, other, outputs.low.value())
-  exact.equals_compare_alike(one, other, outputs.high.value())
 }
 
 pub proof fn has_no_gaps(outputs: Band, first: Ratio, middle: Ratio, last: Ratio, is_rising: Bool) {
   require outputs.includes(first), outputs.includes(last), middle.bottom > 0
   require first.precedes(middle, is_rising), middle.precedes(last, is_rising)
   claim outputs.includes(middle)
-
-  exact.at_most_chains(outputs.low.value(), if is_rising { first } else { last }, middle)
-  exact.at_most_chains(middle, if is_rising { last } else { first }, outputs.high.value())
 }
 
 pub fn centered(center: Fraction, margin: Fraction) -> Band {
@@ -45,8 +39,6 @@ proof fn spans_margin(outputs: Band, center: Ratio, margin: Ratio, output: Ratio
     == (output.bottom > 0 and output.distance_to(center).is_at_most(margin))
 
   if output.bottom > 0 { exact.distance_bounds(output, center, margin) }
-  exact.equals_compare_alike(outputs.low.value(), center.minus(margin), output)
-  exact.equals_compare_alike(outputs.high.value(), center.plus(margin), output)
 }
 
 pub fn Band.has(self, output: Fraction) -> Bool {
@@ -59,8 +51,6 @@ pub fn Band.is_empty(self) -> Bool {
   claim result == not @low.value().is_at_most(@high.value())
   claim every output: Ratio {
     if @includes(output) { not result }
-  } by {
-    if output.bottom > 0 { exact.at_most_chains(@low.value(), output, @high.value()) }
   }
 
   @high.is_below(@low)
@@ -76,13 +66,6 @@ pub fn Band.clamp(self, output: Fraction) -> read Fraction {
 pub fn Band.overlap(self, other: Band) -> Band {
   claim every output: Ratio {
     result.includes(output) == (@includes(output) and other.includes(output))
-  } by {
-    if output.bottom > 0 {
-      exact.at_most_chains(@low.value(), other.low.value(), output)
-      exact.at_most_chains(other.low.value(), @low.value(), output)
-      exact.at_most_chains(output, @high.value(), other.high.value())
-      exact.at_most_chains(output, other.high.value(), @high.value())
-    }
   }
 
   Band {

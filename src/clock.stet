@@ -133,6 +133,5 @@ fn DeviceClock.round_up(self, time: Fraction) -> Fraction? {
 
   // Rounding down before time zero is rounding up after it.
   prove exact.whole(ticks).over(@hertz.value()).is_at_most(back.value())
-  prove rounded_back.value().is_at_most(back.value())
   rounded_back.neg()
 }

@@ -103,7 +103,6 @@ pub proof fn equal_distances(one: Ratio, other: Ratio, target: Ratio) {
   claim one.distance_to(target).equals(other.distance_to(target))
 
   equal_sums(one, other, target)
-  equal_sizes(target.minus(one), target.minus(other))
 }
 
 // Of two numbers on the same side of a target, the one in between is the nearer.
@@ -113,10 +112,7 @@ pub proof fn between_is_nearer(far: Ratio, near: Ratio, target: Ratio, is_rising
     not far.distance_to(target).is_at_most(near.distance_to(target))
   }
 
-  at_most_chains(far, near, target)
-  at_most_chains(target, near, far)
   differences_turn_order(near, far, target)
-  differences_turn_order(far, near, target)
 }
 
 pub proof fn distance_bounds(number: Ratio, center: Ratio, margin: Ratio) {
@@ -149,11 +145,6 @@ pub proof fn product_of_equals(product: Ratio, factors: (Ratio, Ratio), others: 
   require product.equals(factors.0.times(factors.1))
   require factors.0.equals(others.0), factors.1.equals(others.1)
   claim product.equals(others.0.times(others.1))
-
-  equal_products(factors.0, others.0, factors.1)
-  equal_products(factors.1, others.1, others.0)
-  equals_chain(product, factors.0.times(factors.1), others.0.times(factors.1))
-  equals_chain(product, others.0.times(factors.1), others.0.times(others.1))
 }
 
 pub proof fn equal_quotients(one: Ratio, other: Ratio, divisor: Ratio, other_divisor: Ratio) {

@@ -297,7 +297,6 @@ fn Ramp.code_by_output(
         and outputs_within(code, ideals.1, allowed, outputs))
   } by {
     tolerance.allows_equals_alike(allowed, outputs.output_at(code), first.value(), ideals.0)
-    tolerance.allows_equals_alike(allowed, outputs.output_at(code), last.value(), ideals.1)
   }
 
   outputs.nearest_within(first.add(last).div(fraction.whole(2)), both)
@@ -320,7 +319,6 @@ pub proof fn line_allows_only_what_is_close(ramp: Ramp, code: Code, tick: Tick) 
     }
   } by {
     line_stays_close(ramp, code, start, tick, end)
-    line_stays_close(ramp, code, start, tick + 1, end)
   }
 }
 
@@ -368,7 +366,6 @@ proof fn exact_line_never_turns_back(ramp: Ramp, earlier: Tick, later: Tick) {
   prove less.bottom > 0 and more.bottom > 0 and less.is_at_most(more)
   if rise.top != 0 { exact.products_keep_order(less, more, rise) }
   exact.sums_keep_order(rise.times(less), rise.times(more), ramp.from.output.value())
-  exact.sums_keep_order(rise.times(more), rise.times(less), ramp.from.output.value())
 }
 
 proof fn line_never_turns_back(ramp: Ramp, earlier: Tick, later: Tick) {
@@ -406,6 +403,9 @@ pub fn longest_step(ramps: [Ramp], start: Tick, limit: Tick) -> Step? {
   while best.end + 1 < too_far {
     invariant start < best.end < too_far <= limit + 1 and best.codes.size == ramps.size
     invariant too_far > limit or any ramp in ramps { ramp.outruns_every_code(start, too_far) }
+
+    // Whatever the guess was, the best step so far has been checked.
+    invariant every at in 0..ramps.size { ramps[at].code_for(start, best.end) == best.codes[at] }
 
     // Doubling first finds an end that's close by quickly, even in a long ramp.
     end = best.end + min(best.end - origin, (too_far - best.end) / 2)

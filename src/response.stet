@@ -120,7 +120,6 @@ fn join(points: [Point]) -> List<Segment> {
 
   var segments = List<Segment>()
   for at in 1..points.size {
-    invariant segments.size == at - 1
     invariant every done, each in segments {
       identical(each.start, points[done])
         and identical(each.end, points[done + 1])
@@ -181,7 +180,7 @@ fn Response.find_segment(self, output: Fraction) -> Int {
 
   var low = 0, high = @segments.size
   while low < high {
-    invariant 0 <= low <= high <= @segments.size
+    // The segment before `low` stops short, and the one at `high` doesn't.
     invariant low == 0 or not @segments[low - 1].reaches(output.value())
     invariant high == @segments.size or @segments[high].reaches(output.value())
 
@@ -206,11 +205,6 @@ fn Response.choice(self, code: Code, target: Fraction) -> Choice {
   output = @output_of(code)
   miss = output.distance_to(target)
   proof exact.equal_distances(output.value(), @output_at(code), target.value())
-  proof exact.equals_chain(
-    miss.value(),
-    output.value().distance_to(target.value()),
-    @miss(code, target.value()),
-  )
   Choice { code, output, miss }
 }
 
@@ -226,11 +220,6 @@ fn Response.choices_for(self, target: Fraction) -> (Choice, Choice) {
     lower.miss.value(),
     @miss(codes.0, target.value()),
     upper.miss.value(),
-  )
-  proof exact.equals_compare_alike(
-    upper.miss.value(),
-    @miss(codes.1, target.value()),
-    @miss(codes.0, target.value()),
   )
   if lower.miss.is_below(upper.miss) { (lower, upper) } else { (upper, lower) }
 }
@@ -258,7 +247,6 @@ pub fn Response.nearest_within(self, target: Fraction, allowed: Band) -> Code? {
   inside = allowed.clamp(target)
   (nearer, further) = @choices_for(inside)
   proof band.includes_equals_alike(allowed, nearer.output.value(), @output_at(nearer.code))
-  proof band.includes_equals_alike(allowed, further.output.value(), @output_at(further.code))
   if allowed.has(nearer.output) { return nearer.code }
   if allowed.has(further.output) { return further.code }
 

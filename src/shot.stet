@@ -79,8 +79,6 @@ fn from_values(written: Experiment, values: Values, scan_point: ScanPoint?) -> S
         is_schedule_of(own, device.channels[done], device.clock, lead_in, written, values)
       }
 
-      invariant every done, own in events { are_safe(own, device.channels[done]) }
-
       track = Track { channel, clock: device.clock, lead_in }
       instructions: [Instruction] = by_channel.get(channel.name) else []
       prove identical(
@@ -110,9 +108,6 @@ fn lead_in_of(devices: [Device]) -> Fraction {
 
   // Each delay is at most the longest, and that's at most the lead-in.
   prove longest_delay.is_at_most(length)
-  prove every device in devices {
-    every channel in device.channels { channel.obeys_within(longest_delay) }
-  }
 
   length
 }

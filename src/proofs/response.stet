@@ -27,9 +27,6 @@ proof fn precedes_chains(outputs: Response, first: Ratio, second: Ratio, third: 
   claim if outputs.precedes(first, second) and outputs.precedes(second, third) {
     outputs.precedes(first, third)
   }
-
-  exact.at_most_chains(first, second, third)
-  exact.at_most_chains(third, second, first)
 }
 
 proof fn never_turns_back(outputs: Response, from: Int, one: Reading, to: Int, other: Reading) {
@@ -41,20 +38,14 @@ proof fn never_turns_back(outputs: Response, from: Int, one: Reading, to: Int, o
 
   spec own = outputs.segments[from]
   if from == to {
+    // One line keeps its order, and the joints carry that from each segment to the next.
     segment.keeps_order(own, one, other)
-    segment.keeps_order(own, other, one)
   } else {
     spec joint = own.end.reading()
     segment.keeps_order(own, one, joint)
-    segment.keeps_order(own, joint, one)
     prove outputs.are_in_order(one, joint)
     never_turns_back(outputs, from + 1, joint, to, other)
-    exact.at_most_chains(one.drive, joint.drive, other.drive)
     exact.at_most_chains(other.drive, joint.drive, one.drive)
-    exact.at_most_chains(other.drive, one.drive, joint.drive)
-    exact.at_most_chains(joint.drive, other.drive, one.drive)
-    precedes_chains(outputs, one.output, joint.output, other.output)
-    precedes_chains(outputs, other.output, joint.output, one.output)
     precedes_chains(outputs, other.output, one.output, joint.output)
     precedes_chains(outputs, joint.output, other.output, one.output)
   }
@@ -69,7 +60,6 @@ proof fn code_is_in_order(outputs: Response, at: Int, reading: Reading, code: In
   claim outputs.are_in_order(reading, outputs.reading_at(code))
 
   spec own = outputs.segment_of(code)
-  prove is_on(outputs.segments[own], outputs.reading_at(code))
   if at <= own {
     never_turns_back(outputs, at, reading, own, outputs.reading_at(code))
   } else {
@@ -126,9 +116,7 @@ proof fn drive_divides_codes(outputs: Response, at: Int, reading: Reading, below
   if start.drive.is_at_most(reading.drive) {
     code_is_in_order(outputs, at, reading, code)
   } else {
-    prove at == 0
     exact.at_most_chains(start.drive, exact.whole(outputs.first), exact.whole(code))
-    exact.at_most_chains(start.drive, exact.whole(code), reading.drive)
     code_is_in_order(outputs, at, start, code)
     precedes_chains(outputs, reading.output, start.output, outputs.output_at(code))
   }

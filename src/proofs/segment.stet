@@ -27,7 +27,6 @@ proof fn slope_fits(start: Point, end: Point, rise: Ratio, run: Ratio, slope: Ra
   exact.equals_compare_alike(slope.times(run), rise, exact.whole(0))
   exact.equal_products(exact_run, run, slope)
   exact.equals_chain(slope.times(exact_run), slope.times(run), rise)
-  exact.equals_chain(slope.times(exact_run), rise, exact_rise)
 }
 
 proof fn line_splits(offset: Ratio, slope: Ratio, from: Ratio, to: Ratio) {
@@ -54,16 +53,10 @@ proof fn line_meets_both(start: Point, end: Point, offset: Fraction, slope: Frac
   spec to = end.drive.value()
   spec rise = slope.value().times(to.minus(from))
   spec at_start = offset.value().plus(slope.value().times(from))
-  difference_adds_back(start.output.value(), slope.value().times(from), offset.value())
   difference_adds_back(end.output.value(), start.output.value(), rise)
   line_splits(offset.value(), slope.value(), from, to)
   exact.equal_sums(at_start, start.output.value(), rise)
   exact.equals_chain(rise.plus(at_start), rise.plus(start.output.value()), end.output.value())
-  exact.equals_chain(
-    offset.value().plus(slope.value().times(to)),
-    rise.plus(at_start),
-    end.output.value(),
-  )
 }
 
 // A drive and an output.
@@ -85,7 +78,5 @@ pub proof fn keeps_order(own: Segment, one: Reading, other: Reading) {
   spec slope = own.slope.value()
   exact.products_keep_order(one.drive, other.drive, slope)
   exact.sums_keep_order(slope.times(one.drive), slope.times(other.drive), own.offset.value())
-  exact.sums_keep_order(slope.times(other.drive), slope.times(one.drive), own.offset.value())
   exact.equals_compare_alike(own.output_at(one.drive), one.output, own.output_at(other.drive))
-  exact.equals_compare_alike(own.output_at(other.drive), other.output, one.output)
 }

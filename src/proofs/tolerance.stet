@@ -9,10 +9,6 @@ proof fn greater_margin_decides(stated: Tolerance, ideal: Ratio, relative: Ratio
   spec fixed = stated.amount.value()
   claim stated.allows(output, ideal)
     == miss.is_at_most(if fixed.is_at_most(relative) { relative } else { fixed })
-
-  exact.equals_compare_alike(relative, stated.share.value().times(ideal.abs()), miss)
-  exact.at_most_chains(miss, fixed, relative)
-  exact.at_most_chains(miss, relative, fixed)
 }
 
 // A number moved by a share of its size, which may be negative.
@@ -31,8 +27,6 @@ proof fn stretching_keeps_order(low: Ratio, high: Ratio, share: Ratio) {
   claim stretched(low, share).is_at_most(stretched(high, share))
 
   exact.products_keep_order(low, high, exact.whole(1).plus(share))
-  exact.products_keep_order(low, high, exact.whole(1).minus(share))
-  exact.at_most_chains(stretched(low, share), exact.whole(0), stretched(high, share))
 }
 
 proof fn share_bounds(output: Ratio, ideal: Ratio, share: Ratio) {
@@ -68,12 +62,9 @@ proof fn share_allows_nearer(
   share_bounds(near, near, share)
   if is_rising {
     stretching_keeps_order(far, near, share)
-    exact.at_most_chains(output, stretched(far, share), stretched(near, share))
-    exact.at_most_chains(stretched(near, less), near, output)
   } else {
     stretching_keeps_order(near, far, less)
     exact.at_most_chains(stretched(near, less), stretched(far, less), output)
-    exact.at_most_chains(output, near, stretched(near, share))
   }
 }
 
@@ -86,13 +77,8 @@ proof fn allows_nearer(stated: Tolerance, far: Ratio, near: Ratio, output: Ratio
 
   share_allows_nearer(stated.share.value(), far, near, output, is_rising)
   prove output.distance_to(near).is_at_most(output.distance_to(far)) by {
-    exact.at_most_chains(far, near, output)
-    exact.at_most_chains(output, near, far)
     exact.differences_turn_order(near, far, output)
-    exact.differences_turn_order(far, near, output)
   }
-
-  exact.at_most_chains(output.distance_to(near), output.distance_to(far), stated.amount.value())
 }
 
 // An output that's allowed at two values of a curve is allowed at every value between them.
@@ -112,6 +98,7 @@ pub proof fn allows_between(
 
   if stated.allows(output, first) and stated.allows(output, last) {
     if middle.precedes(output, is_rising) {
+      // The middle lies between the output and one of the ends.
       allows_nearer(stated, first, middle, output, is_rising)
     } else {
       allows_nearer(stated, last, middle, output, not is_rising)
