@@ -1,23 +1,27 @@
 # Notes
 
 ## Open questions
-- Should a ramp with no calibration and no percentage be worked out exactly too? Its curve is rounded
-  to a millionth of a code, so it can pass its tolerance by about that much, and a step whose mean is
-  just halfway between two codes can get the lower. Mending that would change some tables that build
-  today, so it's left as it was.
+- Should `park` override an instruction that still has the channel when the shot ends? The ticket says
+  that the channel goes back "whatever its instructions asked for", but rule 3 says that two never
+  have it at once. Rule 3 is kept: a set at the shot's end, or a pulse that closes there, conflicts
+  with the return unless it leaves the idle code. So does a command that a slower return would have
+  to be sent ahead of. Overriding would drop those commands without a word.
 
 ## Rules that must always hold
 1. **Rounding never builds up.** However many stages come before it, a change happens within half a
    tick of the time that I asked for.
 2. **Every command is sent early by its delay,** so that a slow shutter moves when I said it should.
 3. **Two instructions never have a channel at once.** If they would, the build stops and names both.
+   A parked channel's return counts as one.
 4. **A ramp's real output never strays further from its curve than the tolerance that I stated.**
+   With no calibration and no percentage, a millionth of a code is close enough.
 5. **A table always fits its device,** and its ticks only go forward.
 6. **I never run a mix of old and new tables.** A build writes every value of the scan or changes
    nothing, and it never deletes a file of mine.
 7. **Every device gets its own table,** and the chart shows what those tables do.
 8. **A calibrated channel is never driven outside what I measured.**
-9. **An experiment with no calibration and no percentage keeps its files and its summary.**
+9. **An experiment with no `park` keeps its files and its summary.**
+10. **A parked channel ends every table on its idle code.**
 
 ## Other rules
 - A time halfway between two ticks goes to the later one, and a value halfway between two codes to
@@ -30,8 +34,8 @@
   A ramp of no length may go to zero, but its tolerance still has to be a valid one.
 - `or` comes straight after the percentage. On a channel whose values are in %, `within 1 % or 2 %`
   is a percentage and then a fixed amount. A calibrated channel's values are its outputs.
-- `or` and `calibrate` can be names and units. After a number, `or` is a unit unless a number, a name
-  or `(` comes next.
+- `or`, `calibrate` and `park` can be names and units. After a number, `or` is a unit unless a number,
+  a name or `(` comes next.
 - A chart's lane spans the values that were asked for, and the codes nearest to those are drawn at
   its edges.
 - Where a calibration's outputs turn back, the three points around the first turn are named.
@@ -63,7 +67,11 @@
   no step if it asks for the code that its channel already has. A ramp of no length to another code
   makes one, even if the instruction that takes over puts the old code back.
 - Stages may overlap, and an instruction may lie outside its stage, but nothing starts before time
-  zero. A shot ends with its last stage or instruction, and channels keep their last values.
+  zero. A shot ends with its last stage or instruction, and channels that aren't parked keep their
+  last values.
+- A parked channel's return is a set at the shot's end, which comes after all of its instructions,
+  wherever `park` is written. So a ramp of no length at the end hands over to it too.
+- A return that's sent early by a delay can take a row of its own, and makes the device's ramps step.
 - Lines end with LF or CR LF. Any other line break inside a line is refused, even in a comment.
 - A second scan is refused. A stepped scan stops at the last value that doesn't pass its end.
 - A build stops at its first mistake, and names the value of the scan that it was on.
