@@ -5,6 +5,7 @@ pub data Experiment {
   devices: Map<Text, Device> = Map(),
   channels: Map<Text, Channel> = Map(),
   calibrations: Map<Text, List<Measurement>> = Map(),  // by channel
+  parked: Map<Text, Int> = Map(),                      // the line that parks each channel
   definitions: Map<Text, Definition> = Map(),
   stages: List<Text> = [],
   instructions: List<Instruction> = [],

@@ -29,6 +29,7 @@ pub fn parse(source: Str) -> Experiment {
   }
 
   for channel, points in parsed.calibrations { need_channel(parsed, channel, points[0].drive.line) }
+  for channel, line in parsed.parked { need_channel(parsed, channel, line) }
 
   parsed
 }
@@ -48,12 +49,13 @@ fn parse_statement(edit tokens: Tokens, edit parsed: Experiment) {
   }
 
   if tokens.eat("calibrate") { return parse_calibration(edit tokens, edit parsed) }
+  if tokens.eat("park") { return parse_parking(edit tokens, edit parsed) }
   if tokens.eat("let") { return parse_setting(edit tokens, edit parsed) }
   if tokens.eat("scan") { return parse_scan(edit tokens, edit parsed) }
   if tokens.eat("stage") { return parse_stage(edit tokens, edit parsed) }
 
   verb = Verb.all.first_where(verb => tokens.eat(verb.name)) else fail tokens.unexpected(
-    "device, digital, analog, calibrate, let, scan, stage, set, pulse or ramp"
+    "device, digital, analog, calibrate, park, let, scan, stage, set, pulse or ramp"
   )
   parse_instruction(edit tokens, edit parsed, verb)
 }
@@ -111,6 +113,18 @@ fn parse_calibration(edit tokens: Tokens, edit parsed: Experiment) {
     drive = expression.parse(edit tokens)
     tokens.need_symbol("=")
     points.push(experiment.Measurement { drive, output: expression.parse(edit tokens) })
+    if not tokens.eat_symbol(",") { return }
+  }
+}
+
+fn parse_parking(edit tokens: Tokens, edit parsed: Experiment) {
+  loop {
+    name = tokens.need_name()
+    if parsed.parked.get(name) is some(earlier) {
+      fail on_both(earlier, tokens.line, "`{name}` is parked twice")
+    }
+
+    parsed.parked[name] = tokens.line
     if not tokens.eat_symbol(",") { return }
   }
 }
@@ -249,5 +263,6 @@ fn defined_twice(name: Str, first_line: Int, second_line: Int) -> Problem {
 }
 
 fn on_both(first_line: Int, second_line: Int, message: Str) -> Problem {
+  if first_line == second_line { return problem.at(first_line, message) }
   Problem { message, citations: [Citation { line: first_line }, Citation { line: second_line }] }
 }

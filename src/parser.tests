@@ -66,6 +66,31 @@ test "mistakes in instructions are explained" {
   expect mistake(top + "pulse c for 1 s as a") == "2, 3: `a` is defined twice"
 }
 
+test "`park` may stand anywhere, and can still be a name or a unit" {
+  parsed = parse("""
+    park a, park
+    digital a on d
+    analog park on d range 0 park to 1 park bits 4
+    let park = 1 park
+    stage park for 1 s
+      park b
+      set park to park
+    digital b on d
+    """)
+  expect parsed.parked == Map.of_pairs([("a", 1), ("park", 1), ("b", 6)])
+  expect parsed.instructions.size == 1
+}
+
+test "mistakes in `park` name the lines at fault" {
+  top = "digital c on d\nstage a for 1 s\n"
+  expect mistake(top + "park c, x") == "3: there's no channel called `x`"
+  expect mistake("park c\n{top}park c") == "1, 4: `c` is parked twice"
+  expect mistake(top + "park c, c") == "3: `c` is parked twice"
+  expect mistake(top + each("park", "park c,"))
+    == "3: expected a name, but found the end of the line"
+  expect mistake(top + "park c c") == "3: expected the end of the line, but found `c`"
+}
+
 // Each statement with all of its clauses, which are set off by bars.
 const every_clause = """
   device d|clock 1 kHz|rows 9|delay 1 ms

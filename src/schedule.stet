@@ -28,8 +28,11 @@ pub data Event {
 // What a channel's instructions are timed against.
 pub data Track { channel: read Channel, clock: read DeviceClock, lead_in: read Fraction }
 
-// An instruction, once its times and values are known. A step is a set, and a jump is a ramp of no
-// length.
+// The `park` on this line wants the channel idle at `time`, which is when the shot ends.
+pub data Parking { line: Int, time: Fraction }
+
+// An instruction, once its times and values are known. A step is a set or a parked channel's
+// return, and a jump is a ramp of no length.
 type Placed =
   | step(Event)
   | jump(Event)
@@ -37,7 +40,12 @@ type Placed =
   | ramp(first: Event, last: Event)
 
 // Returns the events in the order in which they're sent.
-pub fn Track.schedule(self, instructions: [Instruction], values: Values) -> List<Event> {
+pub fn Track.schedule(
+  self,
+  instructions: [Instruction],
+  parking: Parking?,
+  values: Values,
+) -> List<Event> {
   claim if succeeds {
     every event in result { @is_sent_on_time(event) }
   }
@@ -49,7 +57,7 @@ pub fn Track.schedule(self, instructions: [Instruction], values: Values) -> List
   }
 
   // Every instruction gets its events, unless two conflict, and then two that do are named.
-  claim if @place_all(instructions, values) returns placed {
+  claim if @place_all(instructions, values) returns own and @park(own, parking) returns placed {
     if @never_conflict(placed) {
       fails == placed.any(each => @is_unseen_pulse(each))
         and if succeeds { identical(result, placed.flat_map(each => each.events())) }
@@ -58,7 +66,7 @@ pub fn Track.schedule(self, instructions: [Instruction], values: Values) -> List
     }
   }
 
-  placed = @place_all(instructions, values)
+  placed = @park(@place_all(instructions, values), parking)
   @check_conflicts(placed)
   for each in placed { @check_pulse_shows(each) }
   proof turns_can_be_played(self, placed)
@@ -110,6 +118,18 @@ fn Track.place_all(self, instructions: [Instruction], values: Values) -> List<Pl
 
   // Sorting lost no instruction, so this covers those that were given.
   proof same_instructions_are_accounted_for(self, placed, by_start, instructions, values)
+  placed
+}
+
+// Adds a parked channel's return, unless its instructions already leave it on its idle code. The
+// return is timed, and checked for conflicts, like any set.
+fn Track.park(self, take placed: List<Placed>, parking: Parking?) -> List<Placed> {
+  if parking is some(asked)
+      and placed.last() is some(latest)
+      and ramp.nearest_code(latest.last().target.level) != ramp.nearest_code(@channel.idle.level) {
+    placed.push(:step(@event(asked.line, asked.time, @channel.idle)))
+  }
+
   placed
 }
 

@@ -15,7 +15,7 @@ fn events(channel: Str, instructions: Str) -> List<Event> {
     lead_in: fraction.ratio(1, 100),
   }
 
-  track.schedule(written.instructions, values)
+  track.schedule(written.instructions, none, values)
 }
 
 fn sent(channel: Str, instructions: Str) -> Text {

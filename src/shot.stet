@@ -9,7 +9,7 @@ import ./fraction { Fraction }
 import ./hardware { Channel, Device }
 import ./problem { Citation, Problem }
 import ./ramp { Code }
-import ./schedule { Event, Track }
+import ./schedule { Event, Parking, Track }
 import ./timeline { ScanPoint, Timeline }
 
 // Times are in seconds since the experiment's time zero. The trigger comes `lead_in` before that.
@@ -69,14 +69,14 @@ fn from_values(written: Experiment, values: Values, scan_point: ScanPoint?) -> S
     invariant programs.size == at
     invariant every done, each in programs {
       identical(each.device, devices[done])
-        and is_scheduled(each.events, each.device, lead_in, written, values)
+        and is_scheduled(each.events, each.device, lead_in, end, written, values)
     }
 
     var events = List<List<Event>>()
     for column, channel in device.channels {
       invariant events.size == column
       invariant every done, own in events {
-        is_schedule_of(own, device.channels[done], device.clock, lead_in, written, values)
+        is_schedule_of(own, device.channels[done], device.clock, lead_in, end, written, values)
       }
 
       track = Track { channel, clock: device.clock, lead_in }
@@ -85,7 +85,8 @@ fn from_values(written: Experiment, values: Values, scan_point: ScanPoint?) -> S
         instructions,
         written.instructions.filter(each => each.channel == channel.name),
       )
-      events.push(track.schedule(instructions, values))
+      parking = written.parked.get(channel.name).map(line => Parking { line, time: end })
+      events.push(track.schedule(instructions, parking, values))
     }
 
     programs.push(program(device, events, lead_in.add(end)))

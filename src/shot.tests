@@ -99,3 +99,56 @@ test "experiments that can't be counted in ticks are refused" {
   expect mistake("device d clock 1 GHz rows 9 delay 1e20 s\ndigital c on d\nstage a for 1 s")
     == ": the longest delay is too long to count in ticks"
 }
+
+// The shot ends on tick 14. What's added to this starts on line 6.
+const parked = """
+  device d clock 1 kHz rows 9
+  digital shutter on d on_delay 1 ms off_delay 4 ms
+  analog coil on d range 0 A to 15 A bits 4 delay 2 ms
+  park shutter, coil
+  stage a for 10 ms
+
+  """
+
+test "a return is sent early by the delay for its direction, and the shot is no longer" {
+  expect helpers.rows_of(parked + "set shutter to on\nset coil to 9 A")
+    == "0,0,0 2,0,9 3,1,9 10,0,9 12,0,0 14,0,0"
+  expect helpers.rows_of(parked.replace("4 ms", "4 ms idle on") + "set shutter to off")
+    == "0,0,0 13,1,0 14,1,0"
+}
+
+test "a return that needs a row too many is refused" {
+  expect mistake(parked.replace("rows 9", "rows 3") + "set shutter to on")
+    == "1: `d` needs 4 rows, but holds 3"
+}
+
+test "a ramp of any length hands over to a return, though `park` is on an earlier line" {
+  expect helpers.rows_of(parked + "ramp coil to 10 A until end within 3 A")
+    == "0,0,0 2,0,3 8,0,8 12,0,0 14,0,0"
+  expect helpers.rows_of(parked + "ramp coil to 10 A at end for 0 s within 3 A") == "0,0,0 14,0,0"
+}
+
+test "a set or a pulse that has the channel when the shot ends conflicts with its return" {
+  last = each(
+    "set coil to 5 A at end",
+    "set coil to 5 A at 9.6 ms",
+    "pulse coil to 0 A at 5 ms until end",
+  )
+  expect mistake("{parked}set coil to 9 A\n{last}") == "7, 4: two instructions need `coil` at once"
+}
+
+test "a set or a pulse may leave a parked channel idle just as the shot ends" {
+  expect helpers.rows_of(parked + "set coil to 9 A\nset coil to 0.4 A at end")
+    == helpers.rows_of(parked + "pulse coil to 9 A until end")
+}
+
+test "a slow return can't be sent ahead of the command that it follows" {
+  expect helpers.report_on(parked + "set shutter to on at 8 ms") == """
+    error: two instructions need `shutter` at once, allowing for its delay
+      e.seq:6: set shutter to on at 8 ms
+        at 8 ms, sent on tick 11
+      e.seq:4: park shutter, coil
+        at 10 ms, sent on tick 10
+    """
+  expect helpers.rows_of(parked + "set shutter to on at 6 ms") == "0,0,0 9,1,0 10,0,0 14,0,0"
+}

@@ -2,7 +2,7 @@
 part of shot
 
 // Whether every device has its own clock and size, and every channel that was written has its
-// delays, a lead-in that covers them, and the events of just its own instructions.
+// delays, a lead-in that covers them, and the events of just its own instructions and its `park`.
 pub spec fn Shot.follows(self, written: Experiment, values: Values) -> Bool {
   (every _, channel in written.channels {
     any each in @programs { each.device.name == channel.device }
@@ -11,7 +11,7 @@ pub spec fn Shot.follows(self, written: Experiment, values: Values) -> Bool {
       each.device.has_written_channels(written, values)
         and each.device.has_written_clock_and_rows(written, values)
         and (every channel in each.device.channels { channel.obeys_within(@lead_in) })
-        and is_scheduled(each.events, each.device, @lead_in, written, values)
+        and is_scheduled(each.events, each.device, @lead_in, @end, written, values)
     }
 }
 
@@ -19,11 +19,12 @@ spec fn is_scheduled(
   events: [List<Event>],
   device: Device,
   lead_in: Fraction,
+  end: Fraction,
   written: Experiment,
   values: Values,
 ) -> Bool {
   events.size == device.channels.size and every column, own in events {
-    is_schedule_of(own, device.channels[column], device.clock, lead_in, written, values)
+    is_schedule_of(own, device.channels[column], device.clock, lead_in, end, written, values)
   }
 }
 
@@ -32,13 +33,16 @@ spec fn is_schedule_of(
   channel: Channel,
   ticking: DeviceClock,
   lead_in: Fraction,
+  end: Fraction,
   written: Experiment,
   values: Values,
 ) -> Bool {
   opaque
   instructions = written.instructions.filter(each => each.channel == channel.name)
-  Track { channel, clock: ticking, lead_in }.schedule(instructions, values) returns scheduled
-    and identical(events, scheduled)
+  parking = written.parked.get(channel.name).map(line => Parking { line, time: end })
+  Track { channel, clock: ticking, lead_in }.schedule(
+    instructions, parking, values,
+  ) returns scheduled and identical(events, scheduled)
 }
 
 // Whether the table lasts until every event has been sent, and on each of its ticks every channel
