@@ -47,7 +47,14 @@ table Curve  | clause: Str {
 data Card { period: Period, delay: Delay }
 
 // An analog channel has no `closing`, and a digital one has no `bottom` or `bits`.
-data Wiring { delay: Delay, closing: Delay?, idle: Value?, bottom: Bottom, bits: Bits }
+data Wiring {
+  delay: Delay,
+  closing: Delay?,
+  idle: Value?,
+  bottom: Bottom,
+  bits: Bits,
+  is_parked: Bool,
+}
 
 data Rig { cards: [Card; 2], wirings: [Wiring; 5], scan: [Length; 2], is_stepped: Bool }
 
@@ -127,9 +134,15 @@ fn Rig.value_text(self, wire: Wire, value: Int) -> Text {
   "{1000 * @wirings[Int(wire)].bottom + 100 * value} mA"
 }
 
+const park_line = 1
+
+fn Rig.parked(self) -> List<Wire> { Wire.all.filter(wire => @wirings[Int(wire)].is_parked) }
+
 fn Rig.lines(self) -> List<Text> {
   [first, second] = @scan
+  parked = @parked().map(wire => wire.name)
   var lines: List<Text> = [
+    if parked.is_empty() { "" } else { "park {parked.join(", ")}" },
     "let grain = 1 us / 3",
     if @is_stepped and first != second {
       "scan n from {first} to {second} step {second - first}"
@@ -200,6 +213,10 @@ data Timed { line: Int, act: Act, start: Int, end: Int }
 
 // An experiment's text, and what it means for one value of the scan.
 data Script { lines: List<Text>, timed: List<Timed> = [], stages_end: Int = 0 }
+
+fn Script.end(self) -> Int {
+  max(@stages_end, @timed.map(timed => timed.end).max() else 0)
+}
 
 fn script_of(rig: Rig, stages: [Stage], scanned: Int) -> Script {
   var script = Script { lines: rig.lines() + ["stage s0 for 0 s"] }, start = 0, end = 0
@@ -276,6 +293,12 @@ fn Rig.lane(self, wire: Wire, script: Script) -> Lane {
       first: @edge(wire, timed.start, from),
       last: @edge(wire, timed.end, to),
     })
+  }
+
+  left_at = lane.uses.last()?.last.value else lane.idle
+  if @parked().has(wire) and lane.code_of(left_at) != lane.code_of(lane.idle) {
+    back = @edge(wire, script.end(), lane.idle)
+    lane.uses.push(Use { line: park_line, kind: :set, first: back, last: back })
   }
 
   lane
@@ -361,13 +384,14 @@ fn Lane.objections(self, rig: Rig) -> List<Objection> {
     for earlier in @uses[..at] {
       gap = if earlier.kind is :instant_ramp | :ramp(_, _) { 0 } else { 1 }
       message = "{earlier.line}, {line}: two instructions need {name} at once"
+      culprit = if line == park_line { earlier.line } else { line }
       if rig.tick_nearest(@wire.device, use.first.time)
             - rig.tick_nearest(@wire.device, earlier.last.time)
           < gap {
-        found.push(Objection { message, line })
+        found.push(Objection { message, line: culprit })
       } else if use.first.tick - earlier.last.tick < gap
           or rig.obeyed_at(@wire, use.first) - rig.obeyed_at(@wire, earlier.last) < gap {
-        found.push(Objection { message: "{message}, allowing for its delay", line })
+        found.push(Objection { message: "{message}, allowing for its delay", line: culprit })
       }
     }
   }
@@ -477,13 +501,33 @@ fn check_shot(rig: Rig, stages: [Stage], index: Int) {
     script.timed.retain(each => each.line != upheld.line)
   }
 
-  var end = script.stages_end
-  for timed in script.timed { end = max(end, timed.end) }
   shot = helpers.shot_of(script.lines.join("\n"), index)
   for device in 0..2 {
     lanes = Wire.all.filter(wire => wire.device == device).map(wire => rig.lane(wire, script))
-    check_table(shot.programs[device], lanes, rig.tick_nearest(device, end))
+    check_table(shot.programs[device], lanes, rig.tick_nearest(device, script.end()))
   }
+
+  check_returns(sheets.commands(shot), rig, script)
+}
+
+// The command list has each return that's needed, and no other.
+fn check_returns(sheet: Str, rig: Rig, script: Script) {
+  var listed = List<Text>(), needed = List<Text>()
+  for row in sheet.lines() {
+    [_, channel, line, code, time, _, tick] = row.split(',').list() else panic("it has seven cells")
+    if line.to_int() != park_line { continue }
+    seconds = time.to_float() else panic("it's a number")
+    listed.push("{channel} {code} {(seconds * 3e6).round()} {tick}")
+  }
+
+  for wire in Wire.all {
+    lane = rig.lane(wire, script)
+    if lane.uses.last() is some(use) and use.line == park_line {
+      needed.push("{wire.name} {lane.code_of(lane.idle)} {script.end()} {use.first.tick}")
+    }
+  }
+
+  expect listed == needed
 }
 
 data WronglyRefused { outcome: Text }
