@@ -56,6 +56,8 @@ pub fn Track.schedule(
     every event in result { event.is_safe_on(@channel) }
   }
 
+  claim if succeeds and parking is not none { leave_idle(result, @channel) }
+
   // Every instruction gets its events, unless two conflict, and then two that do are named.
   claim if @place_all(instructions, values) returns own and @park(own, parking) returns placed {
     if @never_conflict(placed) {
@@ -124,6 +126,16 @@ fn Track.place_all(self, instructions: [Instruction], values: Values) -> List<Pl
 // Adds a parked channel's return, unless its instructions already leave it on its idle code. The
 // return is timed, and checked for conflicts, like any set.
 fn Track.park(self, take placed: List<Placed>, parking: Parking?) -> List<Placed> {
+  claim if parking is some(asked) and not @is_left_idle(old placed) {
+    if succeeds {
+      result.last() is some(:step(back))
+        and identical(result, old placed + [:step(back)])
+        and @is_return(back, asked)
+    }
+  } else {
+    succeeds and identical(result, old placed)
+  }
+
   if parking is some(asked)
       and placed.last() is some(latest)
       and ramp.nearest_code(latest.last().target.level) != ramp.nearest_code(@channel.idle.level) {

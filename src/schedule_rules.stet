@@ -174,6 +174,27 @@ spec fn Track.pulses_return(self, placed: [Placed]) -> Bool {
   }
 }
 
+spec fn Track.is_left_idle(self, placed: [Placed]) -> Bool {
+  ramp.nearest_code(@target_before(placed, placed.size).level)
+    == ramp.nearest_code(@channel.idle.level)
+}
+
+spec fn Track.is_return(self, event: Event, asked: Parking) -> Bool {
+  event.line == asked.line
+    and event.time == asked.time
+    and identical(event.target, @channel.idle)
+    and event.curve is none
+    and @is_sent_on_time(event)
+}
+
+// Whether the channel holds its idle code once all of these have been sent.
+pub spec fn leave_idle(events: [Event], channel: Channel) -> Bool {
+  if events.last() is some(last) {
+    last.curve is none
+      and ramp.nearest_code(last.target.level) == ramp.nearest_code(channel.idle.level)
+  }
+}
+
 spec fn has_distinct_lines(instructions: [Instruction]) -> Bool {
   every at, later in instructions {
     every earlier in 0..at { instructions[earlier].line != later.line }

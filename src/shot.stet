@@ -38,6 +38,10 @@ pub fn compile(written: Experiment, plan: Timeline, index: Int) -> Shot {
     plan.values(index) returns values and result.follows(written, values)
   }
 
+  claim if succeeds {
+    every each in result.programs { each.ends_parked(written) }
+  }
+
   scan_point = plan.scan_point(index)
   from_values(written, plan.values(index), scan_point) catch e {
     point = scan_point else fail e
@@ -47,6 +51,9 @@ pub fn compile(written: Experiment, plan: Timeline, index: Int) -> Shot {
 
 fn from_values(written: Experiment, values: Values, scan_point: ScanPoint?) -> Shot {
   claim if succeeds { result.follows(written, values) }
+  claim if succeeds {
+    every each in result.programs { each.ends_parked(written) }
+  }
 
   devices = hardware.resolve(written, values)
   if devices.is_empty() { fail Problem { message: "the experiment has no devices" } }
@@ -72,11 +79,19 @@ fn from_values(written: Experiment, values: Values, scan_point: ScanPoint?) -> S
         and is_scheduled(each.events, each.device, lead_in, end, written, values)
     }
 
+    invariant every each in programs { each.ends_parked(written) }
+
     var events = List<List<Event>>()
     for column, channel in device.channels {
       invariant events.size == column
       invariant every done, own in events {
         is_schedule_of(own, device.channels[done], device.clock, lead_in, end, written, values)
+      }
+
+      invariant every done, own in events {
+        if written.parked.has(device.channels[done].name) {
+          schedule.leave_idle(own, device.channels[done])
+        }
       }
 
       track = Track { channel, clock: device.clock, lead_in }
@@ -85,14 +100,25 @@ fn from_values(written: Experiment, values: Values, scan_point: ScanPoint?) -> S
         instructions,
         written.instructions.filter(each => each.channel == channel.name),
       )
-      parking = written.parked.get(channel.name).map(line => Parking { line, time: end })
+      parking = parking_of(channel, written, end)
       events.push(track.schedule(instructions, parking, values))
     }
 
-    programs.push(program(device, events, lead_in.add(end)))
+    compiled = program(device, events, lead_in.add(end))
+    proof last_row_is_parked(compiled, written)
+    programs.push(compiled)
   }
 
   Shot { scan_point, lead_in, end, stages, programs }
+}
+
+fn parking_of(channel: Channel, written: Experiment, end: Fraction) -> Parking? {
+  claim match result {
+    some(asked) => written.parked.get(channel.name) == asked.line and identical(asked.time, end)
+    none => not written.parked.has(channel.name)
+  }
+
+  Parking { line: try written.parked.get(channel.name), time: end }
 }
 
 fn lead_in_of(devices: [Device]) -> Fraction {

@@ -15,6 +15,16 @@ pub spec fn Shot.follows(self, written: Experiment, values: Values) -> Bool {
     }
 }
 
+// Whether the table's last row has the idle code of each channel that's parked.
+pub spec fn Program.ends_parked(self, written: Experiment) -> Bool {
+  opaque
+  @table.rows.last() is some(last) and every column, channel in @device.channels {
+    if written.parked.has(channel.name) {
+      last.codes.get(column) == ramp.nearest_code(channel.idle.level)
+    }
+  }
+}
+
 spec fn is_scheduled(
   events: [List<Event>],
   device: Device,
@@ -39,7 +49,7 @@ spec fn is_schedule_of(
 ) -> Bool {
   opaque
   instructions = written.instructions.filter(each => each.channel == channel.name)
-  parking = written.parked.get(channel.name).map(line => Parking { line, time: end })
+  parking = parking_of(channel, written, end)
   Track { channel, clock: ticking, lead_in }.schedule(
     instructions, parking, values,
   ) returns scheduled and identical(events, scheduled)
@@ -166,4 +176,13 @@ proof fn playing_safe_events_is_safe(compiled: Table, device: Device, events: [L
       device_table.output_at(compiled.rows, tick)[column],
     )
   }
+}
+
+proof fn last_row_is_parked(compiled: Program, written: Experiment) {
+  require compiled.events.size == compiled.device.channels.size
+  require every column, channel in compiled.device.channels {
+    if written.parked.has(channel.name) { schedule.leave_idle(compiled.events[column], channel) }
+  }
+
+  claim compiled.ends_parked(written)
 }
