@@ -68,3 +68,19 @@ test "$(wc -l < tables/shot-001/dac.table.csv)" -eq 20693  # with the heading an
 
 # These are the first code above 1 V and the last below 9 V.
 awk -F, 'NR > 1 && ($2 < 429496730 || $2 > 3865470565) { exit 1 }' tables/shot-001/dac.table.csv
+
+# 500 parked channels, each left on and with a delay of its own, so each return takes a row.
+{
+  echo 'device ttl clock 1 MHz rows 1001'
+  echo 'scan wait from 10 ms to 50 ms step 10 ms'
+  echo 'stage load for wait'
+  for number in $(seq 500); do
+    echo "digital c$number on ttl delay $number us"
+    echo "park c$number"
+    echo "  set c$number to on"
+  done
+} > parked.seq
+"$PROGRAM" build parked.seq -o tables > summary
+test "$(wc -l < tables/shot-005/ttl.table.csv)" -eq 1002
+expect_line tables/shot-005/commands.csv ttl,c500,1502,0,0.05,0.0005,50000
+tail -n 1 tables/shot-005/ttl.table.csv | grep -qxE '50500(,0)+'
