@@ -347,11 +347,6 @@ fn Track.edges(
     end.value().minus(start.value()),
     period.amount.value(),
   )
-  proof exact.equals_compare_alike(
-    period.amount.value(),
-    exact.whole(1).over(@clock.hertz.value()),
-    end.value().minus(start.value()),
-  )
   proof edges_act_in_order(self, first, last)
   (first, last)
 }

@@ -45,9 +45,7 @@ proof fn never_turns_back(outputs: Response, from: Int, one: Reading, to: Int, o
     segment.keeps_order(own, one, joint)
     prove outputs.are_in_order(one, joint)
     never_turns_back(outputs, from + 1, joint, to, other)
-    exact.at_most_chains(other.drive, joint.drive, one.drive)
     precedes_chains(outputs, other.output, one.output, joint.output)
-    precedes_chains(outputs, joint.output, other.output, one.output)
   }
 }
 
