@@ -43,6 +43,7 @@ Each line is one statement. Its clauses may come in any order, and those in brac
 | `digital NAME on DEVICE [delay T] [on_delay T] [off_delay T] [idle on]` | A channel's delay is added to its device's. `on_delay` and `off_delay` replace `delay` for one direction. |
 | `analog NAME on DEVICE range LOW to HIGH bits N [delay T] [idle V]` | Code 0 outputs LOW, and code 2^N - 1 outputs HIGH. N is up to 32. A channel idles at zero, or off, unless you say otherwise. |
 | `calibrate CHANNEL DRIVE = OUTPUT, …` | Measured points for an analog channel. See below. |
+| `park CHANNEL, …` | These channels go back to idle when the shot ends. See below. |
 | `let NAME = V` | A setting. |
 | `scan NAME from V to V step V`, or `scan NAME = V, V, …` | The setting that changes from shot to shot. |
 | `stage NAME LENGTH [at WHEN]` | It starts when the stage above it ends, unless it has an `at`. |
@@ -82,6 +83,21 @@ Each line is one statement. Its clauses may come in any order, and those in brac
   and the messages. The channel idles at zero output unless you say otherwise. Tables and
   commands.csv still hold codes.
 - A value takes the code whose output is nearest, or the higher code in a tie.
+
+### Parking a channel
+
+A device holds its last row until the next trigger, so coils that are left on stay on between shots.
+
+    park coils, shutter
+
+- A parked channel, digital or analog, goes back to its idle value at the moment each shot ends. The
+  shot gets no longer. `park` lines may be anywhere in the file, and name each channel once.
+- The return is sent early by the channel's delay, like any command. commands.csv lists it with the
+  `park` line and the shot's end. A channel that's already left on its idle code gets no command.
+- A ramp that runs to the end keeps its curve, and hands its channel over.
+- A set at the very end, or a pulse that closes there, conflicts with the return unless it leaves
+  the idle code. So does a command that a slower return would have to be sent ahead of. The build
+  names both lines, and a short stage after that instruction makes room.
 
 ## What a build writes
 
@@ -126,7 +142,10 @@ Proved:
   zero on is due before the trigger.
 - **Instructions.** Each one, but a pulse of no length, becomes commands on its own channel, with the
   times, values, shape and tolerance that were written. A pulse returns to the value before it.
-  There are no other commands.
+  There are no other commands, apart from returns.
+- **Parking.** A parked channel has its idle code in its table's last row. Unless its instructions
+  leave it on that code, it gets one return, with the `park` line and the shot's end as its time. No
+  other channel gets one. What's said here of ticks, conflicts and tables covers returns too.
 - **Conflicts.** No two of a channel's instructions share a tick, as asked for or as sent, except
   where a ramp, even one of no length, hands over on its last tick, and they're sent in order. Each
   command that's sent later than the one before it also acts later, once their delays are added.
@@ -173,7 +192,8 @@ Only tested:
   else changes a file, and that `check` changes none.)
 
 For the first seven of those, src/model.tests generates experiments, and compares each refusal and
-every tick of their CSV tables with a separate model. Tables that are too large have tests of their own.
+every tick of their CSV tables with a separate model, and so too the returns in their command lists.
+Tables that are too large, and mistakes in `park` lines, have tests of their own.
 src/output_model.tests does the same for linear and smooth ramps with calibrations and percentages.
 Exponential ones, and mistakes in calibrations and tolerances, are tested by examples.
 src/rack.tests generates experiments with up to five devices. Each is built, and its tables, row
