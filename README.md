@@ -128,8 +128,9 @@ codes' outputs are there.
 
 ## What's proved, and what's only tested
 
-The proofs start from the values that the file's expressions and moments work out to, and stop at a
-table's rows. They hold for every input, but don't rule out a panic or a run that never ends.
+The proofs begin once the file has been read and its times and values worked out, and they stop at a
+table's rows. They take each channel's range, bits, idle value and calibration as given. They hold
+for every input, but don't rule out a panic or a run that never ends.
 
 Proved:
 - **Arithmetic.** Adding, subtracting, multiplying and dividing times loses nothing. (That a fraction
@@ -138,63 +139,65 @@ Proved:
 - **Delays.** Every channel is on the device that it names. Its delay in each direction is the
   device's plus its own, and the lead-in is at least as long as all of them.
 - **Ticks.** A command is sent on the tick nearest to lead-in + time - delay, with the delay for its
-  direction. That tick is refused only if it's past 2^62 or before the trigger, and nothing from time
-  zero on is due before the trigger.
-- **Instructions.** Each one, but a pulse of no length, becomes commands on its own channel, with the
-  times, values, shape and tolerance that were written. A pulse returns to the value before it.
-  There are no other commands, apart from returns.
+  direction. That tick is refused only if it's past 2^62 or before the trigger, and a time of zero or
+  later never falls before the trigger.
+- **Instructions.** Each one becomes commands on its own channel, with the times, values, shape and
+  tolerance that were written. Only a pulse of no length is left out. A pulse goes back to the value
+  before it. The only other commands come from `park`.
 - **Parking.** A parked channel has its idle code in its table's last row. Unless its instructions
-  leave it on that code, it gets one return, with the `park` line and the shot's end as its time. No
-  other channel gets one. What's said here of ticks, conflicts and tables covers returns too.
-- **Conflicts.** No two of a channel's instructions share a tick, as asked for or as sent, except
-  where a ramp, even one of no length, hands over on its last tick, and they're sent in order. Each
-  command that's sent later than the one before it also acts later, once their delays are added.
-  Given the instructions' order, the conflict check refuses nothing else, and the two lines that it
-  names are those of a pair that conflicts.
+  leave it on that code, it gets one command to go back, timed at the shot's end and listed with the
+  `park` line. No other channel gets one. The rules for ticks, conflicts and tables cover it too.
+- **Conflicts.** No two of a channel's instructions share a tick, either as asked for or as sent,
+  except where a ramp hands over on its last tick. They're sent in order, and a command that's sent
+  later than the one before it also acts later. The conflict check refuses nothing else, and the two
+  lines that it names do conflict.
 - **Values.** A value is refused as out of range only if it is. With a calibration, it takes the
   code whose output is nearest, or the higher in a tie. Without one, it's rounded to the nearest
   millionth of a code, and that to the nearest code.
 - **Tolerances.** Each has the percentage and the amount that were written, and is refused only if
-  those aren't valid. One with no percentage, on a channel with no calibration, is rounded down to a
-  millionth of a code, or to the channel's whole range. No other is rounded.
-- **Calibrations.** Given the points in order, with their drives counted in codes, a code's output is
-  on the line between its two neighboring points. No tick of a table has a code below the lowest
-  point or above the highest.
+  those aren't valid. With no percentage and no calibration, it's rounded down to a millionth of a
+  code, and capped at the channel's whole range. Any other is exact.
+- **Calibrations.** A code's output is on the line between its two neighboring points. No tick of a
+  table has a code below the lowest point or above the highest.
 - **Tables.** On every tick of a table, each channel has the code of its latest command, or its idle
   code before the first, or else is on a step of its ramp. The table has no more rows than its device
   holds, and its ticks only go forward. (That it lasts until its last command is checked on every
   call.)
 - **Ramps.** Each step is within the tolerance at both of its ends, and for a linear ramp on every
-  tick between. That's measured from the curve as it's worked out, to the code's real output. With
-  a calibration or a percentage, a linear or smooth curve is exact. With neither, a line is within a
-  millionth of a code of the line between its rounded ends. The search for a step gives up, or stops
-  short, only if some ramp has no code that would last a tick longer.
+  tick between. That compares the code's real output with a curve that runs between the ticks of the
+  ramp's two ends, which can be half a tick from the times that you wrote. With a calibration or a
+  percentage, a linear or smooth curve is exact. With neither, a linear one is good to about a
+  millionth of a code. The search for a step gives up, or stops short, only if some ramp has no code
+  that would last a tick longer.
 
 Only tested:
 - Reading the file, working out expressions, stepping the scan, and finding the moments at which
   stages and instructions start and end.
-- Taking a channel's range, bits and idle value from its clauses, and gathering, checking and sorting
-  its calibration's points and counting their drives in codes.
+- That a channel gets the range, bits, idle value and calibration that you wrote, and that a faulty
+  calibration is refused.
 - That a channel's instructions are taken in order of their moments and then of their lines, which
   decides whether a ramp of no length hands over or conflicts.
-- The value that a ramp with no `from` starts at, which of the codes that would do a step holds, and
-  that a percentage alone is refused at zero.
+- Where a ramp with no `from` starts, and that a percentage alone is refused at zero.
+- Which code a step holds, when several are within the tolerance. With no calibration and no
+  percentage, that includes keeping the code within the channel's bits.
 - Exponential curves and their time constants, smooth curves with no calibration or percentage, and
   the tolerance of both shapes inside a step.
-- That a lead-in is found and is no longer than it needs to be, where a shot ends, and that ramps
-  take the fewest steps.
+- When a shot ends, and that each table's last row is at that time.
+- That a lead-in is found and is no longer than it needs to be, and that ramps take the fewest steps.
 - That a whole experiment is refused only for a real mistake, such as a pulse that's too short or a
   table that's too large.
 - The size of each prefix.
 - The summary, the CSV files and the chart, and that every device is in them.
 - That a build replaces its folder whole or not at all, even if it's killed, loses power or meets
-  another build, and that it refuses a folder with a file of yours in it. (It's proved that nothing
-  else changes a file, and that `check` changes none.)
+  another build, and that it refuses a folder with a file of yours in it. (It's proved that files
+  change only when a build replaces its folder, and that `check` changes none.)
 
-For the first seven of those, src/model.tests generates experiments, and compares each refusal and
-every tick of their CSV tables with a separate model, and so too the returns in their command lists.
-Tables that are too large, and mistakes in `park` lines, have tests of their own.
-src/output_model.tests does the same for linear and smooth ramps with calibrations and percentages.
-Exponential ones, and mistakes in calibrations and tolerances, are tested by examples.
-src/rack.tests generates experiments with up to five devices. Each is built, and its tables, row
-counts and commands are compared with a model's, as is its chart once that's read back from the SVG.
+Three sets of tests generate experiments, and compare the results with a separate model:
+- src/model.tests checks each refusal, every tick of the CSV tables and the commands from `park`. It
+  has no calibrations or percentages.
+- src/output_model.tests checks linear and smooth ramps with calibrations and percentages.
+- src/rack.tests builds experiments with up to five devices, and checks their tables, row counts,
+  commands and charts.
+
+Exponential ramps with calibrations or percentages, tables that are too large, and mistakes in
+calibrations, tolerances and `park` lines are tested by examples.
