@@ -51,3 +51,55 @@ the line that was written just before 2 ms.
   ramps that overflow one device (22 s to say so), and 2,000 stages that each last 0.997 of the one
   before (18 s).
 - The chart was read back from its SVG. I haven't seen it drawn.
+
+## 2027-01-08, a second look at the same program (204aba0)
+
+**No bug was found.** This review looked where the one above didn't.
+
+### For the owner to decide
+1. **A scan can change a pulse's length without a word.** NOTES.md says that each edge is rounded by
+   itself. Here the probe is on for 20 us in the first two shots and 10 us in the third, though only
+   the time of flight is scanned:
+
+       device d clock 100 kHz rows 9
+       digital probe on d
+       scan tof from 1 ms to 1.005 ms step 2.5 us
+       stage fall for tof
+       stage image for 1 ms
+         pulse probe for 15 us
+
+   The step is also finer than a tick, so the first two shots have the same table, while shots.csv
+   gives them different values. Nothing warns of either.
+2. **A slip in a scan's step can fill the disk.** With `step 5 ns` for `step 5 ms`, the example has
+   three million shots. `build` printed nothing and had written 300 MB when I stopped it after 20 s.
+   At that rate it needs hours and about 100 GB. The old tables are safe, but Ctrl-C leaves what was
+   written in a hidden folder until the next build. Should it say how many shots there are first?
+3. **Of two ramps that cost the same, a full table names only one.** README.md says that it names
+   "the ramps that cost the most". Take two channels with `range 0 A to 255 A bits 8` on a 1 kHz
+   device of 20 rows, and ramp both to 255 A over 1 s `within 5 A`. The build needs 30 rows, and
+   blames the first ramp for 28. Loosen that one, and it still needs 30, and only then names the other.
+4. **A stage can't be made as long as a later one by its moments.** `stage a for b.end - b.start`,
+   and then `stage b for 5 ms`, is refused as circular, though it can only mean 5 ms. A `let` that
+   both use does the job.
+5. **Two clocks can make a short delay cost a second in every shot.** With 1 MHz and 999.999 kHz, a
+   delay of 1 us gives a lead-in of 1 s. That's the rule in NOTES.md, and the summary shows it.
+
+### What was tried
+- About 18,000 random experiments, against a new model that tries every code on every tick. They had
+  up to three channels ramping on one device, all three shapes, calibrations, percentages, parking,
+  and instructions timed from one another's moments. The model agreed with all 5,500 "can't follow"
+  refusals, and with the line and value that 4,700 of them gave (the rest were percentages at zero).
+  It takes the longest steps, and matched every row of 12,800 tables but two. Each of those was an
+  exact tie between two codes on a plain ramp, and took the lower, as a millionth of a code allows.
+- 2,500 stepped scans, up and down, each of one number in the example with parking and a calibration
+  added. Every shot had the same files as a build with `let` at that value, or the same refusal.
+- Nothing limits the size of a scan, which may be why four inputs timed out in the last review.
+  Two million small shots were checked in 36 s and 700 MB. 1,000 shots with a calibration of 801
+  points built in 22 s, and a percent ramp of 390,000 rows in 24 s.
+- Scans of states, moments and clock rates, 301 ramps of no length on three moments, 50,000 pulses
+  each timed from the next, a ramp of 4e18 ticks, and a 1 Hz tolerance at 384 THz.
+- A build that was interrupted, or that met a limit on file size or open files, left the old tables
+  as they were. `..` after a link in `--out` touched nothing of a user's.
+- I drew two charts with a rough script, and their traces, stages and parked returns looked right.
+  By estimated widths no text overlaps, but a label as long as `384.2304844685 THz` runs off the
+  right edge. There's no browser here, so the real fonts are still unseen.
