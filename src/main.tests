@@ -3,6 +3,7 @@ import server/scenarios {
   CommandResult, check_all_or_nothing, check_concurrent, read_file, run_command, write_file,
 }
 import ./chart_reader
+import ./pulse_scan { PulseScan }
 import ./rack { Rack }
 
 const drop = """
@@ -588,6 +589,25 @@ test "a run that fails gives its error and no warning" with scenarios {
       """
     expect run_command(each("check e.seq", "build e.seq -o o"))
       == CommandResult { exit_code: 1, stderr: report }
+  })
+}
+
+fn check_warnings(generated: PulseScan) {
+  write_file("e.seq", generated.source())
+  outcome = run_command("check e.seq")
+  expect outcome.stderr == generated.warnings() and outcome.exit_code == 0
+}
+
+test "just the pulses that gain or lose a tick get a warning" (generated: PulseScan)
+    with scenarios {
+  with_tool(() => check_warnings(generated))
+}
+
+// However few scans are generated, these have several warnings, and each reason for having none.
+test "pulses of every kind get their warnings, whatever is scanned" with scenarios {
+  with_tool(() => {
+    scanned = each(0..=pulse_scan.Scanned.all.size)
+    check_warnings(pulse_scan.of_every_kind(pulse_scan.Scanned.all.get(scanned), each(false, true)))
   })
 }
 
