@@ -22,6 +22,8 @@
 8. **A calibrated channel is never driven outside what I measured.**
 9. **An experiment with no `park` keeps its files and its summary.**
 10. **A parked channel ends every table on its idle code.**
+11. **A pulse with the same length, clock and delays never gains or loses a tick from one shot to the
+    next unannounced.**
 
 ## Other rules
 - A time halfway between two ticks goes to the later one, and a value halfway between two codes to
@@ -39,8 +41,8 @@
 - A chart's lane spans the values that were asked for, and the codes nearest to those are drawn at
   its edges.
 - Where a calibration's outputs turn back, the three points around the first turn are named.
-- Each edge of a pulse is rounded by itself, so a length that isn't a whole number of ticks can come
-  out a tick longer in one place than in another.
+- For a warning, a pulse's delays are those of its two commands, with the device's included. A shot
+  that leaves a pulse out has nothing to compare, so the shots on either side of it aren't compared.
 - The lead-in is the longest delay of any channel, rounded up to a whole tick on every clock. If the
   clocks agree less than once a second, it's rounded to the slowest clock alone.
 - A set has its channel for one tick, and a pulse through the tick of its closing edge. Two
@@ -78,5 +80,5 @@
 - The output folder is new, empty or an earlier build's, which `.coldtime-files` in it lists. The
   folder can't be `.` or a link, and its parent has to exist.
 - The summary is printed after the folder is replaced. If it can't be, the exit code is 2, though
-  the new tables are in place.
+  the new tables are in place. Warnings come after the summary, so that run gives none.
 - Device names that differ only in case are refused, since their files could collide.

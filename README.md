@@ -99,6 +99,19 @@ A device holds its last row until the next trigger, so coils that are left on st
   the idle code. So does a command that a slower return would have to be sent ahead of. The build
   names both lines, and a short stage after that instruction makes room.
 
+### Pulses that change during a scan
+
+Each edge of a pulse goes to its own nearest tick, so a scan that only moves a pulse can make it a
+tick longer or shorter. If a shot and the next ask for a pulse with the same length, clock and
+delays, but its two commands are a different number of ticks apart, `check` and `build` say so:
+
+    warning: this pulse's commands are 2 ticks apart with tof = 1.0025 ms, but 1 tick apart with tof = 1.005 ms
+      e.seq:6: pulse probe for 15 us
+
+Each such pulse gets one warning, for its first change, on standard error and in the order of the
+lines. The exit code stays 0, and a run that fails gives only its error. To keep a pulse steady, have
+the scan move it by whole ticks.
+
 ## What a build writes
 
 | File | Contents |

@@ -4,7 +4,7 @@ import io
 import ./chart
 import ./output_folder { NotOurs }
 import ./problem { Problem }
-import ./series { Series }
+import ./series { Report, Series }
 import ./sheets
 
 // Expands a cold atom experiment's stages into a tick-exact table for each device.
@@ -30,7 +30,7 @@ fn main() -> u8 {
   command = cli.read<Command>("coldtime") catch e { return cli.report(e) }
   file = command.file()
   source = io.read_text(file.path()) catch e { return io.report(exit_trouble, "error: {e}") }
-  run(command, source) catch e {
+  warnings = run(command, source) catch e {
     return match e {
       Problem(mistake) => {
         io.print_error(mistake.explain("{file}", source))
@@ -46,6 +46,7 @@ fn main() -> u8 {
     }
   }
 
+  for warning in problem.as_warnings(warnings, "{file}", source) { io.print_error(warning) }
   0
 }
 
@@ -55,23 +56,25 @@ fn Command.file(self) -> cli.File {
   }
 }
 
-fn run(command: Command, source: Str) {
+// Returns the warnings, so that a run that fails prints none.
+fn run(command: Command, source: Str) -> List<Problem> {
   claim output_folder.save.calls.size <= 1
   claim if command is :check(_) { output_folder.save never called }
 
   shots = Series(source)
-  summary = match command {
+  report = match command {
     :check(_) => shots.compile((_, _) => {})
     :build(_, options) => build(shots, options.out.path())
   }
 
-  io.write_stdout(summary)
+  io.write_stdout(report.summary)
+  report.warnings
 }
 
-fn build(shots: Series, folder: Path) -> Text {
-  var summary = "", shot_list = sheets.ShotList()
+fn build(shots: Series, folder: Path) -> Report {
+  var report = Report { summary: "", warnings: [] }, shot_list = sheets.ShotList()
   output_folder.save(folder, add => {
-    summary = shots.compile((name, shot) => {
+    report = shots.compile((name, shot) => {
       shot_list.add(name, shot)
       add(:folder(name))
       add(:file("{name}/chart.svg", chart.draw(name, shot)))
@@ -84,5 +87,5 @@ fn build(shots: Series, folder: Path) -> Text {
     add(:file("shots.csv", shot_list.take_text()))
   })
 
-  summary
+  report
 }

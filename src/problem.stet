@@ -1,4 +1,4 @@
-// A mistake in an experiment, with the lines that it's about.
+// A mistake in an experiment, or a reason for a warning, with the lines that it's about.
 
 // Lines are numbered from 1.
 pub data Citation { line: Int, remark: Text = "" }
@@ -11,8 +11,17 @@ pub fn at(line: Int, message: Str) -> Problem {
 
 // Quotes each cited line of `source`, which is the text of the file called `file_name`.
 pub fn Problem.explain(self, file_name: Str, source: Str) -> Text {
+  "error: {@with_quotes(file_name, source.lines())}"
+}
+
+// The same, for problems that don't stop a build.
+pub fn as_warnings(problems: [Problem], file_name: Str, source: Str) -> List<Text> {
   lines = source.lines()
-  var text = "error: {@message}"
+  problems.map(each => "warning: {each.with_quotes(file_name, lines)}")
+}
+
+fn Problem.with_quotes(self, file_name: Str, lines: [Str]) -> Text {
+  var text = @message
   for citation in @citations {
     text.add("\n  {file_name}:{citation.line}: {lines[citation.line - 1].trim()}")
     if not citation.remark.is_empty() { text.add("\n    {citation.remark}") }

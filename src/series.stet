@@ -3,6 +3,8 @@
 import unicode
 import ./experiment { Experiment }
 import ./parser
+import ./problem { Problem }
+import ./pulse_watch { PulseWatch }
 import ./quantity
 import ./shot { Shot }
 import ./timeline { Timeline }
@@ -14,20 +16,25 @@ pub fn Series.new(source: Str) -> Series {
   Series { timeline: Timeline(written), written }
 }
 
-// Passes each shot to `visit` with its name, and returns a summary with a line for each.
-pub fn Series.compile<E>(self, visit: fn(Str, Shot) fails E) -> Text {
+// The summary has a line for each shot.
+pub data Report { summary: Text, warnings: List<Problem> }
+
+// Passes each shot to `visit` with its name.
+pub fn Series.compile<E>(self, visit: fn(Str, Shot) fails E) -> Report {
   count = @timeline.shot_count()
   digits = max("{count}".size, 3)
   heading: List<Text> = ["shot", "scan", "lead-in", "length"]
   var summary: List<List<Text>> = [heading + @written.devices.keys().map(name => "{name} rows")]
+  var pulses = PulseWatch()
   for index in 0..count {
     name: Text = "shot-{(index + 1).zero_pad(digits)}"
     compiled = shot.compile(@written, @timeline, index)
     visit(name, compiled)
+    pulses.observe(compiled)
     summary.push(summarize(name, compiled))
   }
 
-  unicode.format_table(summary, [])
+  Report { summary: unicode.format_table(summary, []), warnings: pulses.warnings() }
 }
 
 fn summarize(name: Str, compiled: Shot) -> List<Text> {

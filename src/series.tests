@@ -1,5 +1,6 @@
 import ./chart
 import ./helpers
+import ./problem
 import ./sheets
 
 const example: [u8] = embed "../examples/rubidium.seq"
@@ -19,6 +20,22 @@ test "the example's `compress` stage can be scanned from zero" {
   var ends = List<Text>()
   _ = Series(source).compile((_, compiled) => ends.push(compiled.end.decimal(9)))
   expect ends == ["14.3161", "14.3461"]
+}
+
+fn warnings_on(source: Str) -> List<Text> {
+  Series(source).compile((_, _) => {}).warnings.map(warning => warning.message)
+}
+
+test "a pulse is compared with the shot before it, and not across one that leaves it out" {
+  source = """
+    device d clock 1 kHz rows 9
+    digital probe on d
+    stage a for 2 s
+      pulse probe at 1 ms + n * 0.25 ms for n * n * 1500.5 ms
+    """
+  expect warnings_on("{source}\nscan n = -1, 1")
+    == ["this pulse's commands are 1500 ticks apart with n = -1, but 1501 ticks apart with n = 1"]
+  expect warnings_on("{source}\nscan n = -1, 0, 1").is_empty()
 }
 
 const slips: List<Text> = [
@@ -53,9 +70,12 @@ test "an example with one word changed compiles, or is explained" (position: u16
   var words: List<Text> = example_text().split(' ').map(word => "{word}")
   words[Int(position) % words.size] = slips[Int(slip) % slips.size]
   source = words.join(" ")
-  _ = Series(source).compile((name, compiled) => { _ = chart.draw(name, compiled) }) catch e {
-    e.explain("example", source)
+  report = Series(source).compile((name, compiled) => { _ = chart.draw(name, compiled) }) catch e {
+    _ = e.explain("example", source)
+    return
   }
+
+  _ = problem.as_warnings(report.warnings, "example", source)
 }
 
 type Exponent = Int where -50 <= it <= 10
