@@ -63,7 +63,24 @@ fn pulses_of(shot: Shot) -> Map<Int, Pulse> {
   pulses
 }
 
+// Whether both shots ask the same of the pulse on this line, and it gains or loses a tick.
+spec fn is_uneven(line: Int, earlier: Sighting, later: Sighting) -> Bool {
+  earlier.pulses.get(line) is some(before)
+    and later.pulses.get(line) is some(after)
+    and before.request == after.request
+    and before.ticks != after.ticks
+}
+
 fn add_changes(edit changes: Map<Int, Change>, earlier: Sighting, later: Sighting) {
+  // No uneven pulse is missed, no other is added, and a pulse keeps its first change.
+  claim every line: Int {
+    changes.has(line) == ((old changes).has(line) or is_uneven(line, earlier, later))
+  }
+
+  claim every line, first in old changes {
+    changes.get(line) is some(kept) and identical(kept, first)
+  }
+
   for line, pulse in later.pulses {
     before = earlier.pulses.get(line) else continue
     if before.ticks != pulse.ticks and before.request == pulse.request and not changes.has(line) {
