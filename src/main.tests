@@ -611,6 +611,45 @@ test "pulses of every kind get their warnings, whatever is scanned" with scenari
   })
 }
 
+test "a scan of a billion values is refused, and nothing is written" with scenarios {
+  with_tool(() => {
+    write_file(
+      "e.seq",
+      """
+        device d clock 1 kHz rows 20
+        scan hold from 0 s to 1 s step 1 ns
+        stage trap for 1 ms + hold
+        """,
+    )
+    report = """
+      error: the scan has 1000000001 values, but the limit is 100000
+        e.seq:2: scan hold from 0 s to 1 s step 1 ns
+
+      """
+    expect run_command("build e.seq --out o") == CommandResult { exit_code: 1, stderr: report }
+    expect read_file("o/shots.csv") is none
+  })
+}
+
+test "a scan of one value too many is refused" with scenarios {
+  with_tool(() => {
+    write_file(
+      "e.seq",
+      """
+        device d clock 1 kHz rows 20
+        scan n from 100000 to 0 step -1
+        stage trap for 1 ms
+        """,
+    )
+    report = """
+      error: the scan has 100001 values, but the limit is 100000
+        e.seq:2: scan n from 100000 to 0 step -1
+
+      """
+    expect run_command("check e.seq") == CommandResult { exit_code: 1, stderr: report }
+  })
+}
+
 test "a fine scan's values are told apart" with scenarios {
   with_tool(() => {
     write_file("clock.seq", "{single}\nscan f = 6.8346826109 GHz, 6.8346826111 GHz")
