@@ -10,6 +10,8 @@ import ./shot { Shot }
 import ./timeline { Timeline }
 
 pub type Series { written: Experiment, timeline: Timeline }
+  // A build needs one of these before it writes anything, so it never starts on a runaway scan.
+  claim @timeline.shot_count() <= 100_000
 
 pub fn Series.new(source: Str) -> Series {
   written = parser.parse(source)

@@ -88,6 +88,34 @@ test "impossible scans are explained" {
   expect mistake("stage a for 1 s\nscan t = 1, t") == "2: t depends on itself: t needs t"
 }
 
+// How many shots a scan on line 2 has, or else what's wrong with it.
+fn size_of(scan: Str) -> Text {
+  timeline = Timeline(parser.parse("stage a for 1 s\nscan t {scan}")) catch e {
+    return "{e.citations[0].line}: {e.message}"
+  }
+
+  "{timeline.shot_count()}"
+}
+
+fn size_due(count: Int) -> Text {
+  if count <= 100_000 { return "{count}" }
+  "2: the scan has {count} values, but the limit is 100000"
+}
+
+test "a stepped scan may have 100,000 values and no more" (first: i16, stride: u8, any_count: u32) {
+  count = each(100_000, 100_001, Int(any_count) + 1)
+  step = each(-1, 1) * (Int(stride) + 1)
+
+  // It may end between two steps.
+  last = "{first + (count - 1) * step} ms + {step} ms * {each("0", "0.999")}"
+  expect size_of("from {first} ms to {last} step {step} ms") == size_due(count)
+}
+
+test "a listed scan may have 100,000 values and no more" {
+  count = each(100_000, 100_001)
+  expect size_of("= {"1, ".repeat(count - 1)}1") == size_due(count)
+}
+
 // How a moment is written: from a moment, from a setting that holds one, or as a duration.
 type Form = direct | by_setting | relative
 
