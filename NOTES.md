@@ -24,6 +24,7 @@
 10. **A parked channel ends every table on its idle code.**
 11. **A pulse with the same length, clock and delays never gains or loses a tick from one shot to the
     next unannounced.**
+12. **A scan that's too long is refused before anything is written.**
 
 ## Other rules
 - A time halfway between two ticks goes to the later one, and a value halfway between two codes to

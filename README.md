@@ -45,7 +45,7 @@ Each line is one statement. Its clauses may come in any order, and those in brac
 | `calibrate CHANNEL DRIVE = OUTPUT, …` | Measured points for an analog channel. See below. |
 | `park CHANNEL, …` | These channels go back to idle when the shot ends. See below. |
 | `let NAME = V` | A setting. |
-| `scan NAME from V to V step V`, or `scan NAME = V, V, …` | The setting that changes from shot to shot. |
+| `scan NAME from V to V step V`, or `scan NAME = V, V, …` | The setting that changes from shot to shot. A scan of more than 100,000 values is refused. |
 | `stage NAME LENGTH [at WHEN]` | It starts when the stage above it ends, unless it has an `at`. |
 | `set CHANNEL to V [at WHEN]` | An instruction starts with the stage above it, unless it has an `at`. |
 | `pulse CHANNEL LENGTH [to V] [at WHEN]` | Goes to V, or on, and then back to the value before. |

@@ -12,6 +12,8 @@ pub type Timeline { definitions: List<(Text, Definition)>, scanned: Scanned? }
 type Scanned { name: Text, points: Points }
 type Points = listed(List<Quantity>) | stepped(first: Quantity, step: Fraction, count: Size)
 
+const max_scan_values = 100_000
+
 pub data ScanPoint { name: Text, value: Quantity }
 
 pub ScanPoint is Shown {
@@ -19,16 +21,21 @@ pub ScanPoint is Shown {
 }
 
 pub fn Timeline.new(experiment: Experiment) -> Timeline {
+  claim if succeeds { result.shot_count() <= max_scan_values }
+
   definitions = in_dependency_order(experiment.definitions)
   Timeline { scanned: find_scan(definitions), definitions }
 }
 
 // A shot is one run of the experiment. There's one for each value of the scan.
 pub fn Timeline.shot_count(self) -> Int {
-  match @scanned?.points {
-    some(:listed(values)) => values.size
-    some(:stepped(_, _, count)) => count
-    none => 1
+  if @scanned is some(scanned) { scanned.points.count() } else { 1 }
+}
+
+fn Points.count(self) -> Size {
+  match self {
+    :listed(values) => values.size
+    :stepped(_, _, count) => count
   }
 }
 
@@ -99,9 +106,20 @@ fn look_up(definitions: Map<Text, Definition>, name: Str) -> Definition {
 
 // All that the scan's own values need comes before it, so it can't depend on the scan.
 fn find_scan(definitions: [(Text, Definition)]) -> Scanned? {
+  claim if succeeds and result is some(scanned) { scanned.points.count() <= max_scan_values }
+
   var values: Values = Map()
   for (name, definition) in definitions {
-    if definition.rule is :scan(scan) { return Scanned { name, points: points_of(scan, values) } }
+    if definition.rule is :scan(scan) {
+      points = points_of(scan, values)
+      if points.count() > max_scan_values {
+        message = "the scan has {points.count()} values, but the limit is {max_scan_values}"
+        fail problem.at(definition.line, message)
+      }
+
+      return Scanned { name, points }
+    }
+
     define(edit values, name, definition)
   }
 
