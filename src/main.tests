@@ -650,6 +650,32 @@ test "a scan of one value too many is refused" with scenarios {
   })
 }
 
+test "a full table names both of two ramps that cost the same" with scenarios {
+  with_tool(() => {
+    write_file(
+      "e.seq",
+      """
+        device d clock 1 kHz rows 20
+        analog a on d range 0 A to 255 A bits 8
+        analog b on d range 0 A to 255 A bits 8
+        stage s for 1 s
+          ramp a to 255 A until end within 5 A
+          ramp b to 255 A until end within 5 A
+        """,
+    )
+    report = """
+      error: `d` needs 30 rows, but holds 20
+        e.seq:1: device d clock 1 kHz rows 20
+        e.seq:5: ramp a to 255 A until end within 5 A
+          this ramp's tolerance calls for 28 of them
+        e.seq:6: ramp b to 255 A until end within 5 A
+          this ramp's tolerance calls for 28 of them
+
+      """
+    expect run_command("check e.seq") == CommandResult { exit_code: 1, stderr: report }
+  })
+}
+
 test "a fine scan's values are told apart" with scenarios {
   with_tool(() => {
     write_file("clock.seq", "{single}\nscan f = 6.8346826109 GHz, 6.8346826111 GHz")
