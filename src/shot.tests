@@ -47,6 +47,85 @@ test "a ramp fits its table, or the value of the scan that doesn't is named" {
     == "5: with slack = 400 mA, `c` can't follow this ramp within its tolerance"
 }
 
+type Height = Int where 1 <= it <= 20
+type Slack = Int where 1 <= it <= 3
+type Start = Int where 0 <= it <= 4
+
+// A linear ramp up from zero, which lasts 20 ticks.
+data Sweep { height: Height, slack: Slack, start: Start }
+type Sweeps = List<Sweep> where 1 <= it.size <= 5
+
+fn Sweep.forbids(self, from: Int, until: Int) -> Bool {
+  @start <= from < @start + 20 and not List.filled_by(32, code => code).any(code => {
+    [from, until].all(tick => (code * 20 - @height * (tick - @start)).abs() <= @slack * 20)
+  })
+}
+
+// How many steps each ramp keeps from lasting a tick longer, found a tick at a time.
+fn costs_of(sweeps: [Sweep]) -> List<Int> {
+  var costs = List.filled(sweeps.size, 0), from = 0
+  for tick in 1..24 {
+    if sweeps.any(sweep => tick == sweep.start or tick == sweep.start + 20) {
+      from = tick
+    } else if sweeps.any(sweep => sweep.forbids(from, tick + 1)) {
+      for at, sweep in sweeps {
+        if sweep.forbids(from, tick + 1) { costs[at] += 1 }
+      }
+
+      from = tick
+    }
+  }
+
+  costs
+}
+
+fn check_blame(sweeps: [Sweep]) {
+  var source = "device d clock 1 kHz rows 1\nstage a for 24 ms\n"
+  for at, sweep in sweeps {
+    source.add(
+      "ramp c{at} to {sweep.height} A at {sweep.start} ms for 20 ms within {sweep.slack} A\n"
+    )
+  }
+
+  // The columns aren't in the order of the ramps' lines.
+  for at in reverse 0..sweeps.size { source.add("analog c{at} on d range 0 A to 31 A bits 5\n") }
+
+  var blamed = List<Citation>()
+  costs = costs_of(sweeps)
+  for wanted in reverse 1..24 {
+    for at, cost in costs {
+      remark = "this ramp's tolerance calls for {cost} of them"
+      if cost == wanted and blamed.size < 3 { blamed.push(Citation { line: 3 + at, remark }) }
+    }
+  }
+
+  _ = helpers.shot_of(source) catch e {
+    expect e.citations == [Citation { line: 1 }] + blamed
+    return
+  }
+
+  expect false
+}
+
+test "a full table blames each ramp for every step that it cuts short" (sweeps: Sweeps) {
+  check_blame(sweeps)
+}
+
+test "a full table blames the earliest three of five ramps that cost the same" {
+  check_blame(List.filled(5, Sweep { height: 20, slack: 1, start: 0 }))
+}
+
+test "a full table blames the earlier line in a tie, though the later ramp starts first" {
+  expect mistake("""
+    device d clock 1 kHz rows 1
+    analog c on d range 0 A to 255 A bits 8
+    stage a for 60 ms
+      ramp c from 0 A to 60 A at 30 ms for 30 ms within 10 A
+      ramp c from 0 A to 60 A for 30 ms within 10 A
+    """)
+    == "1, 4, 5: `d` needs 7 rows, but holds 1"
+}
+
 test "a ramp that can't be followed says at what value" {
   expect helpers.report_on(
     scanned_ramp.replace("slack =", "slack = 0.9 A,").replace("ramp c", "ramp c from 120 A")
