@@ -69,6 +69,7 @@
   of its outputs changes, even where that costs a row. A set, a pulse or a ramp of no length makes
   no step if it asks for the code that its channel already has. A ramp of no length to another code
   makes one, even if the instruction that takes over puts the old code back.
+- When a table is full, a step that has to end for one of those reasons counts for no ramp.
 - Stages may overlap, and an instruction may lie outside its stage, but nothing starts before time
   zero. A shot ends with its last stage or instruction, and channels that aren't parked keep their
   last values.

@@ -132,8 +132,9 @@ shot, and both count toward the table's size.
 
 A ramp's start, its end and any other change on its device each begin a new step. In between, ramps
 take as few steps as their tolerances allow, and a step takes at most one row. If a table still
-doesn't fit, the build stops and names the ramps that cost the most. It never loosens a tolerance
-for you.
+doesn't fit, the build stops and names up to three ramps, the costliest first and the earlier line in
+a tie. A step counts for every ramp whose tolerance keeps it from lasting a tick longer, so the
+counts can add up to more than the rows. The build never loosens a tolerance for you.
 
 Of the codes that would do for a step, it holds the one whose output is nearest the mean of the curve
 at the step's two ends. If no code lasts a tick, the build says at what value, and how far apart the

@@ -98,7 +98,7 @@ pub spec fn has_each_channel_in_order(commands: [Command]) -> Bool {
 // goes between these two outputs.
 pub data TooStrict { line: Int, column: Size, from: Fraction, to: Fraction }
 
-// `rows_by_line` says how many rows each ramp made necessary.
+// `rows_by_line` says how many rows each ramp made necessary. A row may count for several.
 pub data Overflow { rows_needed: Int, is_full_count: Bool, rows_by_line: Map<Int, Int> }
 
 // How far past a table's capacity rows are counted, to say how many it would need.
@@ -123,7 +123,7 @@ pub fn compile(idle: [Code], commands: [Command], end: Tick, capacity: Size) -> 
   claim if fails Overflow(overflow) { overflow.rows_needed > capacity }
 
   queue = in_tick_order(commands)
-  var outputs = Outputs { codes: copy idle }, rows = List<Row>(), rows_by_line = Map<Int, Int>()
+  var outputs = Outputs { codes: copy idle }, rows = List<Row>(), short_steps = List<ShortStep>()
   var tick: Tick = 0, done: Size = 0
   loop {
     // The outputs are doing what the commands so far have asked.
@@ -141,14 +141,13 @@ pub fn compile(idle: [Code], commands: [Command], end: Tick, capacity: Size) -> 
       doing_duties_obeys(outputs, idle, queue, done, tick, now)
     }
 
-    if next < limit {
-      rows_by_line.increment(outputs.owners[outputs.strictest(tick, next)].line)
-    }
+    if next < limit { short_steps.push(ShortStep { start: tick, end: next }) }
 
     spec before = rows
     add_if_changed(edit rows, tick, outputs.codes)
     proof row_extends_obeying(before, rows, outputs.codes, idle, queue, tick, next)
     if rows.size > capacity + overflow_counted {
+      rows_by_line = blame(commands, short_steps)
       fail Overflow { rows_needed: rows.size, is_full_count: false, rows_by_line }
     }
 
@@ -165,10 +164,30 @@ pub fn compile(idle: [Code], commands: [Command], end: Tick, capacity: Size) -> 
   }
 
   if rows.size > capacity {
+    rows_by_line = blame(commands, short_steps)
     fail Overflow { rows_needed: rows.size, is_full_count: true, rows_by_line }
   }
 
   Table { rows, capacity }
+}
+
+// A step that ended before the next command, because of some ramp's tolerance.
+data ShortStep { start: Tick, end: Tick }
+
+// How many of the steps, which are in order, each ramp kept from lasting a tick longer. Asking
+// every ramp takes time, so this waits until a table is known not to fit.
+fn blame(commands: [Command], steps: [ShortStep]) -> Map<Int, Int> {
+  var rows_by_line = Map<Int, Int>()
+  for command in commands {
+    :follow(curve) = command.action else continue
+    first = steps.partition_point(step => step.start < curve.start)
+    for step in steps[first..] {
+      if step.end >= curve.end { break }
+      if curve.forbids_step(step.start, step.end + 1) { rows_by_line.increment(command.line) }
+    }
+  }
+
+  rows_by_line
 }
 
 fn in_tick_order(commands: [Command]) -> List<Command> {
@@ -260,16 +279,11 @@ fn Outputs.step(edit self, tick: Tick, limit: Tick) -> Tick {
   }
 
   step = ramp.longest_step(@ramps, tick, limit) else {
-    at = @strictest(tick, tick)
+    at = ramp.find_strictest(@ramps, tick, tick + 1) else panic("only a ramp forbids a step")
     (from, to) = (@ramps[at].output_at(tick), @ramps[at].output_at(tick + 1))
     fail TooStrict { line: @owners[at].line, column: @owners[at].column, from, to }
   }
 
   for at, owner in @owners { @codes[owner.column] = step.codes[at] }
   step.end
-}
-
-// The position of the ramp that kept the step from `start` to `end` from being longer.
-fn Outputs.strictest(self, start: Tick, end: Tick) -> Int {
-  ramp.find_strictest(@ramps, start, end + 1) else panic("only a ramp cuts a step short")
 }

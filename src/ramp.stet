@@ -434,5 +434,8 @@ fn step_until(ramps: [Ramp], start: Tick, end: Tick) -> Step? {
 
 // The position of a ramp that keeps a step from lasting until `end`, if any does.
 pub fn find_strictest(ramps: [Ramp], start: Tick, end: Tick) -> Int? {
-  ramps.find_where(ramp => ramp.code_for(start, end) is none)
+  ramps.find_where(ramp => ramp.forbids_step(start, end))
 }
+
+// Whether no code stays within the tolerance from `start` until `end`.
+pub fn Ramp.forbids_step(self, start: Tick, end: Tick) -> Bool { @code_for(start, end) is none }

@@ -232,7 +232,7 @@ fn explain_overflow(device: Device, overflow: Overflow) -> Problem {
   at_least = if overflow.is_full_count { "" } else { "at least " }
   needed = "{at_least}{overflow.rows_needed} rows"
   var citations: List<Citation> = [Citation { line: device.line }]
-  costliest = overflow.rows_by_line.entry_list().sorted_by(entry => -entry.value)
+  costliest = overflow.rows_by_line.entry_list().sorted_by(entry => (-entry.value, entry.key))
   for entry in costliest.first_items(ramps_to_blame) {
     remark = "this ramp's tolerance calls for {at_least}{entry.value} of them"
     citations.push(Citation { line: entry.key, remark })
