@@ -71,6 +71,77 @@ fn milliseconds(text: Str) -> F64 {
   if text == "0 s" { 0.0 } else { number(text.trim_suffix(" ms")) }
 }
 
+// The room that a label takes, if each character is as wide as its font's size.
+data Patch { text: Text, left: F64, right: F64, top: F64, bottom: F64 }
+
+fn Patch.overlaps(self, other: Patch) -> Bool {
+  @left < other.right and other.left < @right and @top < other.bottom and other.top < @bottom
+}
+
+// Says which labels leave the picture, or run into a lane's traces or into one another.
+pub fn misplaced_labels(svg: Str) -> List<Text> {
+  lines = svg.lines()
+  (width, height) = (number(attribute(lines[0], "width")), number(attribute(lines[0], "height")))
+  var labels = List<Patch>(), lanes = List<Patch>()
+  for at, line in lines {
+    for element in line.split_text("<text").list()[1..] { labels.push(patch_of(element, svg)) }
+    if line.starts_with(`<path class="area"`) { lanes.push(lane_of(lines[at - 2..=at + 2])) }
+  }
+
+  var faults = List<Text>()
+  for at, patch in labels {
+    if patch.text.is_empty() { continue }
+    if patch.left < 0.0 or patch.right > width or patch.top < 0.0 or patch.bottom > height {
+      faults.push("`{patch.text}` leaves the picture")
+    }
+
+    for other in labels[at + 1..] + lanes {
+      if patch.overlaps(other) { faults.push("`{patch.text}` runs into `{other.text}`") }
+    }
+  }
+
+  faults
+}
+
+// `element` is what follows `<text`. A device's label has two spans, each in its own font.
+fn patch_of(element: Str, svg: Str) -> Patch {
+  spans = element.split_text("<tspan").list()
+  var text = "", width = 0.0, size = 0.0
+  for span in spans {
+    words = span.cut('>').1?.cut('<').0 else panic("a tag is closed")
+    if span.contains(" dx=") { width += number(attribute(span, "dx")) }
+    size = max(size, font_size(span, svg))
+    width += F64(words.char_count()) * font_size(span, svg)
+    text.add(words)
+  }
+
+  (x, y) = (number(attribute(element, "x")), number(attribute(element, "y")))
+  left = if spans[0].contains(`text-anchor="middle"`) { x - width / 2.0 } else { x }
+  Patch { text, left, right: left + width, top: y - 0.8 * size, bottom: y + 0.2 * size }
+}
+
+// As the chart's own style sheet gives it.
+fn font_size(tag: Str, svg: Str) -> F64 {
+  if tag.contains(" class=") {
+    rule = between(svg, ".{attribute(tag, "class")} \{", "}")
+    if rule.contains("font-size") { return number(between(rule, "font-size: ", "px")) }
+  }
+
+  number(between(svg, "text \{ font: ", "px"))
+}
+
+// Takes a lane's two values and its three paths.
+fn lane_of(lines: [Str]) -> Patch {
+  path = attribute(lines[4], "d")
+  Patch {
+    text: "a trace",
+    left: number(between(path, "M", " ")),
+    right: number(path.cut_last('H').1 else panic("a trace goes across")),
+    top: label(lines[0], "y").at - label_drop,
+    bottom: label(lines[1], "y").at - label_drop,
+  }
+}
+
 fn label(line: Str, direction: Str) -> Label {
   Label { at: number(attribute(line, direction)), text: content(line) }
 }

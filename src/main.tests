@@ -676,6 +676,31 @@ test "a full table names both of two ramps that cost the same" with scenarios {
   })
 }
 
+test "a long value and a long name are whole, and clear of the traces" with scenarios {
+  with_tool(() => {
+    write_file(
+      "e.seq",
+      """
+        device d clock 1 kHz rows 20
+        analog f on d range 384.2304 THz to 384.2305 THz bits 16 idle 384.2304 THz
+        digital horizontal_imaging_repump_shutter on d
+        stage load for 2 s
+          set horizontal_imaging_repump_shutter to on
+        stage cool for 2 s
+        stage trap for 2 s
+        stage image for 2 s
+          set f to 384.2304844685 THz
+        """,
+    )
+    summary = "shot      scan  lead-in  length  d rows\nshot-001  -     0 s      8 s     3/20\n"
+    expect run_command("build e.seq --out o") == CommandResult { stdout: summary }
+    svg = read_file("o/shot-001/chart.svg") else panic("every shot has a chart")
+    expect svg.contains(">384.2304844685 THz<")
+      and svg.contains(">horizontal_imaging_repump_shutter<")
+    expect chart_reader.misplaced_labels(svg) == []
+  })
+}
+
 test "a fine scan's values are told apart" with scenarios {
   with_tool(() => {
     write_file("clock.seq", "{single}\nscan f = 6.8346826109 GHz, 6.8346826111 GHz")
