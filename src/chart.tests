@@ -79,6 +79,53 @@ test "a calibrated lane whose values all share a code is flat" {
   expect chart_reader.read_back(svg)[3] == "acts 0 A"
 }
 
+// Each thing that a user writes and that can make a label long.
+type Part = setting | device | clock | channel | delay | unit | high | low | stage | length | start
+
+type Extra = Int where 0 <= it <= 90
+
+// `extras` says how many characters to add to each part.
+fn check_labels(extras: [Extra]) {
+  letters = Part.all.map(part => "W".repeat(extras[Int(part)]))
+  digits = Part.all.map(part => "8".repeat(extras[Int(part)]))
+  (setting, device) = ("s{letters[Int(Part.setting)]}", "d{letters[Int(Part.device)]}")
+  (channel, stage) = ("c{letters[Int(Part.channel)]}", "a{letters[Int(Part.stage)]}")
+  (high, low) = ("9{digits[Int(Part.high)]}", "-9{digits[Int(Part.low)]}")
+  unit: Text = "x{letters[Int(Part.unit)]}"
+  delay: Text = "1.{digits[Int(Part.delay)]}1 ms"
+
+  // A slow clock makes a long lead-in, and lets a stage be long.
+  svg = chart_of("""
+    scan {setting} = 1
+    device {device} clock 1{digits[Int(Part.clock)]} s rows 9
+    digital shutter on {device} on_delay {delay} off_delay 2 ms
+    analog {channel} on {device} range 0 V to 1 V bits 4 idle {low} {unit}
+    calibrate {channel} 0 V = {low} {unit}, 1 V = {high} {unit}
+    stage {stage} for 1 s
+      set {channel} to {high} {unit}
+    stage b for 1{digits[Int(Part.length)].first_bytes(extras[Int(Part.clock)] + 15)} s / 3
+    stage z for 1 us at 1{digits[Int(Part.start)].first_bytes(extras[Int(Part.clock)] + 15)} s / 7
+    """)
+  expect chart_reader.misplaced_labels(svg) == []
+  for whole in [device, channel, stage, "{high} {unit}", "{low} {unit}", "shot: {setting} = 1"] {
+    expect svg.contains(">{whole}<")
+  }
+
+  expect svg.contains(">on {delay}, off 2 ms early<")
+}
+
+test "every label is whole, inside the picture and clear of the rest" (extras: [Extra; 11]) {
+  check_labels(extras)
+}
+
+// One long label may make room for another, so these are tried alone and in pairs.
+test "any one or two labels may be long" {
+  var extras: List<Extra> = List.filled(Part.all.size, 0)
+  extras[each(0..Part.all.size)] = 90
+  extras[each(0..Part.all.size)] = 90
+  check_labels(extras)
+}
+
 test "an experiment of no length can be drawn" {
   svg = chart_of("device d clock 1 Hz rows 1\ndigital c on d\nstage a for 0 s\nset c to on")
   expect svg.contains("</svg>") and not svg.lower_ascii().contains("nan")

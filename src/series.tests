@@ -1,4 +1,5 @@
 import ./chart
+import ./chart_reader
 import ./helpers
 import ./problem
 import ./sheets
@@ -11,6 +12,11 @@ test "the example has four shots" {
   var names = List<Text>()
   _ = Series(example_text()).compile((name, _) => names.push(name))
   expect names == ["shot-001", "shot-002", "shot-003", "shot-004"]
+}
+
+test "the example's chart has room for its labels" {
+  svg = chart.draw("shot-001", helpers.shot_of(example_text()))
+  expect chart_reader.misplaced_labels(svg) == []
 }
 
 test "the example's `compress` stage can be scanned from zero" {
