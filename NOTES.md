@@ -39,6 +39,7 @@
   is a percentage and then a fixed amount. A calibrated channel's values are its outputs.
 - `or`, `calibrate` and `park` can be names and units. After a number, `or` is a unit unless a number,
   a name or `(` comes next.
+- Every label of a chart is whole, inside the picture, and clear of the traces and of other labels.
 - A chart's lane spans the values that were asked for, and the codes nearest to those are drawn at
   its edges.
 - Where a calibration's outputs turn back, the three points around the first turn are named.

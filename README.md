@@ -121,6 +121,10 @@ the scan move it by whole ticks.
 | `shot-001/commands.csv` | For each command, the line that asked for it, its time, its delay and its tick. |
 | `shot-001/chart.svg` | Every channel as it's sent and as it takes effect. |
 
+The chart grows to fit its labels, and allows each character as much width as its font's size. Your
+viewer chooses the font, so a label can still overrun if its characters average wider than that, as a
+long row of bold Ws does in some fonts.
+
 **Don't edit a build's files where they are.** A file that a build wrote stays the build's, so the
 next one replaces or removes it even if you've edited it. The folder is made anew too, and so it
 loses any permission that your umask doesn't allow, such as a group's right to write to it.

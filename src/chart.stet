@@ -1,49 +1,64 @@
 // Draws a shot's timing chart as SVG. The traces come from the tables themselves, so the chart
 // shows what the devices will really do.
 import markup
+import ./font { Font }
 import ./fraction
 import ./hardware { Channel, Scale }
 import ./quantity
 import ./ramp { Code, Setpoint }
 import ./schedule { Event }
-import ./shot { Program, Shot }
+import ./shot { Program, Shot, Stage }
 import ./time_axis { TimeAxis }
 
-const label_width = 230.0
-const right_margin = 90.0
+const margin = 12.0
+const lane_indent = 24.0
+const least_axis_left = 230.0
+const hint_left = 310.0
 const stages_top = 64.0
 const stage_height = 38.0
 const device_height = 26.0
 const digital_height = 40.0
 const analog_height = 84.0
 const lane_padding = 9.0
-const letter_width = 8.5
+
+const hint = "Time has its own scale between each two vertical lines."
 
 const style: Html = embed "chart_style.html"
 
-// The chart is drawn from the top down, and `y` is how far it has got.
-type Chart { shot: read Shot, axis: TimeAxis, y: F64 = stages_top, shapes: List<Html> = [] }
+// The chart is drawn from the top down, and `y` is how far it has got. No label reaches past
+// `right`.
+type Chart {
+  shot: read Shot,
+  axis: TimeAxis,
+  y: F64 = stages_top,
+  right: F64 = 0.0,
+  shapes: List<Html> = [],
+}
 
 pub fn draw(name: Str, shot: Shot) -> Text {
   var times: List<fraction.Fraction> = [shot.lead_in.neg(), fraction.whole(0), shot.end]
   for stage in shot.stages { times.extend([stage.start, stage.end]) }
 
-  longest_name = shot.stages.map(stage => stage.name.size).max() else panic("there's a stage")
-  var chart = Chart { shot, axis: TimeAxis(times, label_width, F64(longest_name) * letter_width) }
+  var chart = Chart { shot, axis: TimeAxis(times, axis_left(shot), stage_room(shot)) }
   chart.draw_stages()
   for program in shot.programs { chart.draw_device(program) }
 
   title: Text = if shot.scan_point is some(point) { "{name}: {point}" } else { name }
-  width = pixels(max(chart.axis.right() + right_margin, 720.0))
+  chart.widen_to(margin + Font.title.width(title))
+  chart.widen_to(hint_left + Font.note.width(hint))
+  last_mark = chart.axis.marks[chart.axis.marks.size - 1]
+  chart.widen_to(last_mark.x + last_mark.reach())
+
+  width = pixels(chart.right + margin)
   height = pixels(chart.y + 32.0)
   svg: Html = """
     <svg xmlns="http://www.w3.org/2000/svg" width="{width}" height="{height}" viewBox="0 0 {width} {height}">
     {style}
     <rect width="100%" height="100%" fill="white"/>
-    <text class="title" x="12" y="26">{title}</text>
+    <text class="title" x="{margin}" y="26">{title}</text>
     <path class="effect" d="M12 44h24"/><text class="note" x="42" y="48">takes effect</text>
-    <path class="sent" d="M126 44h25"/><text class="note" x="156" y="48">is sent</text>
-    <text class="note" x="{pixels(label_width)}" y="48">Time has its own scale between each two vertical lines.</text>
+    <path class="sent" d="M186 44h25"/><text class="note" x="216" y="48">is sent</text>
+    <text class="note" x="{hint_left}" y="48">{hint}</text>
     {chart.grid()}
     {chart.shapes}
     </svg>
@@ -54,13 +69,41 @@ pub fn draw(name: Str, shot: Shot) -> Text {
 
 fn pixels(length: F64) -> Text { length.to_fixed(1) }
 
+// The traces begin to the right of every channel's name and delay.
+fn axis_left(shot: Shot) -> F64 {
+  var left = least_axis_left
+  for program in shot.programs {
+    for channel in program.device.channels {
+      width = max(Font.name.width(channel.name), Font.note.width(describe_delay(channel)))
+      left = max(left, lane_indent + width + font.gap)
+    }
+  }
+
+  left
+}
+
+// A width in which any stage's name and length fit.
+fn stage_room(shot: Shot) -> F64 {
+  var widest = 0.0
+  for stage in shot.stages {
+    widest = max(widest, max(Font.name.width(stage.name), Font.note.width(describe_length(stage))))
+  }
+
+  widest + font.gap
+}
+
+fn describe_length(stage: Stage) -> Text { quantity.duration(stage.end.sub(stage.start)).rounded() }
+
+// Widens the picture, if it doesn't yet go as far as `x`.
+fn Chart.widen_to(edit self, x: F64) { @right = max(@right, x) }
+
 fn Chart.grid(self) -> List<Html> {
   var lines = List<Html>()
   for mark in @axis.marks {
     x = pixels(mark.x)
     lines.push("""
       <path class="grid" d="M{x} {pixels(stages_top)}V{pixels(@y + 4.0)}"/>
-      <text class="note" text-anchor="middle" x="{x}" y="{pixels(@y + 18.0)}">{quantity.duration(mark.time).rounded()}</text>
+      <text class="note" text-anchor="middle" x="{x}" y="{pixels(@y + 18.0)}">{mark.label}</text>
 
       """)
   }
@@ -80,11 +123,10 @@ fn Chart.draw_stages(edit self) {
 
     top = @y + F64(row) * stage_height
     middle = pixels((left + right) / 2.0)
-    length = quantity.duration(stage.end.sub(stage.start)).rounded()
     @shapes.push("""
       <rect class="stage" rx="4" x="{pixels(left)}" y="{pixels(top)}" width="{pixels(right - left)}" height="{pixels(stage_height)}"/>
       <text class="name" text-anchor="middle" x="{middle}" y="{pixels(top + 16.0)}">{stage.name}</text>
-      <text class="note" text-anchor="middle" x="{middle}" y="{pixels(top + 30.0)}">{length}</text>
+      <text class="note" text-anchor="middle" x="{middle}" y="{pixels(top + 30.0)}">{describe_length(stage)}</text>
 
       """)
   }
@@ -95,10 +137,11 @@ fn Chart.draw_stages(edit self) {
 fn Chart.draw_device(edit self, program: Program) {
   device = program.device
   rows = "{program.table.rows.size} of {device.capacity} rows"
-  tick = quantity.duration(device.clock.seconds(1)).text()
+  details = "{quantity.duration(device.clock.seconds(1))} tick, {rows}"
+  @widen_to(margin + Font.name.width(device.name) + font.gap + Font.note.width(details))
   @shapes.push("""
     <rect class="device" y="{pixels(@y)}" width="100%" height="{pixels(device_height - 4.0)}"/>
-    <text x="12" y="{pixels(@y + 15.0)}"><tspan class="name">{device.name}</tspan><tspan class="note" dx="8">{tick} tick, {rows}</tspan></text>
+    <text x="{margin}" y="{pixels(@y + 15.0)}"><tspan class="name">{device.name}</tspan><tspan class="note" dx="{font.gap}">{details}</tspan></text>
 
     """)
   @y += device_height
@@ -152,13 +195,15 @@ fn Chart.draw_channel(edit self, program: Program, column: Size) {
 
   (sent, effect) = @traces(program, column, lane)
   middle = @y + height / 2.0
-  edge = pixels(@axis.right() + 8.0)
+  edge = @axis.right() + font.gap
   top_label: Text = if lowest.level == highest.level { "" } else { channel.scale.label(highest) }
+  bottom_label = channel.scale.label(lowest)
+  @widen_to(edge + max(Font.note.width(top_label), Font.note.width(bottom_label)))
   @shapes.push("""
-    <text x="24" y="{pixels(middle - 2.0)}">{channel.name}</text>
-    <text class="note" x="24" y="{pixels(middle + 12.0)}">{describe_delay(channel)}</text>
-    <text class="note" x="{edge}" y="{pixels(lane.top + 4.0)}">{top_label}</text>
-    <text class="note" x="{edge}" y="{pixels(lane.bottom + 4.0)}">{channel.scale.label(lowest)}</text>
+    <text x="{lane_indent}" y="{pixels(middle - 2.0)}">{channel.name}</text>
+    <text class="note" x="{lane_indent}" y="{pixels(middle + 12.0)}">{describe_delay(channel)}</text>
+    <text class="note" x="{pixels(edge)}" y="{pixels(lane.top + 4.0)}">{top_label}</text>
+    <text class="note" x="{pixels(edge)}" y="{pixels(lane.bottom + 4.0)}">{bottom_label}</text>
     <path class="area" d="{effect}V{pixels(lane.bottom)}H{pixels(@axis.left())}"/>
     <path class="sent" d="{sent}"/>
     <path class="effect" d="{effect}"/>

@@ -4,7 +4,8 @@ import ./helpers
 fn chart_of(source: Str) -> Text { draw("shot", helpers.shot_of(source)) }
 
 test "a shutter is drawn when it's told to move, and when it does" {
-  // Both the lead-in and the stage are 96 pixels wide, so time zero is at 326.
+  // The delay's label puts the axis at 307. Both the lead-in and the stage are 96 pixels wide, so
+  // time zero is at 403.
   svg = chart_of("""
     device d clock 1 MHz rows 9
     digital shutter on d on_delay 50 us off_delay 25 us
@@ -12,8 +13,8 @@ test "a shutter is drawn when it's told to move, and when it does" {
     stage image for 100 us
       pulse shutter for open
     """)
-  expect svg.contains(`class="sent" d="M230.0 163.0H230.0V141.0H350.0V163.0H422.0"`)
-  expect svg.contains(`class="effect" d="M230.0 163.0H326.0V141.0H374.0V163.0H422.0"`)
+  expect svg.contains(`class="sent" d="M307.0 163.0H307.0V141.0H427.0V163.0H499.0"`)
+  expect svg.contains(`class="effect" d="M307.0 163.0H403.0V141.0H451.0V163.0H499.0"`)
   expect svg.contains(each(">shot: open = 50 us<", ">image<", ">on 50 us, off 25 us early<"))
 }
 

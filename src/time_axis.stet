@@ -1,26 +1,39 @@
 // The horizontal axis of a timing chart. Stages last from microseconds to many seconds, so each
 // gets a scale of its own, and only a little more room for being longer.
+import ./font { Font }
 import ./fraction { Fraction }
+import ./quantity
 
 // Time runs evenly from each mark to the next. There's at least one.
 pub type TimeAxis { pub readonly marks: List<Mark> }
 
-pub data Mark { time: Fraction, x: F64 }
+// The label is centered on `x`.
+pub data Mark { time: Fraction, label: Text, x: F64 }
+
+// How far the label needs on each side of the mark.
+pub fn Mark.reach(self) -> F64 { (Font.note.width(@label) + font.gap) / 2.0 }
 
 const narrowest = 96.0
 const widest = 240.0
 const width_per_decade = 18.0
 
-// Puts a mark at each of these times, and the earliest at `left`. No two are closer than `room`.
+// Puts a mark at each of these times, and the earliest at `left`. No two are closer than `room`. A
+// mark moves further right if its label needs that.
 pub fn TimeAxis.new(take times: List<Fraction>, left: F64, room: F64 = 0.0) -> TimeAxis {
   require not times.is_empty()
 
   times.sort_with((one, other) => one.is_below(other))
   times.dedup()
-  var marks = List<Mark>(), x = left
-  for at, time in times {
-    if at > 0 { x += max(width_of(time.sub(times[at - 1])), room) }
-    marks.push(Mark { time, x })
+  var marks = List<Mark>()
+  for time in times {
+    var mark = Mark { time, label: quantity.duration(time).rounded(), x: left }
+    mark.x = match marks.last() {
+      some(before) =>
+        before.x + max(max(width_of(time.sub(before.time)), room), before.reach() + mark.reach())
+      none => max(left, mark.reach())
+    }
+
+    marks.push(mark)
   }
 
   TimeAxis { marks }
