@@ -701,6 +701,29 @@ test "a long value and a long name are whole, and clear of the traces" with scen
   })
 }
 
+// Squares 1.1 this many times, from line 3 on.
+fn squarings(count: Int) -> Text {
+  lines = List.filled_by(count, at => "let a{at + 1} = a{at} * a{at}\n")
+  "device d clock 1 kHz rows 20\nlet a0 = 1.1\n{lines.join("")}stage s for 5 ms\n"
+}
+
+test "repeated squaring is refused on the line where it passes the limit" with scenarios {
+  with_tool(() => {
+    write_file("e.seq", squarings(13))
+    expect run_command("check e.seq").exit_code == 0
+
+    report = """
+      error: `*` gives a fraction with more than 10000 digits above or below the bar
+        e.seq:16: let a14 = a13 * a13
+
+      """
+    for count in [14, 40] {
+      write_file("e.seq", squarings(count))
+      expect run_command("check e.seq") == CommandResult { exit_code: 1, stderr: report }
+    }
+  })
+}
+
 test "a fine scan's values are told apart" with scenarios {
   with_tool(() => {
     write_file("clock.seq", "{single}\nscan f = 6.8346826109 GHz, 6.8346826111 GHz")
