@@ -1,3 +1,5 @@
+import big
+
 // The value of `text` inside the stage `load`, or else what's wrong with it.
 fn answer(text: Str) -> Text {
   values: Values = Map.of_pairs([
@@ -39,4 +41,68 @@ test "mistakes are explained" {
   expect answer("gap + 1") == "`+` can't join a duration and a plain number"
   expect answer("-end") == "a moment can't be negated"
   expect answer("(".repeat(10_000)) == "the expression is nested too deeply"
+}
+
+// Whether `text` has a value. If not, its length has to be the reason.
+fn is_worked_out(text: Str) -> Bool {
+  var line = Tokens(text, 7)
+  _ = parse(edit line).evaluate(Map()) catch e {
+    expect e.message.contains("more than 10000 digits") and e.citations.map(at => at.line) == [7]
+    return false
+  }
+
+  true
+}
+
+test is_worked_out {
+  "1e9999 * 9"                  => true
+  "1e9999 * 10"                 => false
+  "9e9999 + (1e9999 - 1)"       => true
+  "9e9999 + 1e9999"             => false
+  "-9e9999 - (1e9999 - 1)"      => true
+  "-9e9999 - 1e9999"            => false
+  "1e-9999 / 9"                 => true
+  "1e-9999 / 10"                => false
+  "1e-9999 + 1 / 11"            => false
+  "(1e9999 / 7) * (7 / 1e9999)" => true
+  "1e9999 * 10 / 10"            => false
+  "1e20000 / 1e19999"           => true
+  "-1e20000"                    => true
+  "1e-9996 ms * 1"              => true
+  "1e-9997 ms * 1"              => false
+}
+
+// A fraction, as its top and its bottom. The two have about 5,000 digits, or else just a few.
+data Operand { top: u8, bottom: u8, has_long_top: Bool, has_long_bottom: Bool }
+
+fn whole_of(small: u8, is_long: Bool) -> (Text, big.Integer) {
+  zeros = if is_long { 4998 } else { 0 }
+  number = big.Integer.from_int(10).pow(zeros).mul_int(Int(small) + 1).add_int(1)
+  ("({Int(small) + 1}e{zeros} + 1)", number)
+}
+
+test "an operator is refused just if its result in lowest terms has over 10,000 digits" (
+  left: Operand,
+  right: Operand,
+) {
+  parts = [left, right].flat_map(each => {
+    [whole_of(each.top, each.has_long_top), whole_of(each.bottom, each.has_long_bottom)]
+  })
+
+  [a, b, c, d] = parts.map(part => part.1) else panic("there are four")
+  for (symbol, top, bottom) in [
+    ("+", a.mul(d).add(c.mul(b)), b.mul(d)),
+    ("-", a.mul(d).sub(c.mul(b)), b.mul(d)),
+    ("*", a.mul(c), b.mul(d)),
+    ("/", a.mul(d), b.mul(c)),
+  ] {
+    common = top.magnitude.gcd(bottom.magnitude)
+    fits = [top, bottom].all(number => {
+      lowest = number.magnitude.div_rem(common) else panic("the bottom isn't zero")
+      lowest.quotient.decimal().size <= 10_000
+    })
+
+    text = "({parts[0].0} / {parts[1].0}) {symbol} ({parts[2].0} / {parts[3].0})"
+    expect is_worked_out(text) == fits
+  }
 }
