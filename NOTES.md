@@ -78,6 +78,9 @@
   wherever `park` is written. So a ramp of no length at the end hands over to it too.
 - A return that's sent early by a delay can take a row of its own, and makes the device's ramps step.
 - Lines end with LF or CR LF. Any other line break inside a line is refused, even in a comment.
+- The limit of 10,000 digits is for each operator's result, even midway through an expression, in its
+  unit with no prefix. It isn't for a number as it's written, with or without a sign, or for what the
+  program works out itself, such as a stage's end or a step of the scan.
 - A second scan is refused. A stepped scan stops at the last value that doesn't pass its end.
 - A build stops at its first mistake, and names the value of the scan that it was on.
 - The output folder is new, empty or an earlier build's, which `.coldtime-files` in it lists. The

@@ -66,6 +66,8 @@ Each line is one statement. Its clauses may come in any order, and those in brac
   straight to its `to` value and hands its channel over, as any ramp does at its end.
 - Any value can use `+ - * /`, parentheses, and names from above or below it. Units have to agree.
   s, Hz, V, A, W, G, T and K take the prefixes p to T, and any other word is a unit of its own.
+- Arithmetic is in exact fractions. A `+`, `-`, `*` or `/` is refused if its result, in lowest terms,
+  has more than 10,000 digits above or below the bar.
 
 ### Calibrating a channel
 

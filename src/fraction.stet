@@ -141,6 +141,15 @@ pub fn Fraction.is_below(self, other: Fraction) -> Bool {
   @numerator.mul(other.denominator).compare(other.numerator.mul(@denominator)) < 0
 }
 
+pub const max_digits = 10_000
+const least_too_long: big.Nat = big.Nat.from_u64(10).pow(max_digits)
+
+// Whether it has more than `max_digits` digits above or below the bar.
+pub fn Fraction.is_too_long(self) -> Bool {
+  @numerator.magnitude.compare(least_too_long) >= 0
+    or @denominator.magnitude.compare(least_too_long) >= 0
+}
+
 // The largest fraction of which both are whole multiples.
 pub fn Fraction.gcd(self, other: Fraction) -> Fraction {
   left = @numerator.mul(other.denominator)
