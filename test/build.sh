@@ -84,3 +84,29 @@ awk -F, 'NR > 1 && ($2 < 429496730 || $2 > 3865470565) { exit 1 }' tables/shot-0
 test "$(wc -l < tables/shot-005/ttl.table.csv)" -eq 1002
 expect_line tables/shot-005/commands.csv ttl,c500,1502,0,0.05,0.0005,50000
 tail -n 1 tables/shot-005/ttl.table.csv | grep -qxE '50500(,0)+'
+
+# The longest scan, stepped and listed, gives one warning for a pulse that changes all through it.
+for values in 'from 1 to 100000 step 1' "= $(seq -s, 100000)"; do
+  {
+    echo 'device d clock 100 kHz rows 9'
+    echo 'digital probe on d'
+    echo "scan n $values"
+    echo 'stage fall for n * 1 us'
+    echo 'stage image for 1 ms'
+    echo '  pulse probe for 15 us'
+  } > scan.seq
+  "$PROGRAM" check scan.seq > summary 2> warnings
+  test "$(wc -l < summary)" -eq 100001
+  test "$(wc -l < warnings)" -eq 2
+  expect_line warnings \
+    "warning: this pulse's commands are 2 ticks apart with n = 4, but 1 tick apart with n = 5"
+done
+
+# One more value is refused, and no folder is made, not even a hidden one.
+sed 's/^scan n = /&0,/' scan.seq > longer.seq
+mkdir empty
+code=0
+"$PROGRAM" build longer.seq -o empty/tables 2> errors || code=$?
+test "$code" -eq 1
+expect_line errors 'error: the scan has 100001 values, but the limit is 100000'
+test -z "$(ls -A empty)"
