@@ -1,18 +1,14 @@
 # Notes
 
 ## Open questions
-- Should `park` override an instruction that still has the channel when the shot ends? The ticket says
-  that the channel goes back "whatever its instructions asked for", but rule 3 says that two never
-  have it at once. Rule 3 is kept: a set at the shot's end, or a pulse that closes there, conflicts
-  with the return unless it leaves the idle code. So does a command that a slower return would have
-  to be sent ahead of. Overriding would drop those commands without a word.
+None.
 
 ## Rules that must always hold
 1. **Rounding never builds up.** However many stages come before it, a change happens within half a
    tick of the time that I asked for.
 2. **Every command is sent early by its delay,** so that a slow shutter moves when I said it should.
 3. **Two instructions never have a channel at once.** If they would, the build stops and names both.
-   A parked channel's return counts as one.
+   A parked channel's return counts as one, and overrides nothing.
 4. **A ramp's real output never strays further from its curve than the tolerance that I stated.**
    With no calibration and no percentage, a millionth of a code is close enough.
 5. **A table always fits its device,** and its ticks only go forward.
@@ -20,7 +16,8 @@
    nothing, and it never deletes a file of mine.
 7. **Every device gets its own table,** and the chart shows what those tables do.
 8. **A calibrated channel is never driven outside what I measured.**
-9. **An experiment with no `park` keeps its files and its summary.**
+9. **An experiment that builds keeps its tables, its lists of commands and shots, and its summary**
+   from one version to the next, within the limits on a scan's values and a fraction's digits.
 10. **A parked channel ends every table on its idle code.**
 11. **A pulse with the same length, clock and delays never gains or loses a tick from one shot to the
     next unannounced.**

@@ -63,7 +63,8 @@ Each line is one statement. Its clauses may come in any order, and those in brac
 - SHAPE is `linear` (the default), `smooth` (3x² - 2x³) or `exponential T`. The ramp slows down
   with time constant T, or speeds up if T is negative.
 - A length can be scanned from zero. A pulse of no length is left out, and a ramp of no length goes
-  straight to its `to` value and hands its channel over, as any ramp does at its end.
+  straight to its `to` value and hands its channel over, as any ramp does at its end. A pulse
+  that's left out still counts toward its shot's length, so a scan from zero keeps its timing.
 - Any value can use `+ - * /`, parentheses, and names from above or below it. Units have to agree.
   s, Hz, V, A, W, G, T and K take the prefixes p to T, and any other word is a unit of its own.
 - Arithmetic is in exact fractions. A `+`, `-`, `*` or `/` is refused if its result, in lowest terms,
@@ -97,9 +98,12 @@ A device holds its last row until the next trigger, so coils that are left on st
 - The return is sent early by the channel's delay, like any command. commands.csv lists it with the
   `park` line and the shot's end. A channel that's already left on its idle code gets no command.
 - A ramp that runs to the end keeps its curve, and hands its channel over.
-- A set at the very end, or a pulse that closes there, conflicts with the return unless it leaves
-  the idle code. So does a command that a slower return would have to be sent ahead of. The build
-  names both lines, and a short stage after that instruction makes room.
+- `park` overrides nothing. A set at the very end, or a pulse that closes there, conflicts with the
+  return unless it leaves the idle code. So does a command that a slower return would have to be sent
+  ahead of. The build names both lines, and a short stage after that instruction makes room.
+- **A parked laser may not be quite dark.** A calibrated channel takes the nearest code within what
+  you measured. With `range 0 V to 10 V bits 8` and the points `0.5 V = 0 W, 10 V = 5 W`, no code is
+  at 0.5 V, so it's parked on code 13, which outputs 5 mW.
 
 ### Pulses that change during a scan
 
