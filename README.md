@@ -193,8 +193,15 @@ Proved:
   percentage, a linear or smooth curve is exact. With neither, a linear one is good to about a
   millionth of a code. The search for a step gives up, or stops short, only if some ramp has no code
   that would last a tick longer.
+- **Scans.** No check or build starts on more than 100,000 shots.
+- **Warnings.** Given the pulses that were found in two shots, a change is recorded for just those
+  with the same length, clock and delays and a different count of ticks. A pulse's first change is
+  kept.
 
 Only tested:
+- Finding each shot's pulses, comparing every shot with the next, and printing the warnings.
+- That a scan of up to 100,000 values is accepted, and the limit of 10,000 digits.
+- Which ramps a full table names, and for how many rows.
 - Reading the file, working out expressions, stepping the scan, and finding the moments at which
   stages and instructions start and end.
 - That a channel gets the range, bits, idle value and calibration that you wrote, and that a faulty
@@ -211,17 +218,20 @@ Only tested:
 - That a whole experiment is refused only for a real mistake, such as a pulse that's too short or a
   table that's too large.
 - The size of each prefix.
-- The summary, the CSV files and the chart, and that every device is in them.
+- The summary, the CSV files and the chart, that every device is in them, and that the chart's labels
+  have room.
 - That a build replaces its folder whole or not at all, even if it's killed, loses power or meets
   another build, and that it refuses a folder with a file of yours in it. (It's proved that files
   change only when a build replaces its folder, and that `check` changes none.)
 
-Three sets of tests generate experiments, and compare the results with a separate model:
+Five sets of tests generate experiments, and compare the results with a separate model:
 - src/model.tests checks each refusal, every tick of the CSV tables and the commands from `park`. It
   has no calibrations or percentages.
 - src/output_model.tests checks linear and smooth ramps with calibrations and percentages.
 - src/rack.tests builds experiments with up to five devices, and checks their tables, row counts,
   commands and charts.
+- src/pulse_scan.tests checks the warnings for scans that move pulses.
+- src/shot.tests checks which linear ramps are named when a table is too large.
 
-Exponential ramps with calibrations or percentages, tables that are too large, and mistakes in
-calibrations, tolerances and `park` lines are tested by examples.
+Exponential ramps with calibrations or percentages, and mistakes in calibrations, tolerances and
+`park` lines, are tested by examples.
