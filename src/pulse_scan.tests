@@ -1,8 +1,6 @@
 // Generates scans of pulses, and says which warnings they have to get. It shares no code with the
 // program, and works in whole microseconds.
 
-import arrays
-
 type Small = Int where 0 <= it <= 4
 type ScanValues = List<Small> where 1 <= it.size <= 6
 
@@ -22,8 +20,10 @@ pub data Flash {
   off_delay: Small,
 }
 
+type Flashes = List<Flash> where it.size == 4
+
 // The scan is of `n`, which moves every flash. It may change the second device's clock too.
-pub data PulseScan { values: ScanValues, flashes: [Flash; 4], scans_clock: Bool }
+pub data PulseScan { values: ScanValues, flashes: Flashes, scans_clock: Bool }
 
 // An amount that's `base + slope * n` microseconds.
 data Micros { base: Int, slope: Int }
@@ -141,7 +141,7 @@ pub fn PulseScan.warnings(self) -> Text {
 
 // Every kind of flash, with a scan that has each pulse change more than once.
 pub fn of_every_kind(scanned: Scanned?, scans_clock: Bool) -> PulseScan {
-  flashes = arrays.map([0, 1, 2, 3], at => Flash {
+  flashes = List.filled_by(4, at => Flash {
     kind: Kind.all[at],
     scanned,
     start: at,
