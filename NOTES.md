@@ -16,8 +16,8 @@ None.
    nothing, and it never deletes a file of mine.
 7. **Every device gets its own table,** and the chart shows what those tables do.
 8. **A calibrated channel is never driven outside what I measured.**
-9. **An experiment that builds keeps its tables, its lists of commands and shots, and its summary**
-   from one version to the next, within the limits on a scan's values and a fraction's digits.
+9. **An experiment that builds today keeps its tables, its lists of commands and shots, and its
+   summary,** within the limits on a scan's values and a fraction's digits.
 10. **A parked channel ends every table on its idle code.**
 11. **A pulse with the same length, clock and delays never gains or loses a tick from one shot to the
     next unannounced.**

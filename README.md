@@ -152,9 +152,9 @@ codes' outputs are there.
 
 ## What's proved, and what's only tested
 
-The proofs begin once the file has been read and its times and values worked out, and they stop at a
-table's rows. They take each channel's range, bits, idle value and calibration as given. They hold
-for every input, but don't rule out a panic or a run that never ends.
+The proofs about a shot begin once the file has been read and its times and values worked out, and
+they stop at a table's rows. They take each channel's range, bits, idle value and calibration as
+given. All of the proofs hold for every input, but don't rule out a panic or a run that never ends.
 
 Proved:
 - **Arithmetic.** Adding, subtracting, multiplying and dividing times loses nothing. (That a fraction
