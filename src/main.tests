@@ -38,6 +38,36 @@ fn with_tool(scene: fn()) {
   scenarios.run(main, autostart: false, files: [("drop.seq", drop), ("clash.seq", clash)], scene)
 }
 
+// Runs `scene` on a machine that has `source` in e.seq.
+fn with_experiment(source: Str, scene: fn()) {
+  scenarios.run(main, autostart: false, files: [("e.seq", source)], scene)
+}
+
+// Checks e.seq, and then builds it into the folder `o`.
+fn expect_both_commands(outcome: CommandResult) {
+  expect run_command("check e.seq") == outcome
+  expect run_command("build e.seq --out o") == outcome
+}
+
+// Expects this summary and no warning, and then runs `scene` to look at what was written.
+fn with_build(source: Str, summary: Str, scene: fn()) {
+  with_experiment(source, () => {
+    expect_both_commands(CommandResult { stdout: summary })
+    scene()
+  })
+}
+
+fn expect_summary(source: Str, summary: Str) {
+  with_build(source, summary, () => {})
+}
+
+fn expect_refusal(source: Str, report: Str) {
+  with_experiment(source, () => {
+    expect_both_commands(CommandResult { exit_code: 1, stderr: report })
+    expect read_file("o/shots.csv") is none
+  })
+}
+
 test "check summarizes every shot" with scenarios {
   with_tool(() => {
     expect run_command("check drop.seq") == CommandResult { stdout: drop_summary }
@@ -98,15 +128,13 @@ const squeeze = loaded_coil + """
   """
 
 test "a ramp's length can be scanned from zero" with scenarios {
-  with_tool(() => {
-    write_file("e.seq", squeeze)
-    summary = """
-      shot      scan            lead-in  length  dac rows
-      shot-001  squeeze = 0 s   0 s      10 ms   3/20
-      shot-002  squeeze = 4 ms  0 s      14 ms   7/20
+  summary = """
+    shot      scan            lead-in  length  dac rows
+    shot-001  squeeze = 0 s   0 s      10 ms   3/20
+    shot-002  squeeze = 4 ms  0 s      14 ms   7/20
 
-      """
-    expect run_command("build e.seq --out o") == CommandResult { stdout: summary }
+    """
+  with_build(squeeze, summary, () => {
     expect read_file("o/shot-001/dac.table.csv") == "tick,coil\n0,2\n5,0\n10,0\n"
     expect read_file("o/shot-001/commands.csv") == """
       device,channel,line,code,time_s,delay_s,tick
@@ -119,83 +147,65 @@ test "a ramp's length can be scanned from zero" with scenarios {
 }
 
 test "a ramp carries on from a ramp of no length" with scenarios {
-  with_tool(() => {
-    write_file(
-      "e.seq",
-      loaded_coil + """
-        stage compress for 0 ms
-          ramp coil to 10 A until end within 1 A
-        stage relax for 4 ms
-          ramp coil to 2 A until end within 1 A
-        """,
-    )
-    summary = "shot      scan  lead-in  length  dac rows\nshot-001  -     0 s      9 ms    6/20\n"
-    expect run_command("build e.seq -o o") == CommandResult { stdout: summary }
+  source = loaded_coil + """
+    stage compress for 0 ms
+      ramp coil to 10 A until end within 1 A
+    stage relax for 4 ms
+      ramp coil to 2 A until end within 1 A
+    """
+  summary = "shot      scan  lead-in  length  dac rows\nshot-001  -     0 s      9 ms    6/20\n"
+  with_build(source, summary, () => {
     expect read_file("o/shot-001/dac.table.csv") == "tick,coil\n0,2\n5,9\n6,7\n7,5\n8,3\n9,2\n"
   })
 }
 
 test "a pulse returns to the last of two ramps of no length" with scenarios {
-  with_tool(() => {
-    write_file(
-      "e.seq",
-      loaded_coil + """
-        stage first for 0 ms
-          ramp coil to 6 A until end within 1 A
-        stage second for 0 ms
-          ramp coil to 10 A until end within 1 A
-        stage kick for 5 ms
-          pulse coil to 6 A for 2 ms
-        """,
-    )
-    summary = "shot      scan  lead-in  length  dac rows\nshot-001  -     0 s      10 ms   4/20\n"
-    expect run_command("build e.seq -o o") == CommandResult { stdout: summary }
+  source = loaded_coil + """
+    stage first for 0 ms
+      ramp coil to 6 A until end within 1 A
+    stage second for 0 ms
+      ramp coil to 10 A until end within 1 A
+    stage kick for 5 ms
+      pulse coil to 6 A for 2 ms
+    """
+  summary = "shot      scan  lead-in  length  dac rows\nshot-001  -     0 s      10 ms   4/20\n"
+  with_build(source, summary, () => {
     expect read_file("o/shot-001/dac.table.csv") == "tick,coil\n0,2\n5,6\n7,10\n10,10\n"
   })
 }
 
 test "a ramp of no length conflicts with a set on an earlier line" with scenarios {
-  with_tool(() => {
-    write_file(
-      "e.seq",
-      loaded_coil + """
-        stage compress for 5 ms
-          set coil to 4 A
-          ramp coil to 10 A for 0 ms within 1 A
-        """,
-    )
-    report = """
-      error: two instructions need `coil` at once
-        e.seq:6: set coil to 4 A
-          at 5 ms, sent on tick 5
-        e.seq:7: ramp coil to 10 A for 0 ms within 1 A
-          at 5 ms, sent on tick 5
+  source = loaded_coil + """
+    stage compress for 5 ms
+      set coil to 4 A
+      ramp coil to 10 A for 0 ms within 1 A
+    """
+  report = """
+    error: two instructions need `coil` at once
+      e.seq:6: set coil to 4 A
+        at 5 ms, sent on tick 5
+      e.seq:7: ramp coil to 10 A for 0 ms within 1 A
+        at 5 ms, sent on tick 5
 
-      """
-    expect run_command("check e.seq") == CommandResult { exit_code: 1, stderr: report }
-  })
+    """
+  expect_refusal(source, report)
 }
 
 test "a ramp of no length conflicts inside a pulse" with scenarios {
-  with_tool(() => {
-    write_file(
-      "e.seq",
-      loaded_coil + """
-        stage kick for 5 ms
-          ramp coil to 10 A for 0 ms at 2 ms within 1 A
-          pulse coil to 6 A for 4 ms
-        """,
-    )
-    report = """
-      error: two instructions need `coil` at once
-        e.seq:7: pulse coil to 6 A for 4 ms
-          from 5 ms to 9 ms, sent on ticks 5 to 9
-        e.seq:6: ramp coil to 10 A for 0 ms at 2 ms within 1 A
-          at 7 ms, sent on tick 7
+  source = loaded_coil + """
+    stage kick for 5 ms
+      ramp coil to 10 A for 0 ms at 2 ms within 1 A
+      pulse coil to 6 A for 4 ms
+    """
+  report = """
+    error: two instructions need `coil` at once
+      e.seq:7: pulse coil to 6 A for 4 ms
+        from 5 ms to 9 ms, sent on ticks 5 to 9
+      e.seq:6: ramp coil to 10 A for 0 ms at 2 ms within 1 A
+        at 7 ms, sent on tick 7
 
-      """
-    expect run_command("check e.seq") == CommandResult { exit_code: 1, stderr: report }
-  })
+    """
+  expect_refusal(source, report)
 }
 
 const two_devices = """
@@ -211,14 +221,12 @@ const two_devices = """
   """
 
 test "each of two devices gets its own table and its own count of rows" with scenarios {
-  with_tool(() => {
-    write_file("e.seq", two_devices)
-    summary = """
-      shot      scan  lead-in  length  ttl rows  dac rows
-      shot-001  -     2 ms     10 ms   4/8       3/9
+  summary = """
+    shot      scan  lead-in  length  ttl rows  dac rows
+    shot-001  -     2 ms     10 ms   4/8       3/9
 
-      """
-    expect run_command("build e.seq --out o") == CommandResult { stdout: summary }
+    """
+  with_build(two_devices, summary, () => {
     expect read_file("o/shot-001/ttl.table.csv")
       == "tick,camera,shutter\n0,0,1\n5,1,1\n6,0,0\n12,0,0\n"
     expect read_file("o/shot-001/dac.table.csv") == "tick,coil\n0,0\n6,9\n24,9\n"
@@ -230,8 +238,7 @@ fn chart_in(folder: Str) -> List<Text> {
 }
 
 test "the chart shows each channel of two devices" with scenarios {
-  with_tool(() => {
-    write_file("e.seq", two_devices)
+  with_experiment(two_devices, () => {
     expect run_command("build e.seq --out o").exit_code == 0
     expect chart_in("o/shot-001").join("\n") == """
       ttl: 1 ms tick, 4 of 8 rows
@@ -258,9 +265,8 @@ fn commands_in(folder: Str) -> List<Text> {
 }
 
 fn check_build(generated: Rack) {
-  write_file("rack.seq", generated.source())
-  outcome = run_command("build rack.seq -o o")
-  expect outcome.exit_code == 0 and run_command("check rack.seq") == outcome
+  outcome = run_command("build e.seq -o o")
+  expect outcome.exit_code == 0 and run_command("check e.seq") == outcome
 
   summary = outcome.stdout.lines().map(line => line.words().list().join(" "))
   counts = generated.row_counts()
@@ -279,52 +285,43 @@ fn check_build(generated: Rack) {
 }
 
 test "every device has its own output in every shot" (generated: Rack) with scenarios {
-  with_tool(() => check_build(generated))
+  with_experiment(generated.source(), () => check_build(generated))
 }
 
 // However few racks are generated, this one has devices and channels that all differ.
 test "every device of a full rack has its own output" with scenarios {
-  with_tool(() => check_build(rack.full()))
+  with_experiment(rack.full().source(), () => check_build(rack.full()))
 }
 
 test "times may be given in picoseconds" with scenarios {
-  with_tool(() => {
-    write_file(
-      "e.seq",
-      """
-        device awg clock 500 ps rows 9
-        digital gate on awg delay 1200 ps
-        stage kick for 20000 ps
-          pulse gate for 5 ns at 2 ns
-        """,
-    )
-    summary = "shot      scan  lead-in  length  awg rows\nshot-001  -     1.5 ns   20 ns   4/9\n"
-    expect run_command("check e.seq") == CommandResult { stdout: summary }
-  })
+  source = """
+    device awg clock 500 ps rows 9
+    digital gate on awg delay 1200 ps
+    stage kick for 20000 ps
+      pulse gate for 5 ns at 2 ns
+    """
+  summary = "shot      scan  lead-in  length  awg rows\nshot-001  -     1.5 ns   20 ns   4/9\n"
+  expect_summary(source, summary)
 }
 
 test "parked channels go back to idle when the shot ends, and others don't" with scenarios {
-  with_tool(() => {
-    write_file(
-      "e.seq",
-      """
-        device dac clock 1 kHz rows 20
-        digital shutter on dac
-        digital lamp on dac
-        analog coils on dac range 0 A to 15 A bits 4
-        park coils, shutter
-        stage load for 5 ms
-          set shutter to on
-          set lamp to on
-          set coils to 12 A at 2 ms
-        """,
-    )
-    summary = """
-      shot      scan  lead-in  length  dac rows
-      shot-001  -     0 s      5 ms    3/20
+  source = """
+    device dac clock 1 kHz rows 20
+    digital shutter on dac
+    digital lamp on dac
+    analog coils on dac range 0 A to 15 A bits 4
+    park coils, shutter
+    stage load for 5 ms
+      set shutter to on
+      set lamp to on
+      set coils to 12 A at 2 ms
+    """
+  summary = """
+    shot      scan  lead-in  length  dac rows
+    shot-001  -     0 s      5 ms    3/20
 
-      """
-    expect run_command("build e.seq --out o") == CommandResult { stdout: summary }
+    """
+  with_build(source, summary, () => {
     expect read_file("o/shot-001/dac.table.csv")
       == "tick,shutter,lamp,coils\n0,1,1,0\n2,1,1,12\n5,0,1,0\n"
     expect read_file("o/shot-001/commands.csv") == """
@@ -345,79 +342,67 @@ test "parked channels go back to idle when the shot ends, and others don't" with
 }
 
 test "a ramp keeps its curve and hands over to `park`, in every shot" with scenarios {
-  with_tool(() => {
-    write_file(
-      "e.seq",
-      """
-        park vco
-        device dac clock 1 kHz rows 20
-        analog vco on dac range -8 V to 7 V bits 4 idle 80 MHz
-        calibrate vco -6 V = 80 MHz, 0 V = 20 MHz, 6 V = 10 MHz
-        scan span = 8 ms, 16 ms
-        stage sweep for span
-          ramp vco from 20 MHz to 60 MHz until end within 12 MHz
-        """,
-    )
-    summary = """
-      shot      scan          lead-in  length  dac rows
-      shot-001  span = 8 ms   0 s      8 ms    3/20
-      shot-002  span = 16 ms  0 s      16 ms   3/20
+  source = """
+    park vco
+    device dac clock 1 kHz rows 20
+    analog vco on dac range -8 V to 7 V bits 4 idle 80 MHz
+    calibrate vco -6 V = 80 MHz, 0 V = 20 MHz, 6 V = 10 MHz
+    scan span = 8 ms, 16 ms
+    stage sweep for span
+      ramp vco from 20 MHz to 60 MHz until end within 12 MHz
+    """
+  summary = """
+    shot      scan          lead-in  length  dac rows
+    shot-001  span = 8 ms   0 s      8 ms    3/20
+    shot-002  span = 16 ms  0 s      16 ms   3/20
 
-      """
-    expect run_command("build e.seq --out o") == CommandResult { stdout: summary }
+    """
+  with_build(source, summary, () => {
     expect read_file("o/shot-001/dac.table.csv") == "tick,vco\n0,7\n4,5\n8,2\n"
     expect read_file("o/shot-002/dac.table.csv") == "tick,vco\n0,7\n8,5\n16,2\n"
   })
 }
 
 test "a channel is parked after an instruction that outlasts the stages" with scenarios {
-  with_tool(() => {
-    write_file(
-      "e.seq",
-      """
-        device dac clock 1 kHz rows 2
-        device pulser clock 10 kHz rows 20
-        digital repump on dac idle on
-        digital camera on pulser
-        stage image for 4 ms
-          set repump to off
-          pulse camera for 3 ms at 3.4 ms
-        park repump
-        """,
-    )
-    summary = """
-      shot      scan  lead-in  length  dac rows  pulser rows
-      shot-001  -     0 s      6.4 ms  2/2       3/20
+  source = """
+    device dac clock 1 kHz rows 2
+    device pulser clock 10 kHz rows 20
+    digital repump on dac idle on
+    digital camera on pulser
+    stage image for 4 ms
+      set repump to off
+      pulse camera for 3 ms at 3.4 ms
+    park repump
+    """
+  summary = """
+    shot      scan  lead-in  length  dac rows  pulser rows
+    shot-001  -     0 s      6.4 ms  2/2       3/20
 
-      """
-    expect run_command("build e.seq --out o") == CommandResult { stdout: summary }
+    """
+  with_build(source, summary, () => {
     expect read_file("o/shot-001/dac.table.csv") == "tick,repump\n0,0\n6,1\n"
   })
 }
 
 test "a channel that's left on its idle code gets no command" with scenarios {
-  with_tool(() => {
-    write_file(
-      "e.seq",
-      """
-        device dac clock 1 kHz rows 20
-        digital camera on dac
-        analog coils on dac range 0 A to 15 A bits 4
-        analog bias on dac range 0 A to 15 A bits 4 idle 3 A
-        park camera, bias
-        park coils
-        stage image for 6 ms
-          set coils to 9 A
-          set coils to 0.2 A at 2 ms
-          pulse camera for 1 ms at 3 ms
-        """,
-    )
-    summary = """
-      shot      scan  lead-in  length  dac rows
-      shot-001  -     0 s      6 ms    5/20
+  source = """
+    device dac clock 1 kHz rows 20
+    digital camera on dac
+    analog coils on dac range 0 A to 15 A bits 4
+    analog bias on dac range 0 A to 15 A bits 4 idle 3 A
+    park camera, bias
+    park coils
+    stage image for 6 ms
+      set coils to 9 A
+      set coils to 0.2 A at 2 ms
+      pulse camera for 1 ms at 3 ms
+    """
+  summary = """
+    shot      scan  lead-in  length  dac rows
+    shot-001  -     0 s      6 ms    5/20
 
-      """
-    expect run_command("build e.seq --out o") == CommandResult { stdout: summary }
+    """
+  with_build(source, summary, () => {
     expect read_file("o/shot-001/commands.csv") == """
       device,channel,line,code,time_s,delay_s,tick
       dac,camera,10,1,0.003,0,3
@@ -430,68 +415,53 @@ test "a channel that's left on its idle code gets no command" with scenarios {
 }
 
 test "a channel called `park` can be parked" with scenarios {
-  with_tool(() => {
-    write_file(
-      "e.seq",
-      """
-        device dac clock 1 kHz rows 20
-        digital park on dac
-        park park
-        stage hold for 3 ms
-          set park to on at 1 ms
-        """,
-    )
-    summary = """
-      shot      scan  lead-in  length  dac rows
-      shot-001  -     0 s      3 ms    3/20
+  source = """
+    device dac clock 1 kHz rows 20
+    digital park on dac
+    park park
+    stage hold for 3 ms
+      set park to on at 1 ms
+    """
+  summary = """
+    shot      scan  lead-in  length  dac rows
+    shot-001  -     0 s      3 ms    3/20
 
-      """
-    expect run_command("check e.seq") == CommandResult { stdout: summary }
-  })
+    """
+  expect_summary(source, summary)
 }
 
 test "an unknown channel can't be parked" with scenarios {
-  with_tool(() => {
-    write_file(
-      "e.seq",
-      """
-        device dac clock 1 kHz rows 20
-        digital shutter on dac
-        park shutter, coils
-        stage load for 5 ms
-          set shutter to on
-        """,
-    )
-    report = """
-      error: there's no channel called `coils`
-        e.seq:3: park shutter, coils
+  source = """
+    device dac clock 1 kHz rows 20
+    digital shutter on dac
+    park shutter, coils
+    stage load for 5 ms
+      set shutter to on
+    """
+  report = """
+    error: there's no channel called `coils`
+      e.seq:3: park shutter, coils
 
-      """
-    expect run_command("check e.seq") == CommandResult { exit_code: 1, stderr: report }
-  })
+    """
+  expect_refusal(source, report)
 }
 
 test "a channel can't be parked twice" with scenarios {
-  with_tool(() => {
-    write_file(
-      "e.seq",
-      """
-        device dac clock 1 kHz rows 20
-        digital shutter on dac
-        park shutter
-        stage load for 5 ms
-          set shutter to on
-        park shutter
-        """,
-    )
-    report = """
-      error: `shutter` is parked twice
-        e.seq:3: park shutter
-        e.seq:6: park shutter
+  source = """
+    device dac clock 1 kHz rows 20
+    digital shutter on dac
+    park shutter
+    stage load for 5 ms
+      set shutter to on
+    park shutter
+    """
+  report = """
+    error: `shutter` is parked twice
+      e.seq:3: park shutter
+      e.seq:6: park shutter
 
-      """
-    expect run_command("check e.seq") == CommandResult { exit_code: 1, stderr: report }
-  })
+    """
+  expect_refusal(source, report)
 }
 
 const uneven_probe = """
@@ -504,196 +474,160 @@ const uneven_probe = """
   """
 
 test "a pulse that loses a tick during a scan gets a warning" with scenarios {
-  with_tool(() => {
-    write_file("e.seq", uneven_probe)
-    summary = """
-      shot      scan             lead-in  length     d rows
-      shot-001  tof = 1 ms       0 s      2 ms       4/9
-      shot-002  tof = 1.0025 ms  0 s      2.0025 ms  4/9
-      shot-003  tof = 1.005 ms   0 s      2.005 ms   4/9
+  summary = """
+    shot      scan             lead-in  length     d rows
+    shot-001  tof = 1 ms       0 s      2 ms       4/9
+    shot-002  tof = 1.0025 ms  0 s      2.0025 ms  4/9
+    shot-003  tof = 1.005 ms   0 s      2.005 ms   4/9
 
-      """
-    warning = """
-      warning: this pulse's commands are 2 ticks apart with tof = 1.0025 ms, but 1 tick apart with tof = 1.005 ms
-        e.seq:6: pulse probe for 15 us
+    """
+  warning = """
+    warning: this pulse's commands are 2 ticks apart with tof = 1.0025 ms, but 1 tick apart with tof = 1.005 ms
+      e.seq:6: pulse probe for 15 us
 
-      """
-    expect run_command("check e.seq") == CommandResult { stdout: summary, stderr: warning }
+    """
+  with_experiment(uneven_probe, () => {
+    expect_both_commands(CommandResult { stdout: summary, stderr: warning })
   })
 }
 
 test "a pulse of whole ticks gets a warning if its delays make it gain one" with scenarios {
-  with_tool(() => {
-    write_file(
-      "e.seq",
-      """
-        device d clock 100 kHz rows 9
-        digital shutter on d on_delay 15 us off_delay 0 s
-        scan tof = 1 ms, 1.005 ms
-        stage fall for tof
-        stage image for 1 ms
-          pulse shutter for 20 us
-        """,
-    )
-    summary = """
-      shot      scan            lead-in  length    d rows
-      shot-001  tof = 1 ms      20 us    2 ms      4/9
-      shot-002  tof = 1.005 ms  20 us    2.005 ms  4/9
+  source = """
+    device d clock 100 kHz rows 9
+    digital shutter on d on_delay 15 us off_delay 0 s
+    scan tof = 1 ms, 1.005 ms
+    stage fall for tof
+    stage image for 1 ms
+      pulse shutter for 20 us
+    """
+  summary = """
+    shot      scan            lead-in  length    d rows
+    shot-001  tof = 1 ms      20 us    2 ms      4/9
+    shot-002  tof = 1.005 ms  20 us    2.005 ms  4/9
 
-      """
-    warning = """
-      warning: this pulse's commands are 3 ticks apart with tof = 1 ms, but 4 ticks apart with tof = 1.005 ms
-        e.seq:6: pulse shutter for 20 us
+    """
+  warning = """
+    warning: this pulse's commands are 3 ticks apart with tof = 1 ms, but 4 ticks apart with tof = 1.005 ms
+      e.seq:6: pulse shutter for 20 us
 
-      """
-    expect run_command("build e.seq --out o") == CommandResult { stdout: summary, stderr: warning }
+    """
+  with_experiment(source, () => {
+    expect_both_commands(CommandResult { stdout: summary, stderr: warning })
     expect read_file("o/shot-002/d.table.csv") == "tick,shutter\n0,0\n101,1\n105,0\n203,0\n"
   })
 }
 
 test "a pulse that keeps its ticks, or whose length is scanned, gets no warning" with scenarios {
-  with_tool(() => {
-    write_file(
-      "e.seq",
-      """
-        device d clock 100 kHz rows 9
-        digital probe on d
-        digital camera on d
-        scan t = 100 us, 125 us
-        stage fall for t
-        stage image for 1 ms
-          pulse probe for 20 us
-          pulse camera for t
-        """,
-    )
-    summary = """
-      shot      scan        lead-in  length    d rows
-      shot-001  t = 100 us  0 s      1.1 ms    5/9
-      shot-002  t = 125 us  0 s      1.125 ms  5/9
+  source = """
+    device d clock 100 kHz rows 9
+    digital probe on d
+    digital camera on d
+    scan t = 100 us, 125 us
+    stage fall for t
+    stage image for 1 ms
+      pulse probe for 20 us
+      pulse camera for t
+    """
+  summary = """
+    shot      scan        lead-in  length    d rows
+    shot-001  t = 100 us  0 s      1.1 ms    5/9
+    shot-002  t = 125 us  0 s      1.125 ms  5/9
 
-      """
-    expect run_command("check e.seq") == CommandResult { stdout: summary }
-  })
+    """
+  expect_summary(source, summary)
 }
 
 test "a run that fails gives its error and no warning" with scenarios {
-  with_tool(() => {
-    write_file(
-      "e.seq",
-      uneven_probe.replace("to 1.005 ms", "to 1.01 ms") + "\nlet x = 1 s / (1.01 ms - tof)",
-    )
-    report = """
-      error: with tof = 1.01 ms, division by zero
-        e.seq:7: let x = 1 s / (1.01 ms - tof)
+  source = uneven_probe.replace("to 1.005 ms", "to 1.01 ms") + "\nlet x = 1 s / (1.01 ms - tof)"
+  report = """
+    error: with tof = 1.01 ms, division by zero
+      e.seq:7: let x = 1 s / (1.01 ms - tof)
 
-      """
-    expect run_command(each("check e.seq", "build e.seq -o o"))
-      == CommandResult { exit_code: 1, stderr: report }
-  })
+    """
+  expect_refusal(source, report)
 }
 
 fn check_warnings(generated: PulseScan) {
-  write_file("e.seq", generated.source())
-  outcome = run_command("check e.seq")
-  expect outcome.stderr == generated.warnings() and outcome.exit_code == 0
+  with_experiment(generated.source(), () => {
+    outcome = run_command("check e.seq")
+    expect outcome.stderr == generated.warnings() and outcome.exit_code == 0
+  })
 }
 
 test "just the pulses that gain or lose a tick get a warning" (generated: PulseScan)
     with scenarios {
-  with_tool(() => check_warnings(generated))
+  check_warnings(generated)
 }
 
 // However few scans are generated, these have several warnings, and each reason for having none.
 test "pulses of every kind get their warnings, whatever is scanned" with scenarios {
-  with_tool(() => {
-    scanned = each(0..=pulse_scan.Scanned.all.size)
-    check_warnings(pulse_scan.of_every_kind(pulse_scan.Scanned.all.get(scanned), each(false, true)))
-  })
+  scanned = each(0..=pulse_scan.Scanned.all.size)
+  check_warnings(pulse_scan.of_every_kind(pulse_scan.Scanned.all.get(scanned), each(false, true)))
 }
 
 test "a scan of a billion values is refused, and nothing is written" with scenarios {
-  with_tool(() => {
-    write_file(
-      "e.seq",
-      """
-        device d clock 1 kHz rows 20
-        scan hold from 0 s to 1 s step 1 ns
-        stage trap for 1 ms + hold
-        """,
-    )
-    report = """
-      error: the scan has 1000000001 values, but the limit is 100000
-        e.seq:2: scan hold from 0 s to 1 s step 1 ns
+  source = """
+    device d clock 1 kHz rows 20
+    scan hold from 0 s to 1 s step 1 ns
+    stage trap for 1 ms + hold
+    """
+  report = """
+    error: the scan has 1000000001 values, but the limit is 100000
+      e.seq:2: scan hold from 0 s to 1 s step 1 ns
 
-      """
-    expect run_command("build e.seq --out o") == CommandResult { exit_code: 1, stderr: report }
-    expect read_file("o/shots.csv") is none
-  })
+    """
+  expect_refusal(source, report)
 }
 
 test "a scan of one value too many is refused" with scenarios {
-  with_tool(() => {
-    write_file(
-      "e.seq",
-      """
-        device d clock 1 kHz rows 20
-        scan n from 100000 to 0 step -1
-        stage trap for 1 ms
-        """,
-    )
-    report = """
-      error: the scan has 100001 values, but the limit is 100000
-        e.seq:2: scan n from 100000 to 0 step -1
+  source = """
+    device d clock 1 kHz rows 20
+    scan n from 100000 to 0 step -1
+    stage trap for 1 ms
+    """
+  report = """
+    error: the scan has 100001 values, but the limit is 100000
+      e.seq:2: scan n from 100000 to 0 step -1
 
-      """
-    expect run_command("check e.seq") == CommandResult { exit_code: 1, stderr: report }
-  })
+    """
+  expect_refusal(source, report)
 }
 
 test "a full table names both of two ramps that cost the same" with scenarios {
-  with_tool(() => {
-    write_file(
-      "e.seq",
-      """
-        device d clock 1 kHz rows 20
-        analog a on d range 0 A to 255 A bits 8
-        analog b on d range 0 A to 255 A bits 8
-        stage s for 1 s
-          ramp a to 255 A until end within 5 A
-          ramp b to 255 A until end within 5 A
-        """,
-    )
-    report = """
-      error: `d` needs 30 rows, but holds 20
-        e.seq:1: device d clock 1 kHz rows 20
-        e.seq:5: ramp a to 255 A until end within 5 A
-          this ramp's tolerance calls for 28 of them
-        e.seq:6: ramp b to 255 A until end within 5 A
-          this ramp's tolerance calls for 28 of them
+  source = """
+    device d clock 1 kHz rows 20
+    analog a on d range 0 A to 255 A bits 8
+    analog b on d range 0 A to 255 A bits 8
+    stage s for 1 s
+      ramp a to 255 A until end within 5 A
+      ramp b to 255 A until end within 5 A
+    """
+  report = """
+    error: `d` needs 30 rows, but holds 20
+      e.seq:1: device d clock 1 kHz rows 20
+      e.seq:5: ramp a to 255 A until end within 5 A
+        this ramp's tolerance calls for 28 of them
+      e.seq:6: ramp b to 255 A until end within 5 A
+        this ramp's tolerance calls for 28 of them
 
-      """
-    expect run_command("check e.seq") == CommandResult { exit_code: 1, stderr: report }
-  })
+    """
+  expect_refusal(source, report)
 }
 
 test "a long value and a long name are whole, and clear of the traces" with scenarios {
-  with_tool(() => {
-    write_file(
-      "e.seq",
-      """
-        device d clock 1 kHz rows 20
-        analog f on d range 384.2304 THz to 384.2305 THz bits 16 idle 384.2304 THz
-        digital horizontal_imaging_repump_shutter on d
-        stage load for 2 s
-          set horizontal_imaging_repump_shutter to on
-        stage cool for 2 s
-        stage trap for 2 s
-        stage image for 2 s
-          set f to 384.2304844685 THz
-        """,
-    )
-    summary = "shot      scan  lead-in  length  d rows\nshot-001  -     0 s      8 s     3/20\n"
-    expect run_command("build e.seq --out o") == CommandResult { stdout: summary }
+  source = """
+    device d clock 1 kHz rows 20
+    analog f on d range 384.2304 THz to 384.2305 THz bits 16 idle 384.2304 THz
+    digital horizontal_imaging_repump_shutter on d
+    stage load for 2 s
+      set horizontal_imaging_repump_shutter to on
+    stage cool for 2 s
+    stage trap for 2 s
+    stage image for 2 s
+      set f to 384.2304844685 THz
+    """
+  summary = "shot      scan  lead-in  length  d rows\nshot-001  -     0 s      8 s     3/20\n"
+  with_build(source, summary, () => {
     svg = read_file("o/shot-001/chart.svg") else panic("every shot has a chart")
     expect svg.contains(">384.2304844685 THz<")
       and svg.contains(">horizontal_imaging_repump_shutter<")
@@ -708,33 +642,27 @@ fn squarings(count: Int) -> Text {
 }
 
 test "repeated squaring is refused on the line where it passes the limit" with scenarios {
-  with_tool(() => {
-    write_file("e.seq", squarings(13))
-    expect run_command("check e.seq").exit_code == 0
+  report = """
+    error: `*` gives a fraction with more than 10000 digits above or below the bar
+      e.seq:16: let a14 = a13 * a13
 
-    report = """
-      error: `*` gives a fraction with more than 10000 digits above or below the bar
-        e.seq:16: let a14 = a13 * a13
+    """
+  expect_refusal(squarings(each(14, 40)), report)
+}
 
-      """
-    for count in [14, 40] {
-      write_file("e.seq", squarings(count))
-      expect run_command("check e.seq") == CommandResult { exit_code: 1, stderr: report }
-    }
-  })
+test "repeated squaring is allowed up to the limit" with scenarios {
+  with_experiment(squarings(13), () => { expect run_command("check e.seq").exit_code == 0 })
 }
 
 test "a fine scan's values are told apart" with scenarios {
-  with_tool(() => {
-    write_file("clock.seq", "{single}\nscan f = 6.8346826109 GHz, 6.8346826111 GHz")
-    expect run_command("check clock.seq").stdout.contains("shot-002  f = 6.8346826111 GHz")
+  with_experiment("{single}\nscan f = 6.8346826109 GHz, 6.8346826111 GHz", () => {
+    expect run_command("check e.seq").stdout.contains("shot-002  f = 6.8346826111 GHz")
   })
 }
 
 test "a tiny value of the scan isn't recorded as zero" with scenarios {
-  with_tool(() => {
-    write_file("recoil.seq", "{single}\nscan depth = 2.5e-30 J")
-    expect run_command("build recoil.seq -o o").exit_code == 0
+  with_experiment("{single}\nscan depth = 2.5e-30 J", () => {
+    expect run_command("build e.seq -o o").exit_code == 0
     expect read_file("o/shots.csv") is some(sheet)
       and sheet.lines()[1] == "shot-001,depth,0.0000000000000000000000000000025,J,0,0.005"
   })
