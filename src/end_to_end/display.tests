@@ -1,7 +1,7 @@
 // How very large, small or fine values are shown in the summary, the sheets and the chart.
 import server/scenarios { read_file, run_command }
 import ../chart_reader
-import ../main { expect_summary, single, with_build, with_experiment }
+import ../main { chart_in, expect_summary, single, with_build, with_experiment }
 
 test "times may be given in picoseconds" with scenarios {
   source = """
@@ -32,6 +32,19 @@ test "a long value and a long name are whole, and clear of the traces" with scen
     expect svg.contains(">384.2304844685 THz<")
       and svg.contains(">horizontal_imaging_repump_shutter<")
     expect chart_reader.misplaced_labels(svg) == []
+  })
+}
+
+test "a lane's label is as fine as a millionth of a code, and no finer" with scenarios {
+  source = """
+    device d clock 1 kHz rows 9
+    analog bias on d range 0 V to 10 V bits 4
+    stage hold for 5 ms
+      set bias to 10 V / 3 at 1 ms
+    """
+  summary = "shot      scan  lead-in  length  d rows\nshot-001  -     0 s      5 ms    3/9\n"
+  with_build(source, summary, () => {
+    expect chart_in("o/shot-001").last() == "acts 0 V, 3.333333 V at 1 ms"
   })
 }
 

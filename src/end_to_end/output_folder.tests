@@ -1,8 +1,9 @@
 // A build replaces its folder whole or not at all, and never removes a user's file.
 import server/scenarios {
-  CommandResult, check_all_or_nothing, check_concurrent, read_file, run_command, write_file,
+  CommandResult, check_all_or_nothing, check_concurrent, count_files_containing, read_file,
+  run_command, write_file,
 }
-import ../main { clash_report, single, with_samples }
+import ../main { clash_report, single, with_experiment, with_samples }
 
 test "a shorter scan leaves none of the last build's shots" with scenarios {
   with_samples(() => {
@@ -33,6 +34,17 @@ test "a folder with someone's own file in it isn't replaced" with scenarios {
     outcome = run_command("build drop.seq -o o")
     expect outcome.exit_code == 2 and outcome.stderr.contains("no build wrote")
     expect read_file(name) == "mine"
+  })
+}
+
+test "a folder that's refused gains no file, and the one in the way is named" with scenarios {
+  with_experiment("device d clock 1 kHz rows 9\nstage wait for 5 ms\n", () => {
+    write_file("tables/notes.txt", "mine\n")
+    files = count_files_containing("\n")
+    report = "error: not replacing the output folder, since no build wrote notes.txt in it\n"
+    expect run_command("build e.seq --out tables") == CommandResult { exit_code: 2, stderr: report }
+    expect read_file("tables/notes.txt") == "mine\n"
+    expect count_files_containing("\n") == files
   })
 }
 

@@ -112,6 +112,33 @@ test "a channel that's left on its idle code gets no command" with scenarios {
   })
 }
 
+const slow_to_close = """
+  device d clock 1 kHz rows 9
+  digital shutter on d on_delay 1 ms off_delay 4 ms
+  park shutter
+  stage load for 10 ms
+
+  """
+
+test "a return is sent early by its own delay" with scenarios {
+  summary = "shot      scan  lead-in  length  d rows\nshot-001  -     4 ms     10 ms   4/9\n"
+  with_build(slow_to_close + "set shutter to on", summary, () => {
+    expect read_file("o/shot-001/d.table.csv") == "tick,shutter\n0,0\n3,1\n10,0\n14,0\n"
+  })
+}
+
+test "a return that would overtake the last set conflicts with it" with scenarios {
+  report = """
+    error: two instructions need `shutter` at once, allowing for its delay
+      e.seq:5: set shutter to on at 8 ms
+        at 8 ms, sent on tick 11
+      e.seq:3: park shutter
+        at 10 ms, sent on tick 10
+
+    """
+  expect_refusal(slow_to_close + "set shutter to on at 8 ms", report)
+}
+
 test "a channel called `park` can be parked" with scenarios {
   source = """
     device dac clock 1 kHz rows 20
