@@ -18,22 +18,19 @@ fn sweep(column: Size, start: Tick, end: Tick, to: Code, tolerance: Code) -> Lis
   [Command { line: 10 + column, column, action: :follow(curve) }, hold(column, end, to)]
 }
 
-fn Table.listing(self) -> Text { @rows.map(row => "{row.tick}:{row.codes}").join(" ") }
-
 test "changes on one tick share a row, and one that changes nothing takes none" {
   commands = [hold(0, 5, 1), hold(0, 7, 1), hold(1, 2, 0), hold(1, 5, 1)]
-  expect compile([0, 1], commands, 9, 4).listing() == "0:[0, 1] 2:[0, 0] 5:[1, 1] 9:[1, 1]"
+  expect helpers.rows_in(compile([0, 1], commands, 9, 4)) == "0,0,1 2,0,0 5,1,1 9,1,1"
 }
 
 test "commands may fall on the first and last ticks" {
-  expect compile([0], [hold(0, 0, 1), hold(0, 9, 0)], 9, 2).listing() == "0:[1] 9:[0]"
-  expect compile([0], [hold(0, 0, 1)], 0, 1).listing() == "0:[1]"
+  expect helpers.rows_in(compile([0], [hold(0, 0, 1), hold(0, 9, 0)], 9, 2)) == "0,1 9,0"
+  expect helpers.rows_in(compile([0], [hold(0, 0, 1)], 0, 1)) == "0,1"
 }
 
 test "a gentle ramp costs no rows beside a strict one" {
   commands = sweep(0, 0, 30, 60, 10) + sweep(1, 0, 30, 30, 7)
-  expect compile([0, 0], commands, 30, 4).listing()
-    == "0:[10, 5] 10:[30, 15] 20:[50, 25] 30:[60, 30]"
+  expect helpers.rows_in(compile([0, 0], commands, 30, 4)) == "0,10,5 10,30,15 20,50,25 30,60,30"
 }
 
 test "a table that's one row too small is refused, with the ramp to blame" {

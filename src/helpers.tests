@@ -1,3 +1,4 @@
+import ./device_table { Table }
 import ./fraction
 import ./parser
 import ./problem { Problem }
@@ -23,7 +24,12 @@ pub fn refusal(attempt: fn() fails Problem) -> Text {
 // On a channel whose outputs are its codes.
 pub fn at_code(code: Code) -> Setpoint { ramp.setpoint(fraction.whole(code), code * 1_000_000) }
 
-// The rows of the first device's table, as in "0,0 1,4".
+// Each row as a CSV file has it, with spaces between them, as in "0,0 1,4".
+pub fn rows_in(compiled: Table) -> Text {
+  compiled.rows.map(row => "{row.tick}{row.codes.map(code => ",{code}").join("")}").join(" ")
+}
+
+// The same for an experiment's first device, read from the file that a build would write.
 pub fn rows_of(source: Str, index: Int = 0) -> Text {
   sheet = sheets.device_table(shot_of(source, index).programs[0])
   sheet.lines()[1..].join(" ")
