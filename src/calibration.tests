@@ -1,4 +1,4 @@
-import ./helpers
+import ./helpers { mistake }
 import ./sheets
 
 // A code is a volt. What follows starts on line 3.
@@ -7,9 +7,7 @@ const dac = "device dac clock 1 kHz rows 20\nanalog power on dac range 0 V to 15
 // Codes 0 to 12 output 0, 2, 4, 6, 8, 19, 39, 59, 79, 83, 87, 91 and 95 mW.
 const laser = dac + "\ncalibrate power 0 V = 0 mW, 4.5 V = 9 mW, 8 V = 79 mW, 12.75 V = 98 mW"
 
-fn mistake(source: Str) -> Text {
-  helpers.refusal(() => { _ = helpers.shot_of("{source}\nstage last for 1 s") })
-}
+const last_stage = "stage last for 1 s"
 
 test "a set or a pulse takes the code whose output is nearest" {
   source = """
@@ -114,7 +112,7 @@ test "a channel idles at zero output, and needs an `idle` if that wasn't measure
   expect helpers.rows_of("{dac}\ncalibrate power 1 V = 6 {unit}, 9 V = -2 {unit}\nstage a for 1 ms")
     == "0,7 1,7"
 
-  dim = "calibrate power 0 V = 1 W, 9 V = 2 W"
+  dim = "calibrate power 0 V = 1 W, 9 V = 2 W\n{last_stage}"
   expect mistake("{dac}\n{dim}")
     == "2: the calibrated range leaves out zero, so the channel needs an `idle` value"
   expect mistake("{dac} idle 0 W\n{dim}") == "2: 0 W is outside the channel's range, 1 W to 2 W"
@@ -132,36 +130,40 @@ test "outputs that turn back are refused, with the points around the turn" {
 }
 
 // Each of these has a line of its own, from line 3 on.
-fn mistake_in(points: [Str]) -> Text {
-  mistake("{dac}\n{points.map(point => "calibrate power {point}").join("\n")}")
+fn measured_at(points: [Str]) -> Text {
+  "{dac}\n{points.map(point => "calibrate power {point}").join("\n")}\n{last_stage}"
 }
 
 test "impossible calibrations name just the lines at fault" {
   zero = "0 V = 0 W"
   turns = "a calibration's outputs have to strictly rise or strictly fall"
-  expect mistake_in([zero]) == "3: a calibration needs at least two points"
-  expect mistake_in([zero, "16 V = 1 W"]) == "4: 16 V is outside the channel's range, 0 V to 15 V"
-  expect mistake_in([zero, "1 A = 1 W"]) == "4: expected a value in V, but found 1 A"
-  expect mistake_in([zero, "1 V = 1 W", "2 V = 2 A"])
+  expect mistake(measured_at([zero])) == "3: a calibration needs at least two points"
+  expect mistake(measured_at([zero, "16 V = 1 W"]))
+    == "4: 16 V is outside the channel's range, 0 V to 15 V"
+  expect mistake(measured_at([zero, "1 A = 1 W"])) == "4: expected a value in V, but found 1 A"
+  expect mistake(measured_at([zero, "1 V = 1 W", "2 V = 2 A"]))
     == "3, 5: a calibration's outputs have to share one unit"
-  expect mistake_in(["0 V = off, 1 V = on"]) == "3: expected a measured output, but found off"
-  expect mistake_in(["0 V = last.end"]) == "3: expected a measured output, but found a moment"
-  expect mistake_in(["1 V = 1 W", zero, "1000 mV = {each(1, 2)} W"])
+  expect mistake(measured_at(["0 V = off, 1 V = on"]))
+    == "3: expected a measured output, but found off"
+  expect mistake(measured_at(["0 V = last.end"]))
+    == "3: expected a measured output, but found a moment"
+  expect mistake(measured_at(["1 V = 1 W", zero, "1000 mV = {each(1, 2)} W"]))
     == "3, 5: two points of a calibration have the same drive"
-  expect mistake_in([zero, "1 V = 0 W"]) == "3, 4: {turns}"
-  expect mistake_in(["2 V = 1 W", zero, "1 V = 1 W"]) == "3, 5: {turns}"
-  expect mistake_in(["3 V = -1 W", zero, "1 V = -2 W", "2 V = -3 W", "4 V = -9 W"])
+  expect mistake(measured_at([zero, "1 V = 0 W"])) == "3, 4: {turns}"
+  expect mistake(measured_at(["2 V = 1 W", zero, "1 V = 1 W"])) == "3, 5: {turns}"
+  expect mistake(measured_at(["3 V = -1 W", zero, "1 V = -2 W", "2 V = -3 W", "4 V = -9 W"]))
     == "3, 5, 6: {turns}"
-  expect mistake_in(["1.1 V = 0 W", "1.5 V = 1 W", "1.9 V = 2 W"])
+  expect mistake(measured_at(["1.1 V = 0 W", "1.5 V = 1 W", "1.9 V = 2 W"]))
     == "3, 5: none of the channel's codes lies within its calibration"
 }
 
 test "a calibration needs an analog channel, and points that can be read" {
-  expect mistake("{dac}\ncalibrate pwr 0 V = 0 W") == "3: there's no channel called `pwr`"
-  expect mistake("{dac}\ndigital s on dac\ncalibrate s off = 0 W, on = 1 W")
+  expect mistake("{dac}\ncalibrate pwr 0 V = 0 W\n{last_stage}")
+    == "3: there's no channel called `pwr`"
+  expect mistake("{dac}\ndigital s on dac\ncalibrate s off = 0 W, on = 1 W\n{last_stage}")
     == "4: a digital channel can't be calibrated"
-  expect mistake_in(["0 V 0 W"]) == "3: expected `=`, but found `0`"
-  expect mistake_in([each("", "0 V =", "0 V = 0 W,")])
+  expect mistake(measured_at(["0 V 0 W"])) == "3: expected `=`, but found `0`"
+  expect mistake(measured_at([each("", "0 V =", "0 V = 0 W,")]))
     == "3: expected a value, but found the end of the line"
 }
 

@@ -1,4 +1,4 @@
-import ./helpers
+import ./helpers { refusal }
 import ./parser
 import ./timeline { Timeline }
 
@@ -7,10 +7,6 @@ const card = "device card clock 1 MHz rows 100 delay 1 ms\n"
 fn devices(source: Str) -> List<Device> {
   written = parser.parse("{source}\nstage a for 1 s")
   resolve(written, Timeline(written).values(0))
-}
-
-fn mistake(source: Str) -> Text {
-  helpers.refusal(() => { _ = devices(source) })
 }
 
 test "a clock is a frequency or a period" {
@@ -40,30 +36,35 @@ test "a tolerance is rounded down to a level, and is at most the whole range" {
 }
 
 test "a value that's only just wrong is quoted in full" {
-  expect mistake(card + "analog c on card range 0 V to 10 V bits 8 idle 10.0000000001 V")
-    == "2: 10.0000000001 V is outside the channel's range, 0 V to 10 V"
-  expect mistake("device d clock 1 Hz rows 2.0000000001")
+  expect refusal(
+    () => devices(card + "analog c on card range 0 V to 10 V bits 8 idle 10.0000000001 V")
+  ) == "2: 10.0000000001 V is outside the channel's range, 0 V to 10 V"
+  expect refusal(() => devices("device d clock 1 Hz rows 2.0000000001"))
     == "1: expected a whole number of rows above zero, but found 2.0000000001"
 }
 
 test "impossible devices are explained" {
-  expect mistake("device d clock 0 Hz rows 9")
+  expect refusal(() => devices("device d clock 0 Hz rows 9"))
     == "1: expected a frequency or a period above zero, but found 0 Hz"
-  expect mistake("device d clock 1 Hz rows 2.5")
+  expect refusal(() => devices("device d clock 1 Hz rows 2.5"))
     == "1: expected a whole number of rows above zero, but found 2.5"
-  expect mistake("device d clock 1 Hz rows 9 delay -1 ms") == "1: a delay can't be negative"
+  expect refusal(() => devices("device d clock 1 Hz rows 9 delay -1 ms"))
+    == "1: a delay can't be negative"
 }
 
 test "impossible channels are explained" {
   analog = card + "analog c on card "
-  expect mistake("digital c on crad") == "1: there's no device called `crad`"
-  expect mistake(card + "digital c on card idle 1") == "2: expected on or off, but found 1"
-  expect mistake(analog + "range 0 V to 1 V bits 33")
+  expect refusal(() => devices("digital c on crad")) == "1: there's no device called `crad`"
+  expect refusal(() => devices(card + "digital c on card idle 1"))
+    == "2: expected on or off, but found 1"
+  expect refusal(() => devices(analog + "range 0 V to 1 V bits 33"))
     == "2: expected from 1 to 32 bits, but found 33"
-  expect mistake(analog + "range 0 V to 1 A bits 8") == "2: expected a value in V, but found 1 A"
-  expect mistake(analog + "range 1 V to 1 V bits 8") == "2: a range has to run from low to high"
-  expect mistake(analog + "range 1 V to 2 V bits 8")
+  expect refusal(() => devices(analog + "range 0 V to 1 A bits 8"))
+    == "2: expected a value in V, but found 1 A"
+  expect refusal(() => devices(analog + "range 1 V to 1 V bits 8"))
+    == "2: a range has to run from low to high"
+  expect refusal(() => devices(analog + "range 1 V to 2 V bits 8"))
     == "2: the range leaves out zero, so the channel needs an `idle` value"
-  expect mistake(analog + "range 1 V to 2 V bits 8 idle 2.001 V")
+  expect refusal(() => devices(analog + "range 1 V to 2 V bits 8 idle 2.001 V"))
     == "2: 2.001 V is outside the channel's range, 1 V to 2 V"
 }

@@ -13,13 +13,16 @@ pub fn shot_of(source: Str, index: Int = 0) -> Shot {
 }
 
 // What `attempt` fails with, as in "2, 5: message".
-pub fn refusal(attempt: fn() fails Problem) -> Text {
-  attempt() catch e {
+pub fn refusal<T>(attempt: fn() -> T fails Problem) -> Text {
+  _ = attempt() catch e {
     return "{e.citations.map(citation => "{citation.line}").join(", ")}: {e.message}"
   }
 
   "it succeeded"
 }
+
+// The same, for one shot of a whole experiment.
+pub fn mistake(source: Str, index: Int = 0) -> Text { refusal(() => shot_of(source, index)) }
 
 // On a channel whose outputs are its codes.
 pub fn at_code(code: Code) -> Setpoint { ramp.setpoint(fraction.whole(code), code * 1_000_000) }

@@ -488,7 +488,7 @@ fn check_shot(rig: Rig, stages: [Stage], index: Int) {
   var script = script_of(rig, stages, rig.scan[index])
   loop {
     objections = Wire.all.flat_map(wire => rig.lane(wire, script).objections(rig))
-    outcome = helpers.refusal(() => { _ = helpers.shot_of(script.lines.join("\n"), index) })
+    outcome = helpers.mistake(script.lines.join("\n"), index)
     if outcome == "it succeeded" {
       expect objections.filter(each => each.is_certain) == []
       break

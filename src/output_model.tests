@@ -147,7 +147,7 @@ test "ramps have the model's rows, alone and together, or else no code would do"
 ) {
   for laser in lasers {
     if laser.is_hopeless() {
-      expect helpers.refusal(() => { _ = helpers.shot_of(source_for([laser])) })
+      expect helpers.mistake(source_for([laser]))
         == "4: `c0` can't follow this ramp within its tolerance"
     } else {
       expect helpers.rows_of(source_for([laser])) == rows_for([laser])

@@ -1,16 +1,12 @@
 import random
-import ./helpers
-
-fn mistake(source: Str) -> Text {
-  helpers.refusal(() => { _ = parse(source) })
-}
+import ./helpers { refusal }
 
 test "comments, blank lines and a byte-order mark are skipped" {
   expect parse("\u{feff}# MOT\r\n\r\n\tstage load for 1 s # long\r\n").stages == ["load"]
 }
 
 test "a comment can't swallow an instruction that follows a bare carriage return" {
-  expect mistake("digital c on d\nstage a for 1 s # load\rset c to on")
+  expect refusal(() => parse("digital c on d\nstage a for 1 s # load\rset c to on"))
     == "2: this line has a break in it that isn't LF or CR LF"
 }
 
@@ -30,40 +26,46 @@ test "a stage may share its name with a setting" {
 }
 
 test "a channel's device, and an instruction's name, can come among its other clauses" {
-  expect mistake("digital c delay 1 ms on d\nstage a for 1 s") == "it succeeded"
-  expect mistake("digital c on d\nstage a for 1 s\npulse c as flash for 1 ms") == "it succeeded"
+  expect refusal(() => parse("digital c delay 1 ms on d\nstage a for 1 s")) == "it succeeded"
+  expect refusal(() => parse("digital c on d\nstage a for 1 s\npulse c as flash for 1 ms"))
+    == "it succeeded"
 }
 
 test "mistakes in settings and stages are explained" {
-  expect mistake("") == ": the experiment has no stages"
-  expect mistake("stage a") == "1: expected `for` or `until`, but found the end of the line"
-  expect mistake("stage a for 1 s 2") == "1: expected the end of the line, but found `2`"
-  expect mistake("let end = 1") == "1: expected a name, but found the keyword `end`"
-  expect mistake("stage a for 1 s\nstage a for 2 s") == "1, 2: `a` is defined twice"
-  expect mistake("let a = 1\nscan a = 1, 2") == "1, 2: `a` is defined twice"
-  expect mistake("scan a = 1\nscan b = 1") == "1, 2: only one setting can be scanned"
+  expect refusal(() => parse("")) == ": the experiment has no stages"
+  expect refusal(() => parse("stage a"))
+    == "1: expected `for` or `until`, but found the end of the line"
+  expect refusal(() => parse("stage a for 1 s 2"))
+    == "1: expected the end of the line, but found `2`"
+  expect refusal(() => parse("let end = 1")) == "1: expected a name, but found the keyword `end`"
+  expect refusal(() => parse("stage a for 1 s\nstage a for 2 s")) == "1, 2: `a` is defined twice"
+  expect refusal(() => parse("let a = 1\nscan a = 1, 2")) == "1, 2: `a` is defined twice"
+  expect refusal(() => parse("scan a = 1\nscan b = 1")) == "1, 2: only one setting can be scanned"
 }
 
 test "mistakes in clauses are explained" {
-  expect mistake("device d clock 1 MHz size 9") == "1: expected `rows`, but found `size`"
-  expect mistake("device d rows 9 clock 1 MHz rows 9") == "1: `rows` is given twice"
-  expect mistake("stage a for 1 s until b.end") == "1: give `for` or `until`, but not both"
-  expect mistake("digital c on d bits 8")
+  expect refusal(() => parse("device d clock 1 MHz size 9"))
+    == "1: expected `rows`, but found `size`"
+  expect refusal(() => parse("device d rows 9 clock 1 MHz rows 9")) == "1: `rows` is given twice"
+  expect refusal(() => parse("stage a for 1 s until b.end"))
+    == "1: give `for` or `until`, but not both"
+  expect refusal(() => parse("digital c on d bits 8"))
     == "1: expected the end of the line, but found the keyword `bits`"
 }
 
 test "devices and channels need names of their own" {
-  expect mistake("device dac clock 1 MHz rows 9\ndevice DAC") == "1, 2: `DAC` is defined twice"
-  expect mistake("digital c on d\nanalog c on e") == "1, 2: `c` is defined twice"
+  expect refusal(() => parse("device dac clock 1 MHz rows 9\ndevice DAC"))
+    == "1, 2: `DAC` is defined twice"
+  expect refusal(() => parse("digital c on d\nanalog c on e")) == "1, 2: `c` is defined twice"
 }
 
 test "mistakes in instructions are explained" {
   top = "digital c on d\nstage a for 1 s\n"
-  expect mistake("set c to on") == "1: an instruction needs a stage above it"
-  expect mistake(top + "set x to on") == "3: there's no channel called `x`"
-  expect mistake(top + "ramp c to 1 V for 1 s")
+  expect refusal(() => parse("set c to on")) == "1: an instruction needs a stage above it"
+  expect refusal(() => parse(top + "set x to on")) == "3: there's no channel called `x`"
+  expect refusal(() => parse(top + "ramp c to 1 V for 1 s"))
     == "3: expected `within`, but found the end of the line"
-  expect mistake(top + "pulse c for 1 s as a") == "2, 3: `a` is defined twice"
+  expect refusal(() => parse(top + "pulse c for 1 s as a")) == "2, 3: `a` is defined twice"
 }
 
 test "`park` may stand anywhere, and can still be a name or a unit" {
@@ -83,12 +85,12 @@ test "`park` may stand anywhere, and can still be a name or a unit" {
 
 test "mistakes in `park` name the lines at fault" {
   top = "digital c on d\nstage a for 1 s\n"
-  expect mistake(top + "park c, x") == "3: there's no channel called `x`"
-  expect mistake("park c\n{top}park c") == "1, 4: `c` is parked twice"
-  expect mistake(top + "park c, c") == "3: `c` is parked twice"
-  expect mistake(top + each("park", "park c,"))
+  expect refusal(() => parse(top + "park c, x")) == "3: there's no channel called `x`"
+  expect refusal(() => parse("park c\n{top}park c")) == "1, 4: `c` is parked twice"
+  expect refusal(() => parse(top + "park c, c")) == "3: `c` is parked twice"
+  expect refusal(() => parse(top + each("park", "park c,")))
     == "3: expected a name, but found the end of the line"
-  expect mistake(top + "park c c") == "3: expected the end of the line, but found `c`"
+  expect refusal(() => parse(top + "park c c")) == "3: expected the end of the line, but found `c`"
 }
 
 // Each statement with all of its clauses, which are set off by bars.

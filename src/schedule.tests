@@ -1,4 +1,4 @@
-import ./helpers
+import ./helpers { refusal }
 import ./parser
 import ./timeline { Timeline }
 
@@ -22,10 +22,6 @@ fn sent(channel: Str, instructions: Str) -> Text {
   events(channel, instructions)
     .map(event => "{event.tick}:{ramp.nearest_code(event.target.level)}")
     .join(" ")
-}
-
-fn mistake(channel: Str, instructions: Str) -> Text {
-  helpers.refusal(() => { _ = events(channel, instructions) })
 }
 
 const trigger = "digital c on d"
@@ -57,12 +53,15 @@ test "a pulse of no length is left out, and a ramp of no length is a step" {
 
 test "two instructions that need the channel at once are both named" {
   clash = "4, 5: two instructions need `c` at once"
-  expect mistake(each(trigger, shutter), "set c to on\nset c to {each("on", "off")}") == clash
-  expect mistake(trigger, "set c to on\nset c to off at 0.4 ms") == clash
-  expect mistake(trigger, "set c to on\npulse c for 5 ms") == clash
-  expect mistake(trigger, "pulse c for 5 ms\npulse c for 5 ms at {each(0..6)} ms") == clash
-  expect mistake(coil, "ramp c to 9 A for 9 ms within 1 A\nset c to 0 A at {each(0..9)} ms")
+  expect refusal(() => events(each(trigger, shutter), "set c to on\nset c to {each("on", "off")}"))
     == clash
+  expect refusal(() => events(trigger, "set c to on\nset c to off at 0.4 ms")) == clash
+  expect refusal(() => events(trigger, "set c to on\npulse c for 5 ms")) == clash
+  expect refusal(() => events(trigger, "pulse c for 5 ms\npulse c for 5 ms at {each(0..6)} ms"))
+    == clash
+  expect refusal(
+    () => events(coil, "ramp c to 9 A for 9 ms within 1 A\nset c to 0 A at {each(0..9)} ms")
+  ) == clash
 }
 
 test "the pair that conflicts is named in time order, wherever it's written" {
@@ -72,7 +71,7 @@ test "the pair that conflicts is named in time order, wherever it's written" {
     "set c to 3 A",
     "pulse c to 4 A at 10 ms for 5 ms",
   ]
-  expect mistake(coil, lines.join("\n")) == "7, 5: two instructions need `c` at once"
+  expect refusal(() => events(coil, lines.join("\n"))) == "7, 5: two instructions need `c` at once"
 }
 
 test "a ramp hands over on its last tick" {
@@ -84,8 +83,9 @@ const jump = "ramp c to 7 A for 0 s within 1 A"
 test "a ramp of no length hands over to a later moment, or to a later line at the same moment" {
   expect sent(coil, "{jump}\nset c to 2 A") == "9:7 9:2"
   expect sent(coil, "set c to 2 A at 0.4 ms\n{jump}") == "9:7 9:2"
-  expect mistake(coil, "set c to 2 A\n{jump}") == "4, 5: two instructions need `c` at once"
-  expect mistake(coil, "{jump} at 0.4 ms\nset c to 2 A")
+  expect refusal(() => events(coil, "set c to 2 A\n{jump}"))
+    == "4, 5: two instructions need `c` at once"
+  expect refusal(() => events(coil, "{jump} at 0.4 ms\nset c to 2 A"))
     == "5, 4: two instructions need `c` at once"
 }
 
@@ -105,27 +105,27 @@ test "any number of ramps of no length may follow one another" {
 test "a ramp of no length conflicts with whatever already has the channel" {
   clash = "4, 5: two instructions need `c` at once"
   long_ramp = "ramp c to 9 A for 5 ms within 1 A"
-  expect mistake(coil, "pulse c to 9 A for 5 ms\n{jump} at {each(0..=5)} ms") == clash
-  expect mistake(coil, "{long_ramp}\n{jump} at {each(0..5)} ms") == clash
+  expect refusal(() => events(coil, "pulse c to 9 A for 5 ms\n{jump} at {each(0..=5)} ms")) == clash
+  expect refusal(() => events(coil, "{long_ramp}\n{jump} at {each(0..5)} ms")) == clash
   expect sent(coil, "{long_ramp}\n{jump} at 5 ms\nset c to 2 A at 5 ms") == "9:0 14:9 14:7 14:2"
 }
 
 test "a ramp of no length doesn't hide a conflict between the instructions that follow it" {
-  expect mistake(coil, "{jump}\nset c to 2 A\nset c to 3 A")
+  expect refusal(() => events(coil, "{jump}\nset c to 2 A\nset c to 3 A"))
     == "5, 6: two instructions need `c` at once"
 }
 
 test "a slow command can't be sent ahead of the one that it follows" {
-  expect mistake(shutter, "set c to on\nset c to off at {each(1..4)} ms")
+  expect refusal(() => events(shutter, "set c to on\nset c to off at {each(1..4)} ms"))
     == "4, 5: two instructions need `c` at once, allowing for its delay"
-  expect mistake(shutter, "pulse c for 2 ms")
+  expect refusal(() => events(shutter, "pulse c for 2 ms"))
     == "4: 2 ms is too short for `c`: its start would be sent on tick 8, and its end on tick 7"
 }
 
 test "rounding can't make a quick command act before the slow one that it follows" {
   // They'd be sent on ticks 15 and 19, and so the shutter would close at 10.2 ms and open at 10.8.
   uneven = "digital c on d on_delay 4.8 ms off_delay 0.2 ms"
-  expect mistake(uneven, "set c to on at 10.4 ms\nset c to off at 10.6 ms")
+  expect refusal(() => events(uneven, "set c to on at 10.4 ms\nset c to off at 10.6 ms"))
     == "4, 5: two instructions need `c` at once, allowing for its delay"
 }
 
@@ -143,25 +143,29 @@ test "two sets conflict just if they'd be asked for, sent or obeyed at once or o
         and first_sent + first_delay < second_sent + second_delay
       sets = "set c to {first} at {early} ms / 4\nset c to {second} at {late} ms / 4"
       expected = if is_in_order { "it succeeded" } else { "4, 5: two instructions need `c`" }
-      expect mistake(channel, sets).starts_with(expected)
+      expect refusal(() => events(channel, sets)).starts_with(expected)
     }
   }
 }
 
 test "impossible instructions are explained" {
-  expect mistake(trigger, "pulse c for 1 us").contains("1 us is too short")
-  expect mistake(trigger, "set c to on\npulse c for 1 ms at 5 ms")
+  expect refusal(() => events(trigger, "pulse c for 1 us")).contains("1 us is too short")
+  expect refusal(() => events(trigger, "set c to on\npulse c for 1 ms at 5 ms"))
     == "5: `c` is already on, so this pulse would do nothing"
-  expect mistake(trigger, "ramp c to on for 1 s within 1") == "4: a digital channel can't be ramped"
-  expect mistake(trigger, "set c to on at 1e30 s") == "4: this is too late to count in ticks"
-  expect mistake(coil, "set c to 256 A") == "4: 256 A is outside the channel's range, 0 A to 255 A"
-  expect mistake(coil, "ramp c to 1 A for 1 s within 0 A") == "4: a tolerance has to be above zero"
-  expect mistake(coil, "ramp c exponential 0 s to 1 A for 1 s within 1 A")
+  expect refusal(() => events(trigger, "ramp c to on for 1 s within 1"))
+    == "4: a digital channel can't be ramped"
+  expect refusal(() => events(trigger, "set c to on at 1e30 s"))
+    == "4: this is too late to count in ticks"
+  expect refusal(() => events(coil, "set c to 256 A"))
+    == "4: 256 A is outside the channel's range, 0 A to 255 A"
+  expect refusal(() => events(coil, "ramp c to 1 A for 1 s within 0 A"))
+    == "4: a tolerance has to be above zero"
+  expect refusal(() => events(coil, "ramp c exponential 0 s to 1 A for 1 s within 1 A"))
     == "4: the time constant is too close to zero"
 }
 
 test "a pulse shorter than a tick is refused, even if its edges are sent on different ticks" {
   too_short = "4: 200 us is too short for `c`: a tick is 1 ms"
-  expect mistake("digital c on d on_delay 4 ms", "pulse c for 0.2 ms") == too_short
-  expect mistake(trigger, "pulse c for 0.2 ms at 0.4 ms") == too_short
+  expect refusal(() => events("digital c on d on_delay 4 ms", "pulse c for 0.2 ms")) == too_short
+  expect refusal(() => events(trigger, "pulse c for 0.2 ms at 0.4 ms")) == too_short
 }

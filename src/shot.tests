@@ -1,8 +1,4 @@
-import ./helpers
-
-fn mistake(source: Str, index: Int = 0) -> Text {
-  helpers.refusal(() => { _ = helpers.shot_of(source, index) })
-}
+import ./helpers { mistake }
 
 test "devices share a trigger, which comes early enough for the slowest channel" {
   shot = helpers.shot_of("""

@@ -1,16 +1,14 @@
-import ./helpers
+import ./helpers { refusal }
 import ./parser
+
+fn timeline_of(source: Str) -> Timeline { Timeline(parser.parse(source)) }
 
 // The value of `name` in each shot.
 fn values_of(name: Str, source: Str) -> List<Text> {
-  timeline = Timeline(parser.parse(source))
+  timeline = timeline_of(source)
   List.filled_by(timeline.shot_count(), shot => {
     "{timeline.values(shot).get(name) else panic("the test defines it")}"
   })
-}
-
-fn mistake(source: Str) -> Text {
-  helpers.refusal(() => { _ = values_of("a.end", source) })
 }
 
 test "a stage follows the one above it, unless it says otherwise" {
@@ -45,7 +43,7 @@ test "a stage may be timed from its own instruction, if that's timed from elsewh
 
 test "three thousand thirds of a millisecond are exactly a second" {
   source = List.filled_by(3000, number => "stage s{number} for 1 ms / 3").join("\n")
-  expect seconds_at(Timeline(parser.parse(source)).values(0), "s2999.end") == fraction.whole(1)
+  expect seconds_at(timeline_of(source).values(0), "s2999.end") == fraction.whole(1)
 }
 
 test "a scan moves all that depends on it" {
@@ -58,48 +56,50 @@ test "a scan moves all that depends on it" {
 }
 
 test "impossible times are explained" {
-  expect mistake("stage a for t") == "1: `t` isn't defined"
-  expect mistake("stage a for 1 V") == "1: expected a duration, but found 1 V"
-  expect mistake("stage a until 1 s") == "1: expected a moment, but found 1 s"
-  expect mistake("stage a for 1 s at 3") == "1: expected a moment or a duration, but found 3"
-  expect mistake("stage a for -1 ms") == "1: this ends 1 ms before it starts"
-  expect mistake("stage a for 1 s at -1 ms") == "1: this starts 1 ms before the experiment does"
-  expect mistake("stage a until b.start\nstage b for 1 s")
+  expect refusal(() => timeline_of("stage a for t")) == "1: `t` isn't defined"
+  expect refusal(() => timeline_of("stage a for 1 V")) == "1: expected a duration, but found 1 V"
+  expect refusal(() => timeline_of("stage a until 1 s")) == "1: expected a moment, but found 1 s"
+  expect refusal(() => timeline_of("stage a for 1 s at 3"))
+    == "1: expected a moment or a duration, but found 3"
+  expect refusal(() => timeline_of("stage a for -1 ms")) == "1: this ends 1 ms before it starts"
+  expect refusal(() => timeline_of("stage a for 1 s at -1 ms"))
+    == "1: this starts 1 ms before the experiment does"
+  expect refusal(() => timeline_of("stage a until b.start\nstage b for 1 s"))
     == "1, 2: a.end depends on itself: a.end needs b.start needs a.end"
 }
 
 test "an end before its start is refused, whichever is worked out first" {
   backward = each("at z.end + 1 ms until z.end", "at end + 1 ms until z.end", "until start - 1 ms")
-  expect mistake("stage z for 1 s\nstage a {backward}") == "2: this ends 1 ms before it starts"
+  expect refusal(() => timeline_of("stage z for 1 s\nstage a {backward}"))
+    == "2: this ends 1 ms before it starts"
 }
 
 test "a start that may be a duration in any shot depends on its stage" {
   at = each("1 ms", "z.end - z.start", "t", "z.end - t")
   source = "digital c on d\nscan t = {each("1 ms, z.start", "z.start, 1 ms")}\nstage z for 1 s"
-  expect mistake("{source}\nstage a at p.start for 1 s\nset c to on at {at} as p")
-    == "4, 5: a.start depends on itself: a.start needs p.start needs a.start"
+  expect refusal(
+    () => timeline_of("{source}\nstage a at p.start for 1 s\nset c to on at {at} as p")
+  ) == "4, 5: a.start depends on itself: a.start needs p.start needs a.start"
 }
 
 test "impossible scans are explained" {
-  expect mistake("stage a for 1 s\nscan t from 1 to 2 step {each("0", "-1")}")
+  expect refusal(() => timeline_of("stage a for 1 s\nscan t from 1 to 2 step {each("0", "-1")}"))
     == "2: the scan's step doesn't lead from its first value to its last"
-  expect mistake("stage a for 1 s\nscan t from 0 to 1 step 1e-30")
+  expect refusal(() => timeline_of("stage a for 1 s\nscan t from 0 to 1 step 1e-30"))
     == "2: the scan has too many values to count"
-  expect mistake("stage a for 1 s\nscan t = 1, t") == "2: t depends on itself: t needs t"
+  expect refusal(() => timeline_of("stage a for 1 s\nscan t = 1, t"))
+    == "2: t depends on itself: t needs t"
 }
 
-// How many shots a scan on line 2 has, or else what's wrong with it.
-fn size_of(scan: Str) -> Text {
-  timeline = Timeline(parser.parse("stage a for 1 s\nscan t {scan}")) catch e {
-    return "{e.citations[0].line}: {e.message}"
+// `scan` has this many values.
+fn check_size(scan: Str, count: Int) {
+  source = "stage a for 1 s\nscan t {scan}"
+  if count <= 100_000 {
+    expect timeline_of(source).shot_count() == count
+  } else {
+    expect refusal(() => timeline_of(source))
+      == "2: the scan has {count} values, but the limit is 100000"
   }
-
-  "{timeline.shot_count()}"
-}
-
-fn size_due(count: Int) -> Text {
-  if count <= 100_000 { return "{count}" }
-  "2: the scan has {count} values, but the limit is 100000"
 }
 
 test "a stepped scan may have 100,000 values and no more" (first: i16, stride: u8, any_count: u32) {
@@ -108,12 +108,12 @@ test "a stepped scan may have 100,000 values and no more" (first: i16, stride: u
 
   // It may end between two steps.
   last = "{first + (count - 1) * step} ms + {step} ms * {each("0", "0.999")}"
-  expect size_of("from {first} ms to {last} step {step} ms") == size_due(count)
+  check_size("from {first} ms to {last} step {step} ms", count)
 }
 
 test "a listed scan may have 100,000 values and no more" {
   count = each(100_000, 100_001)
-  expect size_of("= {"1, ".repeat(count - 1)}1") == size_due(count)
+  check_size("= {"1, ".repeat(count - 1)}1", count)
 }
 
 // How a moment is written: from a moment, from a setting that holds one, or as a duration.
@@ -167,7 +167,7 @@ test "moments can be timed from one another in any order that has no circle" (
     source.add("stage s{at} {stage}\npulse c {pulse} as p{at}\n")
   }
 
-  values = Timeline(parser.parse(source)).values(0)
+  values = timeline_of(source).values(0)
   for name, time in known {
     expect seconds_at(values, name) == fraction.ratio(time, 1000)
   }

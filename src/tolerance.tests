@@ -1,4 +1,4 @@
-import ./helpers
+import ./helpers { mistake }
 
 // The ramp is on line 4. A code is one unit, and code 128 outputs zero.
 fn ramping(clauses: Str, unit: Str = "A") -> Text {
@@ -12,10 +12,6 @@ fn ramping(clauses: Str, unit: Str = "A") -> Text {
 }
 
 fn rows(clauses: Str, unit: Str = "A") -> Text { helpers.rows_of(ramping(clauses, unit)) }
-
-fn mistake(clauses: Str) -> Text {
-  helpers.refusal(() => { _ = rows(clauses) })
-}
 
 test "a lone percentage is a share of the curve, unless the channel's values are in %" {
   shot = helpers.shot_of("""
@@ -60,7 +56,7 @@ test "`or` can still be a name or a unit" {
 test "a percentage alone can't follow a ramp to, from or through zero" {
   (from, to) = each((100, 0), (0, -100), (-50, 50), (0, 0))
   clauses = "from {from} A to {to} A until end within 21 %"
-  expect mistake("{clauses} or 2 A") == "it succeeded"
+  expect mistake(ramping("{clauses} or 2 A")) == "it succeeded"
   expect helpers.report_on(ramping(clauses)) == """
     error: `coil` can't follow this ramp within its tolerance
       e.seq:4: ramp coil {clauses}
@@ -86,14 +82,14 @@ test "impossible tolerances are explained" {
   ramp = "from 9 A to 99 A for {each(0, 100)} ms within"
   wanted = "4: expected a percentage above 0 and below 100, but found"
   for wrong in ["0 %", "-1 %", "100 %"] {
-    expect mistake("{ramp} {wrong}") == "{wanted} {wrong}"
-    expect mistake("{ramp} {wrong} or 1 A") == "{wanted} {wrong}"
+    expect mistake(ramping("{ramp} {wrong}")) == "{wanted} {wrong}"
+    expect mistake(ramping("{ramp} {wrong} or 1 A")) == "{wanted} {wrong}"
   }
 
-  expect mistake("{ramp} 2 A or 1 %") == "{wanted} 2 A"
-  expect mistake("{ramp} 1 % or {each(0, -1)} A") == "4: a tolerance has to be above zero"
-  expect mistake("{ramp} 1 % or 2 %") == "4: expected a value in A, but found 2 %"
-  expect mistake("{ramp} 1 % or") == "4: expected a value, but found the end of the line"
-  expect mistake("{ramp} 1 % {each("smooth", "or 1 A")} or 2 A")
+  expect mistake(ramping("{ramp} 2 A or 1 %")) == "{wanted} 2 A"
+  expect mistake(ramping("{ramp} 1 % or {each(0, -1)} A")) == "4: a tolerance has to be above zero"
+  expect mistake(ramping("{ramp} 1 % or 2 %")) == "4: expected a value in A, but found 2 %"
+  expect mistake(ramping("{ramp} 1 % or")) == "4: expected a value, but found the end of the line"
+  expect mistake(ramping("{ramp} 1 % {each("smooth", "or 1 A")} or 2 A"))
     == "4: expected the end of the line, but found `or`"
 }
