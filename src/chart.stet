@@ -5,8 +5,8 @@ import ./font { Font }
 import ./fraction
 import ./hardware { Channel, Scale }
 import ./quantity
-import ./ramp { Code, Setpoint }
 import ./schedule { Event }
+import ./setpoint { Code, Setpoint }
 import ./shot { Program, Shot, Stage }
 import ./time_axis { TimeAxis }
 
@@ -167,8 +167,8 @@ fn Lane.y(self, code: Code) -> F64 {
 fn extremes(channel: Channel, events: [Event]) -> (Setpoint, Setpoint) {
   if channel.scale.unit is :state {
     return (
-      ramp.setpoint(channel.scale.low, 0),
-      ramp.setpoint(channel.scale.high, ramp.levels_per_code),
+      setpoint.new(channel.scale.low, 0),
+      setpoint.new(channel.scale.high, setpoint.levels_per_code),
     )
   }
 
@@ -189,8 +189,8 @@ fn Chart.draw_channel(edit self, program: Program, column: Size) {
     top: @y + lane_padding,
     bottom: @y + height - lane_padding,
     scale: channel.scale,
-    lowest: ramp.nearest_code(lowest.level),
-    highest: ramp.nearest_code(highest.level),
+    lowest: setpoint.nearest_code(lowest.level),
+    highest: setpoint.nearest_code(highest.level),
   }
 
   (sent, effect) = @traces(program, column, lane)
@@ -222,7 +222,7 @@ fn describe_delay(channel: Channel) -> Text {
 // The paths of a channel's commands as they're sent, and as they take effect.
 fn Chart.traces(self, program: Program, column: Size, lane: Lane) -> (Text, Text) {
   channel = program.device.channels[column]
-  var code = ramp.nearest_code(channel.idle.level), y = pixels(lane.y(code))
+  var code = setpoint.nearest_code(channel.idle.level), y = pixels(lane.y(code))
   var sent = "M{pixels(@axis.left())} {y}", effect = "M{pixels(@axis.left())} {y}"
   for row in program.table.rows {
     if row.codes[column] == code { continue }
@@ -234,7 +234,7 @@ fn Chart.traces(self, program: Program, column: Size, lane: Lane) -> (Text, Text
     y = next_y
 
     time = program.device.clock.seconds(row.tick).sub(@shot.lead_in)
-    delay = channel.delay_to(code * ramp.levels_per_code)
+    delay = channel.delay_to(code * setpoint.levels_per_code)
     sent.add("H{pixels(@axis.x(time))}V{y}")
     effect.add("H{pixels(@axis.x(time.add(delay)))}V{y}")
   }

@@ -3,7 +3,8 @@ part proofs/device_table
 
 import ./clock { Tick }
 import ./fraction { Fraction }
-import ./ramp { Code, Ramp }
+import ./ramp { Ramp }
+import ./setpoint { Code }
 
 // From `tick` on, the device outputs these codes, one for each of its channels.
 pub data Row { tick: Tick, codes: List<Code> }

@@ -7,8 +7,9 @@ import ./expression { Expression, Values }
 import ./fraction { Fraction }
 import ./problem { Citation, Problem }
 import ./quantity { Quantity, Unit }
-import ./ramp { Accuracy, Code, Level, Setpoint }
+import ./ramp { Accuracy }
 import ./response { Response }
+import ./setpoint { Code, Level, Setpoint }
 import ./tolerance { Tolerance }
 
 pub data Device {
@@ -279,7 +280,7 @@ pub fn Channel.cannot_follow(self, line: Int, reason: Str) -> Problem {
 pub spec fn Scale.in_levels(self, amount: Ratio) -> Ratio { amount.over(@exact_level_size()) }
 
 spec fn Scale.exact_level_size(self) -> Ratio {
-  @width().over(exact.whole(@top_code * ramp.levels_per_code))
+  @width().over(exact.whole(@top_code * setpoint.levels_per_code))
 }
 
 spec fn Scale.width(self) -> Ratio { @high.value().minus(@low.value()) }
@@ -290,8 +291,8 @@ spec fn Scale.includes(self, amount: Fraction) -> Bool {
 
 pub spec fn Scale.is_level_of(self, level: Int, amount: Fraction) -> Bool {
   @includes(amount) and match @calibration {
-    some(outputs) => level % ramp.levels_per_code == 0
-      and outputs.value.is_nearest(level / ramp.levels_per_code, amount.value())
+    some(outputs) => level % setpoint.levels_per_code == 0
+      and outputs.value.is_nearest(level / setpoint.levels_per_code, amount.value())
     none => @in_levels(amount.value().minus(@low.value())).rounds_to(level)
   }
 }
@@ -303,7 +304,7 @@ pub spec fn Scale.may_use(self, code: Code) -> Bool {
 
 pub spec fn Scale.may_hold(self, target: Setpoint) -> Bool {
   opaque
-  @may_use(ramp.nearest_code(target.level))
+  @may_use(setpoint.nearest_code(target.level))
 }
 
 // Whether the ramp's steps are chosen by the channel's own calibration, if it has one.
@@ -336,7 +337,7 @@ pub fn Scale.evaluate(self, written: Expression, values: Values) -> Setpoint {
 fn Scale.setpoint(self, output: Fraction) -> Setpoint? {
   claim if result is some(target) { @may_hold(target) }
 
-  ramp.setpoint(output, try @level_of(output))
+  setpoint.new(output, try @level_of(output))
 }
 
 fn Scale.level_of(self, amount: Fraction) -> Level? {
@@ -346,7 +347,9 @@ fn Scale.level_of(self, amount: Fraction) -> Level? {
   }
 
   if amount.is_below(@low) or @high.is_below(amount) { return none }
-  if @calibration is some(outputs) { return outputs.value.nearest(amount) * ramp.levels_per_code }
+  if @calibration is some(outputs) {
+    return outputs.value.nearest(amount) * setpoint.levels_per_code
+  }
 
   height = amount.sub(@low)
   levels = @count_levels(height)
@@ -378,7 +381,7 @@ pub spec fn Scale.is_accuracy_for(self, accuracy: Accuracy, stated: Tolerance) -
 spec fn Scale.is_rounded_down(self, levels: Int, amount: Fraction) -> Bool {
   exact.whole(levels).is_at_most(@in_levels(amount.value()))
     and (@in_levels(amount.value()).rounds_down_to(levels)
-      or levels == @top_code * ramp.levels_per_code)
+      or levels == @top_code * setpoint.levels_per_code)
 }
 
 pub fn Scale.accuracy(self, stated: Tolerance) -> Accuracy {
@@ -398,8 +401,8 @@ fn Scale.levels_within(self, amount: Fraction) -> Level {
   width = @high.sub(@low)
   if width.is_below(amount) {
     proof exact.equals_compare_alike(width.value(), @width(), amount.value())
-    proof exact.parts_fit(@width(), @top_code * ramp.levels_per_code, amount.value())
-    return @top_code * ramp.levels_per_code
+    proof exact.parts_fit(@width(), @top_code * setpoint.levels_per_code, amount.value())
+    return @top_code * setpoint.levels_per_code
   }
 
   levels = @count_levels(amount)
@@ -449,7 +452,7 @@ fn Scale.roundest_value_at(self, level: Level) -> Text {
 
 // How far apart the codes' outputs are near this one, or none if there's only one code to use.
 pub fn Scale.spacing_at(self, output: Fraction) -> Quantity? {
-  outputs = @calibration else return @size_of(ramp.levels_per_code)
+  outputs = @calibration else return @size_of(setpoint.levels_per_code)
   @with_unit(try outputs.value.spacing_at(output))
 }
 
@@ -462,7 +465,7 @@ fn Scale.level_size(self) -> Fraction {
   claim result.value().equals(@exact_level_size())
 
   width = @high.sub(@low)
-  levels = fraction.whole(@top_code * ramp.levels_per_code)
+  levels = fraction.whole(@top_code * setpoint.levels_per_code)
   size = width.div(levels)
   proof exact.equal_quotients(width.value(), @width(), levels.value(), levels.value())
   proof exact.equals_chain(size.value(), width.value().over(levels.value()), @exact_level_size())

@@ -2,7 +2,7 @@ import ./device_table { Table }
 import ./fraction
 import ./parser
 import ./problem { Problem }
-import ./ramp { Code, Setpoint }
+import ./setpoint { Code, Setpoint }
 import ./sheets
 import ./shot { Shot }
 import ./timeline { Timeline }
@@ -25,7 +25,7 @@ pub fn refusal<T>(attempt: fn() -> T fails Problem) -> Text {
 pub fn mistake(source: Str, index: Int = 0) -> Text { refusal(() => shot_of(source, index)) }
 
 // On a channel whose outputs are its codes.
-pub fn at_code(code: Code) -> Setpoint { ramp.setpoint(fraction.whole(code), code * 1_000_000) }
+pub fn at_code(code: Code) -> Setpoint { setpoint.new(fraction.whole(code), code * 1_000_000) }
 
 // Each row as a CSV file has it, with spaces between them, as in "0,0 1,4".
 pub fn rows_in(compiled: Table) -> Text {

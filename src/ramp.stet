@@ -5,32 +5,8 @@ import ./clock { Tick }
 import ./exact { Ratio }
 import ./fraction { Fraction }
 import ./response { Response }
+import ./setpoint { Code, Level, Setpoint, levels_per_code }
 import ./tolerance { Tolerance }
-
-// What a device is told to output: 0 or 1, or the number for a converter of up to 32 bits.
-pub type Code = Int where 0 <= it <= max_code
-
-// An output that needn't be a whole code, in millionths of a code.
-pub type Level = Int where 0 <= it <= max_code * levels_per_code
-
-const max_code = (1 << 32) - 1
-pub const levels_per_code = 1_000_000
-
-pub fn nearest_code(level: Level) -> Code {
-  claim -levels_per_code < 2 * (result * levels_per_code - level) <= levels_per_code
-
-  (level + levels_per_code / 2) / levels_per_code
-}
-
-// An output that a channel is asked for, and the level that drives it there. Many events and
-// commands hold the same one, so it's shared.
-pub type Setpoint = Frozen<OutputAndLevel>
-
-pub data OutputAndLevel { output: Fraction, level: Level }
-
-pub fn setpoint(output: Fraction, level: Level) -> Setpoint {
-  Frozen.of(OutputAndLevel { output, level })
-}
 
 // Every shape only rises or only falls, so a step is furthest from it at one of the step's ends.
 pub type Shape =

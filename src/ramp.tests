@@ -1,5 +1,6 @@
 import ./helpers
 import ./segment { Point }
+import ./setpoint { max_code }
 
 fn in_codes(from: Code, to: Code, ticks: Tick, tolerance: Code, shape: Shape = :linear) -> Ramp {
   Ramp {
@@ -51,7 +52,7 @@ test "a long ramp that speeds up is still on its curve just before its end" {
   // The time constant is a thousand ticks, and 4,000,000,000 / e is 1,471,517,764.69.
   ticks = 1_000_000_000_000
   ramp = in_codes(0, 4_000_000_000, ticks, 1, :exponential(-1e9))
-  expect nearest_code(ramp.level_at(ticks - 1000)) == 1_471_517_765
+  expect setpoint.nearest_code(ramp.level_at(ticks - 1000)) == 1_471_517_765
 }
 
 test "a steep curve is within a few millionths of a code, however long its ramp" {

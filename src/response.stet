@@ -4,8 +4,8 @@ part proofs/response
 import ./band { Band }
 import ./exact { Ratio }
 import ./fraction { Fraction }
-import ./ramp { Code }
 import ./segment { Point, Reading, Segment }
+import ./setpoint { Code }
 
 // Only the codes from `first` to `last` lie between the points, so no others are ever chosen.
 pub type Response { pub readonly first: Code, pub readonly last: Code, segments: List<Segment> }

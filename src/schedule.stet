@@ -10,7 +10,8 @@ import ./fraction { Fraction }
 import ./hardware { Channel }
 import ./problem { Citation, Problem }
 import ./quantity
-import ./ramp { Ramp, Setpoint }
+import ./ramp { Ramp }
+import ./setpoint { Setpoint }
 import ./timeline
 import ./tolerance
 
@@ -138,7 +139,8 @@ fn Track.park(self, take placed: List<Placed>, parking: Parking?) -> List<Placed
 
   if parking is some(asked)
       and placed.last() is some(latest)
-      and ramp.nearest_code(latest.last().target.level) != ramp.nearest_code(@channel.idle.level) {
+      and setpoint.nearest_code(latest.last().target.level)
+        != setpoint.nearest_code(@channel.idle.level) {
     placed.push(:step(@event(asked.line, asked.time, @channel.idle)))
   }
 

@@ -20,7 +20,7 @@ fn events(channel: Str, instructions: Str) -> List<Event> {
 
 fn sent(channel: Str, instructions: Str) -> Text {
   events(channel, instructions)
-    .map(event => "{event.tick}:{ramp.nearest_code(event.target.level)}")
+    .map(event => "{event.tick}:{setpoint.nearest_code(event.target.level)}")
     .join(" ")
 }
 

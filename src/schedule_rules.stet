@@ -175,8 +175,8 @@ spec fn Track.pulses_return(self, placed: [Placed]) -> Bool {
 }
 
 spec fn Track.is_left_idle(self, placed: [Placed]) -> Bool {
-  ramp.nearest_code(@target_before(placed, placed.size).level)
-    == ramp.nearest_code(@channel.idle.level)
+  setpoint.nearest_code(@target_before(placed, placed.size).level)
+    == setpoint.nearest_code(@channel.idle.level)
 }
 
 spec fn Track.is_return(self, event: Event, asked: Parking) -> Bool {
@@ -191,7 +191,7 @@ spec fn Track.is_return(self, event: Event, asked: Parking) -> Bool {
 pub spec fn leave_idle(events: [Event], channel: Channel) -> Bool {
   if events.last() is some(last) {
     last.curve is none
-      and ramp.nearest_code(last.target.level) == ramp.nearest_code(channel.idle.level)
+      and setpoint.nearest_code(last.target.level) == setpoint.nearest_code(channel.idle.level)
   }
 }
 

@@ -1,7 +1,7 @@
 // The CSV files of a build. Their numbers have no prefixes, so times are in seconds.
 import csv
 import ./fraction { Fraction }
-import ./ramp
+import ./setpoint
 import ./shot { Program, Shot }
 
 // What a device loads: a tick, and then the code of each channel.
@@ -26,7 +26,7 @@ pub fn commands(shot: Shot) -> Text {
           program.device.name,
           channel.name,
           "{event.line}",
-          if event.curve is none { "{ramp.nearest_code(event.target.level)}" } else { "ramp" },
+          if event.curve is none { "{setpoint.nearest_code(event.target.level)}" } else { "ramp" },
           number(event.time),
           number(channel.delay_to(event.target.level)),
           "{event.tick}",

@@ -8,8 +8,8 @@ import ./expression { Edge, Values }
 import ./fraction { Fraction }
 import ./hardware { Channel, Device }
 import ./problem { Citation, Problem }
-import ./ramp { Code }
 import ./schedule { Event, Parking, Track }
+import ./setpoint { Code }
 import ./timeline { ScanPoint, Timeline }
 
 // Times are in seconds since the experiment's time zero. The trigger comes `lead_in` before that.
@@ -170,7 +170,7 @@ fn program(device: Device, take events: List<List<Event>>, length: Fraction) -> 
     else fail problem.at(device.line, "the experiment is too long to count in this clock's ticks")
 
   commands = commands_for(events)
-  idle = device.channels.map(channel => ramp.nearest_code(channel.idle.level))
+  idle = device.channels.map(channel => setpoint.nearest_code(channel.idle.level))
   compiled = device_table.compile(idle, commands, end, device.capacity) catch e {
     fail match e {
       Overflow(overflow) => explain_overflow(device, overflow)
@@ -222,7 +222,7 @@ fn action_of(event: Event) -> device_table.Action {
   if event.curve is some(curve) {
     :follow(curve)
   } else {
-    :hold(event.tick, ramp.nearest_code(event.target.level))
+    :hold(event.tick, setpoint.nearest_code(event.target.level))
   }
 }
 

@@ -20,7 +20,7 @@ pub spec fn Program.ends_parked(self, written: Experiment) -> Bool {
   opaque
   @table.rows.last() is some(last) and every column, channel in @device.channels {
     if written.parked.has(channel.name) {
-      last.codes.get(column) == ramp.nearest_code(channel.idle.level)
+      last.codes.get(column) == setpoint.nearest_code(channel.idle.level)
     }
   }
 }
@@ -64,7 +64,7 @@ spec fn plays(compiled: Table, device: Device, events: [List<Event>]) -> Bool {
     and every column, own in events {
       (every event in own { event.tick <= last.tick }) and every tick in 0..=last.tick {
         device_table.output_at(compiled.rows, tick).get(column) is some(code)
-          and duty_from(ramp.nearest_code(device.channels[column].idle.level), own, tick)
+          and duty_from(setpoint.nearest_code(device.channels[column].idle.level), own, tick)
             .is_met_by(code, tick)
       }
     }
@@ -94,7 +94,7 @@ spec fn duty_from(idle: Code, events: [Event], tick: Int) -> Duty {
 spec fn duty_of(event: Event) -> Duty {
   match event.curve {
     some(curve) => :follow(curve)
-    none => :hold(ramp.nearest_code(event.target.level))
+    none => :hold(setpoint.nearest_code(event.target.level))
   }
 }
 
@@ -131,7 +131,7 @@ proof fn obeying_commands_plays_events(
 ) {
   require events.size == device.channels.size, idle.size == events.size
   require every column, code in idle {
-    code == ramp.nearest_code(device.channels[column].idle.level)
+    code == setpoint.nearest_code(device.channels[column].idle.level)
   }
 
   require every column, own in events { conveys(commands, column, own) }
@@ -149,7 +149,8 @@ proof fn every_ramp_ends(idle: Code, commands: [Command], column: Int, events: [
 
 proof fn safe_events_give_safe_duties(channel: Channel, events: [Event], tick: Int, code: Code) {
   require are_safe(events, channel)
-  claim if duty_from(ramp.nearest_code(channel.idle.level), events, tick).is_met_by(code, tick) {
+  claim if duty_from(setpoint.nearest_code(channel.idle.level), events, tick)
+      .is_met_by(code, tick) {
     channel.scale.may_use(code)
   }
 
