@@ -2,10 +2,10 @@
 import ./experiment
 import ./expression { Values }
 import ./fraction { Fraction }
-import ./hardware { Scale }
 import ./problem { Citation, Problem }
 import ./quantity { Quantity }
 import ./response
+import ./scale { Scale }
 import ./segment { Point }
 
 data Measurement { line: Int, drive: Quantity, output: Quantity }

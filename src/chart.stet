@@ -3,8 +3,9 @@
 import markup
 import ./font { Font }
 import ./fraction
-import ./hardware { Channel, Scale }
+import ./hardware { Channel }
 import ./quantity
+import ./scale { Scale }
 import ./schedule { Event }
 import ./setpoint { Code, Setpoint }
 import ./shot { Program, Shot, Stage }

@@ -1,6 +1,7 @@
 import ./helpers { refusal }
 import ./parser
 import ./timeline { Timeline }
+import ./tolerance
 
 const card = "device card clock 1 MHz rows 100 delay 1 ms\n"
 
@@ -23,8 +24,8 @@ test "a channel's delays are added to its device's" {
 test "an analog channel's codes span its range" {
   coil = devices(card + "analog c on card range -10 V to 10 V bits 16")[0].channels[0]
   expect setpoint.nearest_code(coil.idle.level) == 32_768
-  expect coil.scale.level_of(fraction.whole(-10)) == 0
-  expect coil.scale.level_of(fraction.whole(10)) == 65_535_000_000
+  expect coil.scale.setpoint(fraction.whole(-10))?.level == 0
+  expect coil.scale.setpoint(fraction.whole(10))?.level == 65_535_000_000
   expect coil.scale.label(coil.idle) == "0 V"
 }
 
