@@ -1,9 +1,11 @@
 // Checks a channel's measured points, and gives it the scale of their outputs.
+import ./even_scale { EvenScale }
 import ./experiment
 import ./expression { Values }
 import ./fraction { Fraction }
 import ./problem { Citation, Problem }
 import ./quantity { Quantity }
+import ./range { Range }
 import ./response
 import ./scale { Scale }
 import ./segment { Point }
@@ -11,10 +13,10 @@ import ./segment { Point }
 data Measurement { line: Int, drive: Quantity, output: Quantity }
 
 // `drives` is the scale that the channel's range and bits give it.
-pub fn apply(drives: Scale, written: [experiment.Measurement], values: Values) -> Scale {
+pub fn apply(drives: EvenScale, written: [experiment.Measurement], values: Values) -> Scale {
   require not written.is_empty()
 
-  if drives.unit is :state {
+  if drives.range.unit is :state {
     fail problem.at(written[0].drive.line, "a digital channel can't be calibrated")
   }
 
@@ -32,23 +34,17 @@ pub fn apply(drives: Scale, written: [experiment.Measurement], values: Values) -
 
   (from, to) = (first.output.amount, last.output.amount)
   (low, high) = if from.is_below(to) { (from, to) } else { (to, from) }
-  Scale {
-    unit: first.output.unit,
-    low,
-    high,
-    top_code: drives.top_code,
-    calibration: Frozen.of(outputs),
-  }
+  :calibrated(Range { unit: first.output.unit, low, high }, Frozen.of(outputs))
 }
 
 fn in_drive_order(
-  drives: Scale,
+  drives: EvenScale,
   written: [experiment.Measurement],
   values: Values,
 ) -> List<Measurement> {
   var measured = List<Measurement>()
   for each in written {
-    drive = Quantity { amount: drives.evaluate(each.drive, values).output, unit: drives.unit }
+    drive = drives.range.with_unit(drives.range.evaluate(each.drive, values))
     output = each.output.evaluate(values)
     if output.unit is :state | :moment { fail each.output.mismatch("a measured output", output) }
 

@@ -155,22 +155,14 @@ type Lane { top: F64, bottom: F64, scale: read Scale, lowest: Code, highest: Cod
 
 fn Lane.y(self, code: Code) -> F64 {
   if @lowest == @highest { return @bottom }
-  outputs = @scale.calibration
-    else return @bottom - (@bottom - @top) * F64(code - @lowest) / F64(@highest - @lowest)
-
-  low = outputs.value.output_of(@lowest)
-  span = outputs.value.output_of(@highest).sub(low)
-  share = outputs.value.output_of(code).sub(low).div(span).to_float() else panic("it's in the lane")
-  @bottom - (@bottom - @top) * share
+  @bottom - @scale.height_of(code, @lowest, @highest, @bottom - @top)
 }
 
 // What a lane spans, which is both states of a digital channel.
 fn extremes(channel: Channel, events: [Event]) -> (Setpoint, Setpoint) {
-  if channel.scale.unit is :state {
-    return (
-      setpoint.new(channel.scale.low, 0),
-      setpoint.new(channel.scale.high, setpoint.levels_per_code),
-    )
+  if channel.scale.is_digital() {
+    states = channel.scale.range()
+    return (setpoint.new(states.low, 0), setpoint.new(states.high, setpoint.levels_per_code))
   }
 
   var lowest = channel.idle, highest = channel.idle
@@ -184,7 +176,7 @@ fn extremes(channel: Channel, events: [Event]) -> (Setpoint, Setpoint) {
 
 fn Chart.draw_channel(edit self, program: Program, column: Size) {
   channel = program.device.channels[column]
-  height = if channel.scale.unit is :state { digital_height } else { analog_height }
+  height = if channel.scale.is_digital() { digital_height } else { analog_height }
   (lowest, highest) = extremes(channel, program.events[column])
   lane = Lane {
     top: @y + lane_padding,

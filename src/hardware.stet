@@ -1,12 +1,14 @@
 // The devices and channels of one shot, with their expressions worked out and checked.
 import ./calibration
 import ./clock { DeviceClock }
+import ./even_scale { EvenScale }
 import ./exact
 import ./experiment { Experiment }
 import ./expression { Expression, Values }
 import ./fraction { Fraction }
 import ./problem { Citation, Problem }
 import ./quantity { Quantity }
+import ./range { Range }
 import ./scale { Scale }
 import ./setpoint { Level, Setpoint }
 
@@ -205,24 +207,35 @@ fn resolve_channel(
   }
 
   drives = resolve_scale(written.signal, values)
-  scale = if points.is_empty() { drives } else { calibration.apply(drives, points, values) }
+  (scale, range_name): (Scale, Str) = if points.is_empty() {
+    (:even(drives), "range")
+  } else {
+    (calibration.apply(drives, points, values), "calibrated range")
+  }
+
   Channel {
     name,
     scale,
-    idle: resolve_idle(written, scale, values),
+    idle: resolve_idle(written, scale, range_name, values),
     on_delay: add_delay(device_delay, written.on_delay, values),
     off_delay: add_delay(device_delay, written.off_delay, values),
   }
 }
 
-fn resolve_idle(written: experiment.Channel, scale: Scale, values: Values) -> Setpoint {
+fn resolve_idle(
+  written: experiment.Channel,
+  scale: Scale,
+  range_name: Str,
+  values: Values,
+) -> Setpoint {
   claim if succeeds { scale.may_hold(result) }
 
   if written.idle is some(value) { return scale.evaluate(value, values) }
-  range = if scale.calibration is none { "range" } else { "calibrated range" }
-  scale.setpoint(fraction.whole(0)) else fail problem.at(
+  zero = fraction.whole(0)
+  if scale.range().has(zero) { return scale.setpoint(zero) }
+  fail problem.at(
     written.line,
-    "the {range} leaves out zero, so the channel needs an `idle` value",
+    "the {range_name} leaves out zero, so the channel needs an `idle` value",
   )
 }
 
@@ -232,9 +245,8 @@ fn add_delay(device_delay: Fraction, own: Expression, values: Values) -> Fractio
   device_delay.add(resolve_delay(own, values))
 }
 
-fn resolve_scale(signal: experiment.Signal, values: Values) -> Scale {
-  :analog(from, to, bits) = signal
-    else return Scale { unit: :state, low: fraction.whole(0), high: fraction.whole(1), top_code: 1 }
+fn resolve_scale(signal: experiment.Signal, values: Values) -> EvenScale {
+  :analog(from, to, bits) = signal else return even_scale.digital()
 
   low = from.evaluate(values)
   if low.unit is :state | :moment { fail from.mismatch("the bottom of a range", low) }
@@ -244,7 +256,7 @@ fn resolve_scale(signal: experiment.Signal, values: Values) -> Scale {
   }
 
   top_code = (1 << count(bits, values, 32, "from 1 to 32 bits")) - 1
-  Scale { unit: low.unit, low: low.amount, high, top_code }
+  EvenScale { range: Range { unit: low.unit, low: low.amount, high }, top_code }
 }
 
 // Whether the channel obeys any command within this time.

@@ -24,8 +24,8 @@ test "a channel's delays are added to its device's" {
 test "an analog channel's codes span its range" {
   coil = devices(card + "analog c on card range -10 V to 10 V bits 16")[0].channels[0]
   expect setpoint.nearest_code(coil.idle.level) == 32_768
-  expect coil.scale.setpoint(fraction.whole(-10))?.level == 0
-  expect coil.scale.setpoint(fraction.whole(10))?.level == 65_535_000_000
+  expect coil.scale.setpoint(fraction.whole(-10)).level == 0
+  expect coil.scale.setpoint(fraction.whole(10)).level == 65_535_000_000
   expect coil.scale.label(coil.idle) == "0 V"
 }
 
@@ -33,7 +33,8 @@ test "a tolerance is rounded down to a level, and is at most the whole range" {
   scale = devices(card + "analog c on card range -3 V to 6 V bits 2")[0].channels[0].scale
   (volts, levels) = each((2, 666_666), (3, 1_000_000), (9, 3_000_000), (1 << 62, 3_000_000))
   written = expression.constant(quantity.with_unit(fraction.whole(volts), "V"), 1)
-  expect scale.accuracy(tolerance.resolve(:lone(written), scale.unit, Map())) == :in_levels(levels)
+  expect scale.accuracy(tolerance.resolve(:lone(written), scale.range().unit, Map()))
+    == :in_levels(levels)
 }
 
 test "a value that's only just wrong is quoted in full" {

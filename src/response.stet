@@ -196,6 +196,13 @@ pub fn Response.spacing_at(self, output: Fraction) -> Fraction? {
   if lower == upper { none } else { @output_of(lower).distance_to(@output_of(upper)) }
 }
 
+// How far a code's output is along the way from one code's to another's.
+pub fn Response.share_of(self, code: Code, from: Code, to: Code) -> F64 {
+  start = @output_of(from)
+  span = @output_of(to).sub(start)
+  @output_of(code).sub(start).div(span).to_float() else panic("it lies between them")
+}
+
 data Choice { code: Code, output: Fraction, miss: Fraction }
 
 fn Response.choice(self, code: Code, target: Fraction) -> Choice {

@@ -236,10 +236,10 @@ fn Track.place(self, instruction: Instruction, present: Setpoint, values: Values
       :pulse(first, last)
     }
     :ramp(written) => {
-      if scale.unit is :state { fail problem.at(line, "a digital channel can't be ramped") }
+      if scale.is_digital() { fail problem.at(line, "a digital channel can't be ramped") }
       from = if written.from is some(value) { scale.evaluate(value, values) } else { present }
       to = scale.evaluate(written.to, values)
-      allowed = tolerance.resolve(written.tolerance, scale.unit, values)
+      allowed = tolerance.resolve(written.tolerance, scale.range().unit, values)
       if start == end { return :jump(@event(line, start, to)) }
       if allowed.vanishes_between(from.output, to.output) { fail @needs_an_amount(line) }
 
@@ -357,7 +357,7 @@ fn Track.edges(
 fn Track.check_pulse_shows(self, placed: Placed) {
   claim fails == @is_unseen_pulse(placed)
 
-  if @channel.scale.unit is :state
+  if @channel.scale.is_digital()
       and placed is :pulse(first, last)
       and first.target.level == last.target.level {
     state = @channel.scale.label(first.target)

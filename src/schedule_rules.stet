@@ -155,7 +155,7 @@ spec fn Track.is_curve_of(self, curve: Ramp, written: experiment.Ramp, values: V
   (curve.shape, written.shape) is (:linear, :linear)
       | (:smooth, :smooth)
       | (:exponential(_), :exponential(_))
-    and tolerance.resolve(written.tolerance, scale.unit, values) returns allowed
+    and tolerance.resolve(written.tolerance, scale.range().unit, values) returns allowed
     and scale.is_accuracy_for(curve.accuracy, allowed)
     and if written.from is some(value) {
       scale.evaluate(value, values) returns from and identical(curve.from, from)
@@ -227,7 +227,7 @@ spec fn is_empty_pulse(instruction: Instruction, values: Values) -> Bool {
 }
 
 spec fn Track.is_unseen_pulse(self, placed: Placed) -> Bool {
-  @channel.scale.unit is :state
+  @channel.scale.range().unit is :state
     and placed is :pulse(first, last)
     and first.target.level == last.target.level
 }

@@ -243,10 +243,11 @@ fn explain_overflow(device: Device, overflow: Overflow) -> Problem {
 
 fn explain_too_strict(device: Device, strict: TooStrict) -> Problem {
   channel = device.channels[strict.column]
-  value = channel.scale.with_unit(strict.from).rounded()
-  speed = channel.scale.with_unit(strict.from.distance_to(strict.to)).rounded()
+  range = channel.scale.range()
+  value = range.with_unit(strict.from).rounded()
+  speed = range.with_unit(strict.from.distance_to(strict.to)).rounded()
   codes: Text = match channel.scale.spacing_at(strict.from) {
-    some(spacing) => "the channel's codes are {spacing.rounded()} apart"
+    some(spacing) => "the channel's codes are {range.with_unit(spacing).rounded()} apart"
     none => "the calibration spans only one code"
   }
 
