@@ -6,13 +6,8 @@ import ./exact { Ratio }
 import ./fraction { Fraction }
 import ./response { Response }
 import ./setpoint { Code, Level, Setpoint, levels_per_code }
+import ./shape { Shape }
 import ./tolerance { Tolerance }
-
-// Every shape only rises or only falls, so a step is furthest from it at one of the step's ends.
-pub type Shape =
-  | linear
-  | smooth                            // starts and ends at rest
-  | exponential(time_constants: F64)  // slows down if that's positive, and speeds up if not
 
 // Whole levels are much quicker than exact outputs, but they can only measure a fixed tolerance on
 // a channel whose codes are evenly spaced.
@@ -43,34 +38,13 @@ pub fn Ramp.level_at(self, tick: Tick) -> Level {
   @from.level + Int((i128(rise) * (tick - @start)).floor_div(@end - @start))
 }
 
-fn Ramp.rough_progress_at(self, tick: Tick) -> F64 {
-  elapsed = F64(tick - @start) / F64(@end - @start)
-  remaining = F64(@end - tick) / F64(@end - @start)
-  match @shape {
-    :linear => elapsed
-    :smooth => elapsed * elapsed * (3.0 - 2.0 * elapsed)
-    :exponential(time_constants) => exponential_progress(elapsed, remaining, time_constants)
-  }
+pub fn Ramp.rough_progress_at(self, tick: Tick) -> F64 {
+  @shape.rough_progress(tick - @start, @end - @start)
 }
 
 fn share(rise: Int, progress: F64) -> Int {
   (F64(rise) * progress).round().to_int(min(rise, 0), max(rise, 0))
     else panic("progress runs from 0 to 1")
-}
-
-// `1.0 - elapsed` is too coarse to stand in for `remaining` where growth is steepest.
-fn exponential_progress(elapsed: F64, remaining: F64, time_constants: F64) -> F64 {
-  // Growth is decay run backward, which can't overflow.
-  if time_constants < 0.0 {
-    1.0 - decay(remaining, -time_constants)
-  } else {
-    decay(elapsed, time_constants)
-  }
-}
-
-fn decay(elapsed: F64, time_constants: F64) -> F64 {
-  if time_constants < F64.epsilon() { return elapsed }  // It's too slow to tell from a line.
-  (-time_constants * elapsed).expm1() / (-time_constants).expm1()
 }
 
 // The ideal curve, for a ramp that's measured in outputs. It's exact unless it's an exponential.
@@ -85,16 +59,9 @@ spec fn Ramp.ideal_at(self, tick: Tick) -> Ratio {
 spec fn Ramp.exact_rise(self) -> Ratio { @to.output.value().minus(@from.output.value()) }
 
 spec fn Ramp.exact_progress_at(self, tick: Tick) -> Ratio {
-  opaque
-
   require @start <= tick <= @end
 
-  elapsed = Ratio { top: tick - @start, bottom: @end - @start }
-  match @shape {
-    :linear => elapsed
-    :smooth => elapsed.times(elapsed).times(exact.whole(3).minus(exact.whole(2).times(elapsed)))
-    :exponential(time_constants) => @exponential_at(tick, time_constants).value()
-  }
+  @shape.exact_progress(tick - @start, @end - @start)
 }
 
 pub fn Ramp.output_at(self, tick: Tick) -> Fraction {
@@ -102,7 +69,7 @@ pub fn Ramp.output_at(self, tick: Tick) -> Fraction {
   claim result.value().equals(@ideal_at(tick))
 
   rise = @to.output.sub(@from.output)
-  progress = @progress_at(tick)
+  progress = @shape.progress(tick - @start, @end - @start)
   risen = rise.mul(progress)
   output = @from.output.add(risen)
 
@@ -115,65 +82,6 @@ pub fn Ramp.output_at(self, tick: Tick) -> Fraction {
   proof exact.equal_sums(risen.value(), @exact_rise().times(@exact_progress_at(tick)), from)
   proof exact.equals_chain(output.value(), from.plus(risen.value()), @ideal_at(tick))
   output
-}
-
-fn Ramp.progress_at(self, tick: Tick) -> Fraction {
-  require @start <= tick <= @end
-  claim result.value().equals(@exact_progress_at(tick))
-
-  match @shape {
-    :linear => fraction.ratio(tick - @start, @end - @start)
-    :smooth => smooth_progress(tick - @start, @end - @start)
-    :exponential(time_constants) => @exponential_at(tick, time_constants)
-  }
-}
-
-fn smooth_progress(ticks: Int, length: Int) -> Fraction {
-  require length > 0
-
-  spec x = Ratio { top: ticks, bottom: length }
-  spec exact_rest = exact.whole(3).minus(exact.whole(2).times(x))
-  claim result.value().equals(x.times(x).times(exact_rest))
-
-  elapsed = fraction.ratio(ticks, length)
-  square = elapsed.mul(elapsed)
-  double = fraction.whole(2).mul(elapsed)
-  rest = fraction.whole(3).sub(double)
-  progress = square.mul(rest)
-
-  proof exact.product_of_equals(square.value(), (elapsed.value(), elapsed.value()), (x, x))
-  proof exact.product_of_equals(
-    double.value(),
-    (exact.whole(2), elapsed.value()),
-    (exact.whole(2), x),
-  )
-  proof exact.equal_sums(double.value(), exact.whole(2).times(x), exact.whole(3))
-  proof exact.equals_chain(rest.value(), exact.whole(3).minus(double.value()), exact_rest)
-  proof exact.product_of_equals(
-    progress.value(),
-    (square.value(), rest.value()),
-    (x.times(x), exact_rest),
-  )
-  progress
-}
-
-fn Ramp.exponential_at(self, tick: Tick, time_constants: F64) -> Fraction {
-  elapsed = F64(tick - @start) / F64(@end - @start)
-  remaining = F64(@end - tick) / F64(@end - @start)
-  if time_constants < 0.0 {
-    fraction.whole(1).sub(fine_decay(remaining, elapsed, -time_constants))
-  } else {
-    fine_decay(elapsed, remaining, time_constants)
-  }
-}
-
-// In a long tail, a percentage can be less than the gap between 1 and the next float. So past the
-// halfway point, this works from the part that's left.
-fn fine_decay(elapsed: F64, remaining: F64, time_constants: F64) -> Fraction {
-  done = decay(elapsed, time_constants)
-  if done <= 0.5 { return fraction.from_float(done) }
-  left = (-time_constants * elapsed).exp() * decay(remaining, time_constants)
-  fraction.whole(1).sub(fraction.from_float(left))
 }
 
 spec fn is_within(code: Int, level: Int, tolerance: Int) -> Bool {
