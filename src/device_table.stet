@@ -5,6 +5,7 @@ import ./clock { Tick }
 import ./fraction { Fraction }
 import ./ramp { Ramp }
 import ./setpoint { Code }
+import ./step_search
 
 // From `tick` on, the device outputs these codes, one for each of its channels.
 pub data Row { tick: Tick, codes: List<Code> }
@@ -279,8 +280,9 @@ fn Outputs.step(edit self, tick: Tick, limit: Tick) -> Tick {
     every now in tick..result { @meets_duties(now) }
   }
 
-  step = ramp.longest_step(@ramps, tick, limit) else {
-    at = ramp.find_strictest(@ramps, tick, tick + 1) else panic("only a ramp forbids a step")
+  step = step_search.longest_step(@ramps, tick, limit) else {
+    at = step_search.find_first_forbidding(@ramps, tick, tick + 1)
+      else panic("only a ramp forbids a step")
     (from, to) = (@ramps[at].output_at(tick), @ramps[at].output_at(tick + 1))
     fail TooStrict { line: @owners[at].line, column: @owners[at].column, from, to }
   }

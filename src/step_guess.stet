@@ -1,6 +1,6 @@
 // Exact outputs are slow to work out, so floats guess where a step will end. The search checks the
 // guess and carries on from it, so a bad one only costs time.
-part of ramp
+part of step_search
 
 fn guess_end(ramps: [Ramp], start: Tick, limit: Tick) -> Tick {
   require start < limit
@@ -10,7 +10,7 @@ fn guess_end(ramps: [Ramp], start: Tick, limit: Tick) -> Tick {
 
   var length = limit - start
   for ramp in ramps {
-    length = min(length, ramp.guess_length(start, length) else return start + 1)
+    length = min(length, guess_length(ramp, start, length) else return start + 1)
   }
 
   start + max(length, 1)
@@ -20,17 +20,17 @@ fn guess_end(ramps: [Ramp], start: Tick, limit: Tick) -> Tick {
 const caution = 1.0 - 1e-9
 
 // Returns none if no code will do at `start`, or a value is too large for a float.
-fn Ramp.guess_length(self, start: Tick, most: Int) -> Int? {
-  :in_outputs(allowed, outputs) = @accuracy
-    else return most.partition_point(ticks => @code_for(start, start + ticks + 1) is not none)
+fn guess_length(ramp: Ramp, start: Tick, most: Int) -> Int? {
+  :in_outputs(allowed, outputs) = ramp.accuracy
+    else return most.partition_point(ticks => ramp.code_for(start, start + ticks + 1) is not none)
 
   // The code that's furthest along the ramp lasts longest.
-  leading = try outputs.value.nearest_within(@to.output, allowed.around(@output_at(start)))
+  leading = try outputs.value.nearest_within(ramp.to.output, allowed.around(ramp.output_at(start)))
   held = try outputs.value.output_of(leading).to_float()
-  (from, to) = (try @from.output.to_float(), try @to.output.to_float())
+  (from, to) = (try ramp.from.output.to_float(), try ramp.to.output.to_float())
   (relative, fixed) = (try allowed.share.to_float(), try allowed.amount.to_float())
   most.partition_point(ticks => {
-    ideal = from + (to - from) * @rough_progress_at(start + ticks + 1)
+    ideal = from + (to - from) * ramp.rough_progress_at(start + ticks + 1)
     (held - ideal).abs() <= max(relative * ideal.abs(), fixed) * caution
   })
 }
