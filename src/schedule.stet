@@ -1,5 +1,5 @@
 // Works out the tick on which each of one channel's commands has to be sent.
-part schedule_rules
+part schedule_rules, proofs/schedule
 
 import ./booking { Booking, Span }
 import ./clock { DeviceClock, Tick }

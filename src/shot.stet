@@ -1,5 +1,5 @@
 // Compiles one shot: the experiment as it runs for one value of the scan.
-part shot_rules
+part shot_rules, proofs/shot
 
 import ./clock { DeviceClock, Tick }
 import ./device_table { Command, Duty, Overflow, Table, TooStrict }
