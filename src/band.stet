@@ -1,3 +1,5 @@
+part proofs/band
+
 import ./exact { Ratio }
 import ./fraction { Fraction }
 
@@ -9,17 +11,6 @@ pub spec fn Band.includes(self, output: Ratio) -> Bool {
   output.bottom > 0 and @low.value().is_at_most(output) and output.is_at_most(@high.value())
 }
 
-pub proof fn includes_equals_alike(outputs: Band, one: Ratio, other: Ratio) {
-  require one.equals(other)
-  claim outputs.includes(one) == outputs.includes(other)
-}
-
-pub proof fn has_no_gaps(outputs: Band, first: Ratio, middle: Ratio, last: Ratio, is_rising: Bool) {
-  require outputs.includes(first), outputs.includes(last), middle.bottom > 0
-  require first.precedes(middle, is_rising), middle.precedes(last, is_rising)
-  claim outputs.includes(middle)
-}
-
 pub fn centered(center: Fraction, margin: Fraction) -> Band {
   claim every output: Ratio {
     result.includes(output)
@@ -29,16 +20,6 @@ pub fn centered(center: Fraction, margin: Fraction) -> Band {
   }
 
   Band { low: center.sub(margin), high: center.add(margin) }
-}
-
-proof fn spans_margin(outputs: Band, center: Ratio, margin: Ratio, output: Ratio) {
-  require center.bottom > 0, margin.bottom > 0
-  require outputs.low.value().equals(center.minus(margin))
-  require outputs.high.value().equals(center.plus(margin))
-  claim outputs.includes(output)
-    == (output.bottom > 0 and output.distance_to(center).is_at_most(margin))
-
-  if output.bottom > 0 { exact.distance_bounds(output, center, margin) }
 }
 
 pub fn Band.has(self, output: Fraction) -> Bool {

@@ -1,5 +1,7 @@
 // Exact fractions of any size. Every time and value is worked out in these, so nothing is rounded
 // until it becomes a tick or a code.
+part proofs/fraction
+
 import big { Integer }
 import ./exact { Ratio }
 
@@ -19,13 +21,6 @@ pub spec fn Fraction.is_ratio(self, top: Int, bottom: Int) -> Bool {
 pub spec fn Fraction.is_at_most(self, other: Fraction) -> Bool {
   opaque
   @value().is_at_most(other.value())
-}
-
-pub proof fn at_most_chains(first: Fraction, second: Fraction, third: Fraction) {
-  about first.is_at_most(second), second.is_at_most(third)
-  claim if first.is_at_most(second) and second.is_at_most(third) { first.is_at_most(third) }
-
-  exact.at_most_chains(first.value(), second.value(), third.value())
 }
 
 pub fn whole(number: Int) -> Fraction {
