@@ -33,10 +33,10 @@ pub data Track { channel: read Channel, clock: read DeviceClock, lead_in: read F
 // The `park` on this line wants the channel idle at `time`, which is when the shot ends.
 pub data Parking { line: Int, time: Fraction }
 
-// An instruction, once its times and values are known. A step is a set or a parked channel's
-// return, and a jump is a ramp of no length.
+// An instruction, once its times and values are known. A parked channel's return is a set too, and
+// a jump is a ramp of no length.
 type Placed =
-  | step(Event)
+  | set(Event)
   | jump(Event)
   | pulse(first: Event, last: Event)
   | ramp(first: Event, last: Event)
@@ -130,8 +130,8 @@ fn Track.place_all(self, instructions: [Instruction], values: Values) -> List<Pl
 fn Track.park(self, take placed: List<Placed>, parking: Parking?) -> List<Placed> {
   claim if parking is some(asked) and not @is_left_idle(old placed) {
     if succeeds {
-      result.last() is some(:step(back))
-        and identical(result, old placed + [:step(back)])
+      result.last() is some(:set(back))
+        and identical(result, old placed + [:set(back)])
         and @is_return(back, asked)
     }
   } else {
@@ -142,7 +142,7 @@ fn Track.park(self, take placed: List<Placed>, parking: Parking?) -> List<Placed
       and placed.last() is some(latest)
       and setpoint.nearest_code(latest.last().target.level)
         != setpoint.nearest_code(@channel.idle.level) {
-    placed.push(:step(@event(asked.line, asked.time, @channel.idle)))
+    placed.push(:set(@event(asked.line, asked.time, @channel.idle)))
   }
 
   placed
@@ -229,7 +229,7 @@ fn Track.place(self, instruction: Instruction, present: Setpoint, values: Values
   end = time_of(instruction, :end, values)
   scale = @channel.scale
   match instruction.action {
-    :set(value) => :step(@event(line, start, scale.evaluate(value, values)))
+    :set(value) => :set(@event(line, start, scale.evaluate(value, values)))
     :pulse(value) => {
       height = scale.evaluate(value, values)
       if start == end { return none }
@@ -393,7 +393,7 @@ fn Track.conflict(self, earlier: Placed, later: Placed) -> Problem {
 fn Placed.citation(self) -> Citation {
   start = quantity.duration(@first().time)
   remark: Text = match self {
-    :step(only) | :jump(only) => "at {start}, sent on tick {only.tick}"
+    :set(only) | :jump(only) => "at {start}, sent on tick {only.tick}"
     :pulse(first, last) | :ramp(first, last) =>
       "from {start} to {quantity.duration(last.time)}, sent on ticks {first.tick} to {last.tick}"
   }
@@ -403,19 +403,19 @@ fn Placed.citation(self) -> Citation {
 
 fn Placed.first(self) -> read Event {
   match self {
-    :step(event) | :jump(event) | :pulse(event, _) | :ramp(event, _) => event
+    :set(event) | :jump(event) | :pulse(event, _) | :ramp(event, _) => event
   }
 }
 
 fn Placed.last(self) -> read Event {
   match self {
-    :step(event) | :jump(event) | :pulse(_, event) | :ramp(_, event) => event
+    :set(event) | :jump(event) | :pulse(_, event) | :ramp(_, event) => event
   }
 }
 
 fn Placed.events(self) -> List<Event> {
-  claim result.size == if self is :step(_) | :jump(_) { 1 } else { 2 }
+  claim result.size == if self is :set(_) | :jump(_) { 1 } else { 2 }
   claim identical((result[0], result[result.size - 1]), @ends())
 
-  if self is :step(only) | :jump(only) { [only] } else { [@first(), @last()] }
+  if self is :set(only) | :jump(only) { [only] } else { [@first(), @last()] }
 }

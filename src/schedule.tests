@@ -46,7 +46,7 @@ test "a ramp starts from, and a pulse returns to, the value before it" {
   ) == "9:9 11:5 13:9 18:9 59:20"
 }
 
-test "a pulse of no length is left out, and a ramp of no length is a step" {
+test "a pulse of no length is left out, and a ramp of no length is a jump" {
   expect sent(trigger, "pulse c for 0 s") == ""
   expect sent(coil, "ramp c to 7 A for 0 s within 1 A") == "9:7"
 }

@@ -57,7 +57,7 @@ spec fn Placed.is_safe_on(self, channel: Channel) -> Bool {
 
 spec fn Placed.ends(self) -> (Event, Event) {
   match self {
-    :step(only) | :jump(only) => (only, only)
+    :set(only) | :jump(only) => (only, only)
     :pulse(first, last) | :ramp(first, last) => (first, last)
   }
 }
@@ -110,7 +110,7 @@ spec fn Track.is_well_timed(self, placed: Placed) -> Bool {
   (first, last) = placed.ends()
   @is_sent_on_time(first)
     and @is_sent_on_time(last)
-    and (placed is :step(_) | :jump(_) or (first.tick < last.tick and first.effect < last.effect))
+    and (placed is :set(_) | :jump(_) or (first.tick < last.tick and first.effect < last.effect))
     and not @catches_up(last, first)
     and last.curve is none
     and if first.curve is some(curve) { curve.start == first.tick and curve.end == last.tick }
@@ -122,7 +122,7 @@ spec fn Track.stands_for(self, placed: Placed, instruction: Instruction, values:
   scale = @channel.scale
   (first, last) = placed.ends()
   first.marks(instruction, :start, values) and match instruction.action {
-    :set(value) => placed is :step(_)
+    :set(value) => placed is :set(_)
       and scale.evaluate(value, values) returns target
       and identical(first.target, target)
     :pulse(value) => placed is :pulse(_, _)
