@@ -43,12 +43,9 @@ fn pulses_of(shot: Shot) -> Map<Int, Pulse> {
   for program in shot.programs {
     for column, channel in program.device.channels {
       events = program.events[column]
-      for at in 1..events.size {
-        first = events[at - 1]
-        last = events[at]
-
-        // Only a pulse and a ramp have two events, and a ramp's first has its curve.
-        if first.line != last.line or first.curve is not none { continue }
+      for at, first in events {
+        if first.course is not :pulse { continue }
+        last = events[at + 1]
         request = Request {
           length: last.time.sub(first.time),
           clock: program.device.clock,

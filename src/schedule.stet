@@ -16,16 +16,19 @@ import ./shape { Shape }
 import ./timeline
 import ./tolerance
 
-// The channel goes to `target` at `time`, and follows `curve` from there if there is one. For that,
-// the command is sent on `tick`, and it takes effect on `effect`.
+// The channel goes to `target` at `time`, and takes `course` from there. For that, the command is
+// sent on `tick`, and it takes effect on `effect`.
 pub data Event {
   line: Int,
   time: Fraction,
   target: Setpoint,
   tick: Tick,
   effect: Tick,
-  curve: Ramp? = none,
+  course: Course = :hold,
 }
+
+// A pulse or a ramp lasts until the channel's next event, which is its end.
+pub type Course = hold | pulse | ramp(Ramp)
 
 // What a channel's instructions are timed against.
 pub data Track { channel: read Channel, clock: read DeviceClock, lead_in: read Fraction }
@@ -234,7 +237,8 @@ fn Track.place(self, instruction: Instruction, present: Setpoint, values: Values
       height = scale.evaluate(value, values)
       if start == end { return none }
       (first, last) = @edges(line, start, height, end, present)
-      :pulse(first, last)
+      proof course_keeps_timing(self, first, last, :pulse)
+      :pulse(Event { ..first, course: :pulse }, last)
     }
     :ramp(written) => {
       if scale.is_digital() { fail problem.at(line, "a digital channel can't be ramped") }
@@ -249,8 +253,8 @@ fn Track.place(self, instruction: Instruction, present: Setpoint, values: Values
       accuracy = scale.accuracy(allowed)
       curve = Ramp { start: first.tick, end: last.tick, from, to, shape, accuracy }
 
-      proof curve_keeps_timing(self, first, last, curve)
-      :ramp(Event { ..first, curve }, last)
+      proof course_keeps_timing(self, first, last, :ramp(curve))
+      :ramp(Event { ..first, course: :ramp(curve) }, last)
     }
   }
 }
@@ -280,7 +284,7 @@ fn resolve_shape(written: experiment.Shape, length: Fraction, values: Values) ->
 fn Track.event(self, line: Int, time: Fraction, target: Setpoint) -> Event {
   claim if succeeds { @is_sent_on_time(result) }
   claim if succeeds {
-    identical(result, Event { ..result, line, time, target, curve: none })
+    identical(result, Event { ..result, line, time, target, course: :hold })
   }
 
   Event {
@@ -320,8 +324,8 @@ fn Track.edges(
     identical(
       result,
       (
-        Event { ..result.0, line, time: start, target: from, curve: none },
-        Event { ..result.1, line, time: end, target: to, curve: none },
+        Event { ..result.0, line, time: start, target: from, course: :hold },
+        Event { ..result.1, line, time: end, target: to, course: :hold },
       ),
     )
       and @is_sent_on_time(result.0)

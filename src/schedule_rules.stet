@@ -19,17 +19,18 @@ pub spec fn Track.is_sent_on_time(self, event: Event) -> Bool {
     and event.effect == @nearest_tick(event.time, exact.whole(0))
 }
 
-// Whether no event overtakes another, and each ramp runs to its end and is then held.
+// Whether no event overtakes another, and each pulse or ramp is followed by its own end.
 pub spec fn can_be_played(events: [Event]) -> Bool {
   every at, event in events {
     (every earlier in 0..at { events[earlier].tick <= event.tick })
-      and if event.curve is some(curve) {
-        curve.start == event.tick
-          and events.get(at + 1) is some(next)
-          and next.tick == curve.end
-          and next.curve is none
-      }
+      and (event.course is :hold or (events.get(at + 1) is some(next) and event.is_ended_by(next)))
   }
+}
+
+spec fn Event.is_ended_by(self, last: Event) -> Bool {
+  last.line == @line
+    and last.course is :hold
+    and if @course is :ramp(curve) { curve.start == @tick and curve.end == last.tick }
 }
 
 // Whether `later` is sent after `earlier`, but its shorter delay makes up all of the difference.
@@ -47,7 +48,7 @@ pub spec fn Track.act_in_order(self, events: [Event]) -> Bool {
 // Whether it can only drive the channel within its calibration.
 pub spec fn Event.is_safe_on(self, channel: Channel) -> Bool {
   channel.scale.may_hold(@target)
-    and if @curve is some(curve) { channel.scale.may_follow(curve.accuracy) }
+    and if @course is :ramp(curve) { channel.scale.may_follow(curve.accuracy) }
 }
 
 spec fn Placed.is_safe_on(self, channel: Channel) -> Bool {
@@ -112,8 +113,7 @@ spec fn Track.is_well_timed(self, placed: Placed) -> Bool {
     and @is_sent_on_time(last)
     and (placed is :set(_) | :jump(_) or (first.tick < last.tick and first.effect < last.effect))
     and not @catches_up(last, first)
-    and last.curve is none
-    and if first.curve is some(curve) { curve.start == first.tick and curve.end == last.tick }
+    and first.is_ended_by(last)
 }
 
 // Whether it has the line, the times, the values and the tolerance that were written.
@@ -127,7 +127,7 @@ spec fn Track.stands_for(self, placed: Placed, instruction: Instruction, values:
       and identical(first.target, target)
     :pulse(value) => placed is :pulse(_, _)
       and last.marks(instruction, :end, values)
-      and first.curve is none
+      and first.course is :pulse
       and scale.evaluate(value, values) returns target
       and identical(first.target, target)
     :ramp(written) => last.marks(instruction, :end, values)
@@ -135,7 +135,7 @@ spec fn Track.stands_for(self, placed: Placed, instruction: Instruction, values:
       and identical(last.target, target)
       and (placed is :jump(_)
         or (placed is :ramp(_, _)
-          and first.curve is some(curve)
+          and first.course is :ramp(curve)
           and identical(curve.from, first.target)
           and identical(curve.to, last.target)
           and @is_curve_of(curve, written, values)))
@@ -176,14 +176,14 @@ spec fn Track.is_return(self, event: Event, asked: Parking) -> Bool {
   event.line == asked.line
     and event.time == asked.time
     and identical(event.target, @channel.idle)
-    and event.curve is none
+    and event.course is :hold
     and @is_sent_on_time(event)
 }
 
 // Whether the channel holds its idle code once all of these have been sent.
 pub spec fn leave_idle(events: [Event], channel: Channel) -> Bool {
   if events.last() is some(last) {
-    last.curve is none
+    last.course is :hold
       and setpoint.nearest_code(last.target.level) == setpoint.nearest_code(channel.idle.level)
   }
 }

@@ -26,7 +26,11 @@ pub fn commands(shot: Shot) -> Text {
           program.device.name,
           channel.name,
           "{event.line}",
-          if event.curve is none { "{setpoint.nearest_code(event.target.level)}" } else { "ramp" },
+          if event.course is :ramp(_) {
+            "ramp"
+          } else {
+            "{setpoint.nearest_code(event.target.level)}"
+          },
           number(event.time),
           number(channel.delay_to(event.target.level)),
           "{event.tick}",

@@ -219,7 +219,7 @@ fn commands_for(events: [List<Event>]) -> List<Command> {
 }
 
 fn action_of(event: Event) -> device_table.Action {
-  if event.curve is some(curve) {
+  if event.course is :ramp(curve) {
     :follow(curve)
   } else {
     :hold(event.tick, setpoint.nearest_code(event.target.level))

@@ -92,9 +92,9 @@ spec fn duty_from(idle: Code, events: [Event], tick: Int) -> Duty {
 }
 
 spec fn duty_of(event: Event) -> Duty {
-  match event.curve {
-    some(curve) => :follow(curve)
-    none => :hold(setpoint.nearest_code(event.target.level))
+  match event.course {
+    :ramp(curve) => :follow(curve)
+    :hold | :pulse => :hold(setpoint.nearest_code(event.target.level))
   }
 }
 

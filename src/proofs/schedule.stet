@@ -64,10 +64,10 @@ proof fn edges_act_in_order(track: Track, earlier: Event, later: Event) {
   )
 }
 
-proof fn curve_keeps_timing(track: Track, first: Event, last: Event, curve: Ramp) {
-  spec curved = Event { ..first, curve }
-  claim track.is_sent_on_time(curved) == track.is_sent_on_time(first)
-  claim track.catches_up(last, curved) == track.catches_up(last, first)
+proof fn course_keeps_timing(track: Track, first: Event, last: Event, course: Course) {
+  spec opening = Event { ..first, course }
+  claim track.is_sent_on_time(opening) == track.is_sent_on_time(first)
+  claim track.catches_up(last, opening) == track.catches_up(last, first)
 }
 
 proof fn same_instructions_are_accounted_for(
