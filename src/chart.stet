@@ -75,7 +75,7 @@ fn axis_left(shot: Shot) -> F64 {
   var left = least_axis_left
   for program in shot.programs {
     for channel in program.device.channels {
-      width = max(Font.name.width(channel.name), Font.note.width(describe_delay(channel)))
+      width = max(Font.plain.width(channel.name), Font.note.width(describe_delay(channel)))
       left = max(left, lane_indent + width + font.gap)
     }
   }
