@@ -1,9 +1,9 @@
 // Draws a shot's timing chart as SVG. The traces come from the tables themselves, so the chart
 // shows what the devices will really do.
 import markup
-import ./font { Font }
 import ./fraction
 import ./hardware { Channel }
+import ./layer { Label, Layer, pixels }
 import ./quantity
 import ./scale { Scale }
 import ./schedule { Event }
@@ -14,7 +14,6 @@ import ./time_axis { TimeAxis }
 const margin = 12.0
 const lane_indent = 24.0
 const least_axis_left = 230.0
-const hint_left = 310.0
 const stages_top = 64.0
 const stage_height = 38.0
 const device_height = 26.0
@@ -22,94 +21,118 @@ const digital_height = 40.0
 const analog_height = 84.0
 const lane_padding = 9.0
 
-const hint = "Time has its own scale between each two vertical lines."
-
 const style: Html = embed "chart_style.html"
 
-// The chart is drawn from the top down, and `y` is how far it has got. No label reaches past
-// `right`.
-type Chart {
-  shot: read Shot,
-  axis: TimeAxis,
-  y: F64 = stages_top,
-  right: F64 = 0.0,
-  shapes: List<Html> = [],
-}
+// The stages and the devices are drawn on `body` from the top down, and `y` is how far that has
+// got.
+type Chart { shot: read Shot, axis: TimeAxis, body: Layer, y: F64 = stages_top }
 
 pub fn draw(name: Str, shot: Shot) -> Text {
   var times: List<fraction.Fraction> = [shot.lead_in.neg(), fraction.whole(0), shot.end]
   for stage in shot.stages { times.extend([stage.start, stage.end]) }
 
-  var chart = Chart { shot, axis: TimeAxis(times, axis_left(shot), stage_room(shot)) }
+  var chart = Chart {
+    shot,
+    axis: TimeAxis(times, axis_left(shot), stage_room(shot)),
+    body: Layer(),
+  }
+
   chart.draw_stages()
   for program in shot.programs { chart.draw_device(program) }
 
-  title: Text = if shot.scan_point is some(point) { "{name}: {point}" } else { name }
-  chart.widen_to(margin + Font.title.width(title))
-  chart.widen_to(hint_left + Font.note.width(hint))
-  last_mark = chart.axis.marks[chart.axis.marks.size - 1]
-  chart.widen_to(last_mark.x + last_mark.reach())
-
-  width = pixels(chart.right + margin)
+  top = heading(if shot.scan_point is some(point) { "{name}: {point}" } else { name })
+  grid = chart.grid()
+  width = pixels(max(max(top.right, grid.right), chart.body.right) + margin)
   height = pixels(chart.y + 32.0)
   svg: Html = """
     <svg xmlns="http://www.w3.org/2000/svg" width="{width}" height="{height}" viewBox="0 0 {width} {height}">
     {style}
     <rect width="100%" height="100%" fill="white"/>
-    <text class="title" x="{margin}" y="26">{title}</text>
-    <path class="effect" d="M12 44h24"/><text class="note" x="42" y="48">takes effect</text>
-    <path class="sent" d="M186 44h25"/><text class="note" x="216" y="48">is sent</text>
-    <text class="note" x="{hint_left}" y="48">{hint}</text>
-    {chart.grid()}
-    {chart.shapes}
+    {top.shapes}{grid.shapes}
+    {chart.body.shapes}
     </svg>
 
     """
   svg.xml()
 }
 
-fn pixels(length: F64) -> Text { length.to_fixed(1) }
+fn note(take text: Text) -> Label { Label { font: :note, text } }
 
-// The traces begin to the right of every channel's name and delay.
+// The keys of the legend, each named for its class. The dashed sample ends on a whole dash.
+table Key | caption: Str   | sample_length: Int {
+  effect  | "takes effect" | 24
+  sent    | "is sent"      | 25
+}
+
+const caption_indent = 30.0  // from the start of a key's sample
+const hint_indent = 5.0      // from where another key would start
+const hint = "Time has its own scale between each two vertical lines."
+
+// The title, and below it the legend, in which each key starts a margin after the one before.
+fn heading(take title: Text) -> Layer {
+  var top = Layer(), x = margin
+  top.write(Label { font: :title, text: title }, :indent(margin), "26")
+  for key in Key.all {
+    caption = note(key.caption)
+    top.draw("<path class=\"{key.name}\" d=\"M{x} 44h{key.sample_length}\"/>")
+    top.write(caption, :indent(x + caption_indent), "48")
+    x += caption_indent + caption.width() + margin
+  }
+
+  top.write(note(hint), :indent(x + hint_indent), "48")
+  top
+}
+
+// A name, with a note below it.
+data Caption { name: Label, note: Label }
+
+fn Caption.width(self) -> F64 { max(@name.width(), @note.width()) }
+
+fn channel_caption(channel: Channel) -> Caption {
+  Caption { name: Label { font: :plain, text: channel.name }, note: note(describe_delay(channel)) }
+}
+
+fn stage_caption(stage: Stage) -> Caption {
+  length = quantity.duration(stage.end.sub(stage.start))
+  Caption { name: Label { font: :name, text: stage.name }, note: note(length.rounded()) }
+}
+
+fn Chart.write_caption(edit self, caption: Caption, anchor: layer.Anchor, baseline: F64) {
+  @body.write(caption.name, anchor, pixels(baseline))
+  @body.write(caption.note, anchor, pixels(baseline + 14.0))
+}
+
+// The traces begin to the right of every channel's caption.
 fn axis_left(shot: Shot) -> F64 {
   var left = least_axis_left
   for program in shot.programs {
     for channel in program.device.channels {
-      width = max(Font.plain.width(channel.name), Font.note.width(describe_delay(channel)))
-      left = max(left, lane_indent + width + font.gap)
+      left = max(left, lane_indent + channel_caption(channel).width() + layer.gap)
     }
   }
 
   left
 }
 
-// A width in which any stage's name and length fit.
+// A width in which any stage's caption fits.
 fn stage_room(shot: Shot) -> F64 {
   var widest = 0.0
-  for stage in shot.stages {
-    widest = max(widest, max(Font.name.width(stage.name), Font.note.width(describe_length(stage))))
-  }
-
-  widest + font.gap
+  for stage in shot.stages { widest = max(widest, stage_caption(stage).width()) }
+  widest + layer.gap
 }
 
-fn describe_length(stage: Stage) -> Text { quantity.duration(stage.end.sub(stage.start)).rounded() }
-
-// Widens the picture, if it doesn't yet go as far as `x`.
-fn Chart.widen_to(edit self, x: F64) { @right = max(@right, x) }
-
-fn Chart.grid(self) -> List<Html> {
-  var lines = List<Html>()
+fn Chart.grid(self) -> Layer {
+  var grid = Layer()
   for mark in @axis.marks {
-    x = pixels(mark.x)
-    lines.push("""
-      <path class="grid" d="M{x} {pixels(stages_top)}V{pixels(@y + 4.0)}"/>
-      <text class="note" text-anchor="middle" x="{x}" y="{pixels(@y + 18.0)}">{mark.label}</text>
+    grid.draw("""
+      <path class="grid" d="M{pixels(mark.x)} {pixels(stages_top)}V{pixels(@y + 4.0)}"/>
 
       """)
+    grid.write(mark.label, :center(mark.x), pixels(@y + 18.0))
+    grid.widen_to(mark.x + mark.reach())
   }
 
-  lines
+  grid
 }
 
 // A stage that overlaps another goes on a row below it.
@@ -123,13 +146,11 @@ fn Chart.draw_stages(edit self) {
     if row == row_ends.size { row_ends.push(right) } else { row_ends[row] = right }
 
     top = @y + F64(row) * stage_height
-    middle = pixels((left + right) / 2.0)
-    @shapes.push("""
+    @body.draw("""
       <rect class="stage" rx="4" x="{pixels(left)}" y="{pixels(top)}" width="{pixels(right - left)}" height="{pixels(stage_height)}"/>
-      <text class="name" text-anchor="middle" x="{middle}" y="{pixels(top + 16.0)}">{stage.name}</text>
-      <text class="note" text-anchor="middle" x="{middle}" y="{pixels(top + 30.0)}">{describe_length(stage)}</text>
 
       """)
+    @write_caption(stage_caption(stage), :center((left + right) / 2.0), top + 16.0)
   }
 
   @y += F64(row_ends.size) * stage_height + 4.0
@@ -139,12 +160,16 @@ fn Chart.draw_device(edit self, program: Program) {
   device = program.device
   rows = "{program.table.rows.size} of {device.capacity} rows"
   details = "{quantity.duration(device.clock.seconds(1))} tick, {rows}"
-  @widen_to(margin + Font.name.width(device.name) + font.gap + Font.note.width(details))
-  @shapes.push("""
+  @body.draw("""
     <rect class="device" y="{pixels(@y)}" width="100%" height="{pixels(device_height - 4.0)}"/>
-    <text x="{margin}" y="{pixels(@y + 15.0)}"><tspan class="name">{device.name}</tspan><tspan class="note" dx="{font.gap}">{details}</tspan></text>
 
     """)
+  @body.write_pair(
+    Label { font: :name, text: device.name },
+    note(details),
+    margin,
+    pixels(@y + 15.0),
+  )
   @y += device_height
   for column in 0..device.channels.size { @draw_channel(program, column) }
 }
@@ -187,16 +212,12 @@ fn Chart.draw_channel(edit self, program: Program, column: Size) {
   }
 
   (sent, effect) = @traces(program, column, lane)
-  middle = @y + height / 2.0
-  edge = @axis.right() + font.gap
   top_label: Text = if lowest.level == highest.level { "" } else { channel.scale.label(highest) }
-  bottom_label = channel.scale.label(lowest)
-  @widen_to(edge + max(Font.note.width(top_label), Font.note.width(bottom_label)))
-  @shapes.push("""
-    <text x="{lane_indent}" y="{pixels(middle - 2.0)}">{channel.name}</text>
-    <text class="note" x="{lane_indent}" y="{pixels(middle + 12.0)}">{describe_delay(channel)}</text>
-    <text class="note" x="{pixels(edge)}" y="{pixels(lane.top + 4.0)}">{top_label}</text>
-    <text class="note" x="{pixels(edge)}" y="{pixels(lane.bottom + 4.0)}">{bottom_label}</text>
+  edge = layer.Anchor.left(@axis.right() + layer.gap)
+  @write_caption(channel_caption(channel), :indent(lane_indent), @y + height / 2.0 - 2.0)
+  @body.write(note(top_label), edge, pixels(lane.top + 4.0))
+  @body.write(note(channel.scale.label(lowest)), edge, pixels(lane.bottom + 4.0))
+  @body.draw("""
     <path class="area" d="{effect}V{pixels(lane.bottom)}H{pixels(@axis.left())}"/>
     <path class="sent" d="{sent}"/>
     <path class="effect" d="{effect}"/>

@@ -18,6 +18,25 @@ test "a shutter is drawn when it's told to move, and when it does" {
   expect svg.contains(each(">shot: open = 50 us<", ">image<", ">on 50 us, off 25 us early<"))
 }
 
+test "each kind of label is written in its own font and place" {
+  svg = chart_of("device d clock 1 Hz rows 9\ndigital c on d\nstage a for 1 s")
+  expect svg.lines().filter(line => line.contains("<text")).join("\n") == """
+    <text class="title" x="12" y="26">shot</text>
+    <path class="effect" d="M12 44h24"/><text class="note" x="42" y="48">takes effect</text>
+    <path class="sent" d="M186 44h25"/><text class="note" x="216" y="48">is sent</text>
+    <text class="note" x="310" y="48">Time has its own scale between each two vertical lines.</text>
+    <text class="note" text-anchor="middle" x="230.0" y="190.0">0 s</text>
+    <text class="note" text-anchor="middle" x="398.0" y="190.0">1 s</text>
+    <text class="name" text-anchor="middle" x="314.0" y="80.0">a</text>
+    <text class="note" text-anchor="middle" x="314.0" y="94.0">1 s</text>
+    <text x="12" y="121.0"><tspan class="name">d</tspan><tspan class="note" dx="8">1 s tick, 2 of 9 rows</tspan></text>
+    <text x="24" y="150.0">c</text>
+    <text class="note" x="24" y="164.0">no delay</text>
+    <text class="note" x="406.0" y="145.0">on</text>
+    <text class="note" x="406.0" y="167.0">off</text>
+    """
+}
+
 test "an analog lane is labeled with the values that were asked for" {
   svg = chart_of("""
     device d clock 1 MHz rows 99999

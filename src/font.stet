@@ -29,9 +29,3 @@ fn size_set_for(selector: Str) -> F64? {
 }
 
 expect Font.all.map(font => font.size()) == [12.0, 17.0, 12.0, 11.0]
-
-// The viewer chooses the typeface, so each character is allowed to be as wide as the font's size.
-pub fn Font.width(self, label: Str) -> F64 { F64(label.char_count()) * @size() }
-
-// What's kept clear beside a label.
-pub const gap = 8.0

@@ -1,17 +1,17 @@
 // The horizontal axis of a timing chart. Stages last from microseconds to many seconds, so each
 // gets a scale of its own, and only a little more room for being longer.
-import ./font { Font }
 import ./fraction { Fraction }
+import ./layer { Label }
 import ./quantity
 
 // Time runs evenly from each mark to the next. There's at least one.
 pub type TimeAxis { pub readonly marks: List<Mark> }
 
 // The label is centered on `x`.
-pub data Mark { time: Fraction, label: Text, x: F64 }
+pub data Mark { time: Fraction, label: Label, x: F64 }
 
 // How far the label needs on each side of the mark.
-pub fn Mark.reach(self) -> F64 { (Font.note.width(@label) + font.gap) / 2.0 }
+pub fn Mark.reach(self) -> F64 { (@label.width() + layer.gap) / 2.0 }
 
 const narrowest = 96.0
 const widest = 240.0
@@ -26,7 +26,8 @@ pub fn TimeAxis.new(take times: List<Fraction>, left: F64, room: F64 = 0.0) -> T
   times.dedup()
   var marks = List<Mark>()
   for time in times {
-    var mark = Mark { time, label: quantity.duration(time).rounded(), x: left }
+    label = Label { font: :note, text: quantity.duration(time).rounded() }
+    var mark = Mark { time, label, x: left }
     mark.x = match marks.last() {
       some(before) =>
         before.x + max(max(width_of(time.sub(before.time)), room), before.reach() + mark.reach())
