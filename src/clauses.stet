@@ -1,7 +1,7 @@
 // The clauses of one statement, such as `for 2 ms`. Each is a keyword and an expression, and they
-// may come in any order, except that `or` only follows `within`.
+// may come in any order.
 import ./expression { Expression }
-import ./problem
+import ./problem { Problem }
 import ./tokens { Tokens }
 
 pub type Clauses { found: Map<Text, Expression> }
@@ -15,12 +15,13 @@ pub fn read(edit tokens: Tokens, keywords: [Str], stage: Str? = none) -> Clauses
 
 pub fn Clauses.read_more(edit self, edit tokens: Tokens, keywords: [Str], stage: Str?) {
   while keywords.first_where(keyword => tokens.eat(keyword)) is some(keyword) {
-    if @found.has(keyword) { fail problem.at(tokens.line, "`{keyword}` is given twice") }
+    if @found.has(keyword) { fail given_twice(keyword, tokens) }
     @found[keyword] = expression.parse(edit tokens, stage)
-    if keyword == "within" and tokens.eat("or") {
-      @found["or"] = expression.parse(edit tokens, stage)
-    }
   }
+}
+
+pub fn given_twice(keyword: Str, tokens: Tokens) -> Problem {
+  problem.at(tokens.line, "`{keyword}` is given twice")
 }
 
 pub fn Clauses.get(self, keyword: Str) -> Expression? { @found.get(keyword) }

@@ -1,6 +1,6 @@
 // Reads an experiment, which has one statement on each line. README.md describes them.
 import ./clauses { Clauses }
-import ./experiment { Action, Definition, Experiment, Rule, Scan, Shape, Signal }
+import ./experiment { Action, Definition, Experiment, Rule, Scan, Shape, Signal, Tolerance }
 import ./expression { Edge, Expression }
 import ./fraction
 import ./problem { Citation, Problem }
@@ -178,7 +178,7 @@ fn Verb.keywords(self) -> List<Str> {
   match self {
     :set => ["to", "at"]
     :pulse => ["to", "at", "for", "until"]
-    :ramp => ["to", "at", "for", "until", "from", "within"]
+    :ramp => ["to", "at", "for", "until", "from"]
   }
 }
 
@@ -188,13 +188,17 @@ fn parse_instruction(edit tokens: Tokens, edit parsed: Experiment, verb: Verb) {
     parsed.stages.last() else fail problem.at(line, "an instruction needs a stage above it")
   channel = tokens.need_name()
 
+  // A name, a shape and a tolerance aren't one expression each, but may come between any clauses.
   var given = clauses.read(edit tokens, verb.keywords(), stage)
-  var label: Text? = none, shape: Shape? = none
+  var label: Text? = none, shape: Shape? = none, within: Tolerance? = none
   loop {
     if label is none and tokens.eat("as") {
       label = tokens.need_name()
     } else if verb is :ramp and shape is none and eat_shape(edit tokens, stage) is some(found) {
       shape = found
+    } else if verb is :ramp and tokens.eat("within") {
+      if within is not none { fail clauses.given_twice("within", tokens) }
+      within = parse_tolerance(edit tokens, stage)
     } else {
       break
     }
@@ -209,7 +213,7 @@ fn parse_instruction(edit tokens: Tokens, edit parsed: Experiment, verb: Verb) {
     :ramp => :ramp(experiment.Ramp {
       from: given.get("from"),
       to: given.need("to", tokens),
-      tolerance: tolerance_of(given, tokens),
+      tolerance: within else fail tokens.unexpected("`within`"),
       shape: shape else :linear,
     })
   }
@@ -226,9 +230,10 @@ fn parse_instruction(edit tokens: Tokens, edit parsed: Experiment, verb: Verb) {
   parsed.instructions.push(experiment.Instruction { line, name, channel, action })
 }
 
-fn tolerance_of(given: Clauses, tokens: Tokens) -> experiment.Tolerance {
-  first = given.need("within", tokens)
-  if given.get("or") is some(amount) { :greater_of(first, amount) } else { :lone(first) }
+fn parse_tolerance(edit tokens: Tokens, stage: Str) -> Tolerance {
+  first = expression.parse(edit tokens, stage)
+  if not tokens.eat("or") { return :lone(first) }
+  :greater_of(first, expression.parse(edit tokens, stage))
 }
 
 fn eat_shape(edit tokens: Tokens, stage: Str) -> Shape? {

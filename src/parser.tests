@@ -65,6 +65,10 @@ test "mistakes in instructions are explained" {
   expect refusal(() => parse(top + "set x to on")) == "3: there's no channel called `x`"
   expect refusal(() => parse(top + "ramp c to 1 V for 1 s"))
     == "3: expected `within`, but found the end of the line"
+  expect refusal(() => parse(top + "ramp c within 1 V to 1 V within"))
+    == "3: `within` is given twice"
+  expect refusal(() => parse(top + "set c to on within 1 V"))
+    == "3: expected the end of the line, but found the keyword `within`"
   expect refusal(() => parse(top + "pulse c for 1 s as a")) == "2, 3: `a` is defined twice"
 }
 
