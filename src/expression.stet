@@ -116,7 +116,7 @@ pub fn Expression.evaluate(self, values: Values) -> Quantity {
       }
       :apply(operator) => {
         right = pop(edit stack)
-        pop(edit stack).apply(operator, right) catch e { fail problem.at(@line, e.reason) }
+        @operate(pop(edit stack), operator, right)
       }
     }
 
@@ -124,6 +124,18 @@ pub fn Expression.evaluate(self, values: Values) -> Quantity {
   }
 
   pop(edit stack)
+}
+
+fn Expression.operate(self, left: Quantity, operator: Operator, right: Quantity) -> Quantity {
+  value = left.apply(operator, right) catch e { fail problem.at(@line, e.reason) }
+
+  // Each product can double the digits, so a few dozen would take forever.
+  if value.amount.is_too_long() {
+    size = "more than {fraction.max_digits} digits above or below the bar"
+    fail problem.at(@line, "`{operator.symbol}` gives a fraction with {size}")
+  }
+
+  value
 }
 
 fn pop(edit stack: List<Quantity>) -> Quantity {

@@ -105,12 +105,6 @@ pub fn Quantity.apply(self, operator: Operator, other: Quantity) -> Quantity {
     :divide => @amount.div(other.amount)
   }
 
-  // Each product can double the digits, so a few dozen would take forever.
-  if amount.is_too_long() {
-    size = "more than {fraction.max_digits} digits above or below the bar"
-    fail Meaningless { reason: "`{operator.symbol}` gives a fraction with {size}" }
-  }
-
   Quantity { amount, unit }
 }
 
