@@ -148,26 +148,23 @@ pub fn compile(idle: [Code], commands: [Command], end: Tick, capacity: Size) -> 
     spec before = rows
     add_if_changed(edit rows, tick, outputs.codes)
     proof row_extends_obeying(before, rows, outputs.codes, idle, queue, tick, next)
-    if rows.size > capacity + overflow_counted {
-      rows_by_line = blame(commands, short_steps)
-      fail Overflow { rows_needed: rows.size, is_full_count: false, rows_by_line }
-    }
-
+    if rows.size > capacity + overflow_counted { break }
     tick = next
   }
 
   spec before = rows
-  add_row(edit rows, tick, outputs.codes)
+  is_full_count = tick == end
+  if is_full_count { add_row(edit rows, tick, outputs.codes) }
+  if rows.size > capacity {
+    rows_by_line = blame(commands, short_steps)
+    fail Overflow { rows_needed: rows.size, is_full_count, rows_by_line }
+  }
+
   prove if has_each_channel_in_order(commands) and ends_every_ramp {
     obeys_until(rows, idle, commands, end + 1)
   } by {
     row_extends_obeying(before, rows, outputs.codes, idle, queue, end, end + 1)
     same_duties_are_obeyed_alike(rows, idle, queue, commands, end + 1)
-  }
-
-  if rows.size > capacity {
-    rows_by_line = blame(commands, short_steps)
-    fail Overflow { rows_needed: rows.size, is_full_count: true, rows_by_line }
   }
 
   Table { rows, capacity }
