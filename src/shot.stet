@@ -59,17 +59,7 @@ fn from_values(written: Experiment, values: Values, scan_point: ScanPoint?) -> S
   if devices.is_empty() { fail Problem { message: "the experiment has no devices" } }
 
   lead_in = lead_in_of(devices)
-
-  stages = written.stages.map(name => Stage {
-    name,
-    start: timeline.seconds_at(values, Edge.start.of(name)),
-    end: timeline.seconds_at(values, Edge.end.of(name)),
-  })
-
-  // An instruction may outlast the last stage.
-  names = written.stages + written.instructions.map(instruction => instruction.name)
-  end = greatest(names.map(name => timeline.seconds_at(values, Edge.end.of(name))))
-
+  end = end_of(written, values)
   by_channel = written.instructions.group_by(instruction => instruction.channel)
   var programs = List<Program>()
   for at, device in devices {
@@ -81,35 +71,60 @@ fn from_values(written: Experiment, values: Values, scan_point: ScanPoint?) -> S
 
     invariant every each in programs { each.ends_parked(written) }
 
-    var events = List<List<Event>>()
-    for column, channel in device.channels {
-      invariant events.size == column
-      invariant every done, own in events {
-        is_schedule_of(own, device.channels[done], device.clock, lead_in, end, written, values)
-      }
-
-      invariant every done, own in events {
-        if written.parked.has(device.channels[done].name) {
-          schedule.leave_idle(own, device.channels[done])
-        }
-      }
-
-      track = Track { channel, clock: device.clock, lead_in }
-      instructions: [Instruction] = by_channel.get(channel.name) else []
-      prove identical(
-        instructions,
-        written.instructions.filter(each => each.channel == channel.name),
-      )
-      parking = parking_of(channel, written, end)
-      events.push(track.schedule(instructions, parking, values))
-    }
-
+    events = schedule_device(device, by_channel, lead_in, end, written, values)
     compiled = program(device, events, lead_in.add(end))
     proof last_row_is_parked(compiled, written)
     programs.push(compiled)
   }
 
-  Shot { scan_point, lead_in, end, stages, programs }
+  Shot { scan_point, lead_in, end, stages: stages_of(written, values), programs }
+}
+
+fn stages_of(written: Experiment, values: Values) -> List<Stage> {
+  written.stages.map(name => Stage {
+    name,
+    start: timeline.seconds_at(values, Edge.start.of(name)),
+    end: timeline.seconds_at(values, Edge.end.of(name)),
+  })
+}
+
+// An instruction may outlast the last stage.
+fn end_of(written: Experiment, values: Values) -> Fraction {
+  names = written.stages + written.instructions.map(instruction => instruction.name)
+  greatest(names.map(name => timeline.seconds_at(values, Edge.end.of(name))))
+}
+
+// The events of each of the device's channels.
+fn schedule_device(
+  device: Device,
+  by_channel: Map<Text, List<Instruction>>,
+  lead_in: Fraction,
+  end: Fraction,
+  written: Experiment,
+  values: Values,
+) -> List<List<Event>> {
+  proved require identical(by_channel, written.instructions.group_by(each => each.channel))
+  claim if succeeds { is_scheduled(result, device, lead_in, end, written, values) }
+  claim if succeeds {
+    every column, own in result { are_ready(own, device.channels[column], written) }
+  }
+
+  var events = List<List<Event>>()
+  for column, channel in device.channels {
+    invariant events.size == column
+    invariant every done, own in events {
+      is_schedule_of(own, device.channels[done], device.clock, lead_in, end, written, values)
+    }
+
+    invariant every done, own in events { are_ready(own, device.channels[done], written) }
+
+    track = Track { channel, clock: device.clock, lead_in }
+    instructions: [Instruction] = by_channel.get(channel.name) else []
+    prove identical(instructions, written.instructions.filter(each => each.channel == channel.name))
+    events.push(track.schedule(instructions, parking_of(channel, written, end), values))
+  }
+
+  events
 }
 
 fn parking_of(channel: Channel, written: Experiment, end: Fraction) -> Parking? {

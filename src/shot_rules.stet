@@ -86,6 +86,13 @@ spec fn are_safe(events: [Event], channel: Channel) -> Bool {
   every event in events { event.is_safe_on(channel) }
 }
 
+// Whether a table can play them safely, and they leave the channel idle if it's parked.
+spec fn are_ready(events: [Event], channel: Channel, written: Experiment) -> Bool {
+  schedule.can_be_played(events)
+    and are_safe(events, channel)
+    and if written.parked.has(channel.name) { schedule.leave_idle(events, channel) }
+}
+
 spec fn duty_from(idle: Code, events: [Event], tick: Int) -> Duty {
   last = events.last() else return :hold(idle)
   if last.tick <= tick { duty_of(last) } else { duty_from(idle, events[..events.size - 1], tick) }
