@@ -40,15 +40,18 @@ pub fn draw(name: Str, shot: Shot) -> Text {
   chart.draw_stages()
   for program in shot.programs { chart.draw_device(program) }
 
-  top = heading(if shot.scan_point is some(point) { "{name}: {point}" } else { name })
+  title: Text = if shot.scan_point is some(point) { "{name}: {point}" } else { name }
+  var heading = Layer()
+  heading.write(Label { font: :title, text: title }, :indent(margin), "26")
+
   grid = chart.grid()
-  width = pixels(max(max(top.right, grid.right), chart.body.right) + margin)
+  width = pixels(max(max(heading.right, legend.right), max(grid.right, chart.body.right)) + margin)
   height = pixels(chart.y + 32.0)
   svg: Html = """
     <svg xmlns="http://www.w3.org/2000/svg" width="{width}" height="{height}" viewBox="0 0 {width} {height}">
     {style}
     <rect width="100%" height="100%" fill="white"/>
-    {top.shapes}{grid.shapes}
+    {heading.shapes}{legend.shapes}{grid.shapes}
     {chart.body.shapes}
     </svg>
 
@@ -68,19 +71,21 @@ const caption_indent = 30.0  // from the start of a key's sample
 const hint_indent = 5.0      // from where another key would start
 const hint = "Time has its own scale between each two vertical lines."
 
-// The title, and below it the legend, in which each key starts a margin after the one before.
-fn heading(take title: Text) -> Layer {
-  var top = Layer(), x = margin
-  top.write(Label { font: :title, text: title }, :indent(margin), "26")
+// It's the same in every chart, so it's laid out when the program is built.
+const legend: Layer = draw_legend()
+
+// Each key starts a margin after the caption of the one before.
+fn draw_legend() -> Layer {
+  var row = Layer(), x = margin
   for key in Key.all {
     caption = note(key.caption)
-    top.draw("<path class=\"{key.name}\" d=\"M{x} 44h{key.sample_length}\"/>")
-    top.write(caption, :indent(x + caption_indent), "48")
+    row.draw("<path class=\"{key.name}\" d=\"M{x} 44h{key.sample_length}\"/>")
+    row.write(caption, :indent(x + caption_indent), "48")
     x += caption_indent + caption.width() + margin
   }
 
-  top.write(note(hint), :indent(x + hint_indent), "48")
-  top
+  row.write(note(hint), :indent(x + hint_indent), "48")
+  row
 }
 
 // A name, with a note below it.

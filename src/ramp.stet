@@ -38,7 +38,7 @@ pub fn Ramp.level_at(self, tick: Tick) -> Level {
   @from.level + Int((i128(rise) * (tick - @start)).floor_div(@end - @start))
 }
 
-pub fn Ramp.rough_progress_at(self, tick: Tick) -> F64 {
+pub inline fn Ramp.rough_progress_at(self, tick: Tick) -> F64 {
   @shape.rough_progress(tick - @start, @end - @start)
 }
 

@@ -9,13 +9,12 @@ pub type Shape =
   | exponential(time_constants: F64)  // slows down if that's positive, and speeds up if not
 
 // In floats, which are quick.
-pub fn Shape.rough_progress(self, ticks: Int, length: Int) -> F64 {
+pub inline fn Shape.rough_progress(self, ticks: Int, length: Int) -> F64 {
   elapsed = share_of(ticks, length)
   match self {
     :linear => elapsed
     :smooth => elapsed * elapsed * (3.0 - 2.0 * elapsed)
-    :exponential(time_constants) =>
-      exponential_progress(ticks, length, time_constants, rough_decay).to_float()
+    :exponential(time_constants) => rough_exponential(ticks, length, time_constants)
   }
 }
 
@@ -71,6 +70,10 @@ fn smooth_progress(ticks: Int, length: Int) -> Fraction {
     (x.times(x), exact_rest),
   )
   progress
+}
+
+fn rough_exponential(ticks: Int, length: Int, time_constants: F64) -> F64 {
+  exponential_progress(ticks, length, time_constants, rough_decay).to_float()
 }
 
 fn fine_exponential(ticks: Int, length: Int, time_constants: F64) -> Fraction {
