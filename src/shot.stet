@@ -103,7 +103,10 @@ fn schedule_device(
   written: Experiment,
   values: Values,
 ) -> List<List<Event>> {
-  proved require identical(by_channel, written.instructions.group_by(each => each.channel))
+  proved require every channel in device.channels {
+    identical(by_channel.get(channel.name) else [], instructions_for(channel, written))
+  }
+
   claim if succeeds { is_scheduled(result, device, lead_in, end, written, values) }
   claim if succeeds {
     every column, own in result { are_ready(own, device.channels[column], written) }
@@ -120,7 +123,6 @@ fn schedule_device(
 
     track = Track { channel, clock: device.clock, lead_in }
     instructions: [Instruction] = by_channel.get(channel.name) else []
-    prove identical(instructions, written.instructions.filter(each => each.channel == channel.name))
     events.push(track.schedule(instructions, parking_of(channel, written, end), values))
   }
 

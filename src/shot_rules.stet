@@ -38,6 +38,10 @@ spec fn is_scheduled(
   }
 }
 
+spec fn instructions_for(channel: Channel, written: Experiment) -> List<Instruction> {
+  written.instructions.filter(each => each.channel == channel.name)
+}
+
 spec fn is_schedule_of(
   events: [Event],
   channel: Channel,
@@ -48,7 +52,7 @@ spec fn is_schedule_of(
   values: Values,
 ) -> Bool {
   opaque
-  instructions = written.instructions.filter(each => each.channel == channel.name)
+  instructions = instructions_for(channel, written)
   parking = parking_of(channel, written, end)
   Track { channel, clock: ticking, lead_in }.schedule(
     instructions, parking, values,
