@@ -1,12 +1,11 @@
 // A ramp, and the curve that it follows: in levels, which are quick, or in exact outputs.
-part ramp_code, proofs/ramp
+part ramp_shape, ramp_code, proofs/ramp
 
 import ./clock { Tick }
 import ./exact { Ratio }
 import ./fraction { Fraction }
 import ./response { Response }
 import ./setpoint { Code, Level, Setpoint, levels_per_code }
-import ./shape { Shape }
 import ./tolerance { Tolerance }
 
 // Whole levels are much quicker than exact outputs, but they can only measure a fixed tolerance on
@@ -38,10 +37,6 @@ pub fn Ramp.level_at(self, tick: Tick) -> Level {
   @from.level + Int((i128(rise) * (tick - @start)).floor_div(@end - @start))
 }
 
-pub inline fn Ramp.rough_progress_at(self, tick: Tick) -> F64 {
-  @shape.rough_progress(tick - @start, @end - @start)
-}
-
 fn share(rise: Int, progress: F64) -> Int {
   (F64(rise) * progress).round().to_int(min(rise, 0), max(rise, 0))
     else panic("progress runs from 0 to 1")
@@ -58,18 +53,12 @@ spec fn Ramp.ideal_at(self, tick: Tick) -> Ratio {
 
 spec fn Ramp.exact_rise(self) -> Ratio { @to.output.value().minus(@from.output.value()) }
 
-spec fn Ramp.exact_progress_at(self, tick: Tick) -> Ratio {
-  require @start <= tick <= @end
-
-  @shape.exact_progress(tick - @start, @end - @start)
-}
-
 pub fn Ramp.output_at(self, tick: Tick) -> Fraction {
   require @start <= tick <= @end
   claim result.value().equals(@ideal_at(tick))
 
   rise = @to.output.sub(@from.output)
-  progress = @shape.progress(tick - @start, @end - @start)
+  progress = @progress_at(tick)
   risen = rise.mul(progress)
   output = @from.output.add(risen)
 

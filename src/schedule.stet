@@ -12,7 +12,6 @@ import ./problem { Citation, Problem }
 import ./quantity
 import ./ramp { Ramp }
 import ./setpoint { Setpoint }
-import ./shape { Shape }
 import ./timeline
 import ./tolerance
 
@@ -266,7 +265,7 @@ fn Track.needs_an_amount(self, line: Int) -> Problem {
   )
 }
 
-fn resolve_shape(written: experiment.Shape, length: Fraction, values: Values) -> Shape {
+fn resolve_shape(written: experiment.Shape, length: Fraction, values: Values) -> ramp.Shape {
   match written {
     :linear => :linear
     :smooth => :smooth

@@ -1,6 +1,5 @@
 import ./helpers
-import ./ramp { in_codes, in_percent }
-import ./shape { Shape }
+import ./ramp { Shape, in_codes, in_percent }
 
 test "a step is centered on the curve, and as long as the tolerance allows" {
   expect longest_step([in_codes(0, 100, 1000, 5)], 0, 1000) == Step { end: 100, codes: [5] }
