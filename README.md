@@ -1,18 +1,70 @@
 # coldtime
 
-Expands the named stages of a cold atom experiment into a tick-exact table for each output device.
-It sends slow shutters their commands early, fits ramps into each device's memory, and writes the
-tables and a timing chart for every value of a scan.
+coldtime is a command that turns a description of a cold atom experiment into the tables that its
+output devices play. You describe the experiment as named stages, with sets, pulses and ramps that are
+timed from one another, and you give each device's clock, delay and memory. The program works out the
+tick on which each command has to be sent, so that a slow shutter is told early, and it divides each
+ramp into steps that stay within your tolerance. It writes the tables and a timing chart for every
+value of a scanned setting. If two instructions need one channel at once, it stops and names both.
 
-Build it with `stet release -o out/coldtime`, and then:
+The rules that turn times and values into a table's rows are proved. Reading your file, working out
+its times and writing the results are only tested.
+[The last section](#whats-proved-and-whats-only-tested) says just which is which.
 
-    out/coldtime check examples/rubidium.seq
-    out/coldtime build examples/rubidium.seq --out tables
+## A first experiment
 
-Both print a line for each *shot*, which is one value of the scan, and only `build` writes files.
-The exit code is 1 for a mistake in the experiment, and 2 for trouble with the arguments or files.
+Run `stet build` in this folder. It takes about half a minute, and writes the program to tmp/main.
+Then save these lines as drop.seq. They ramp up a magnetic trap, switch it off, and open a shutter
+after each of two times of flight.
+
+    device ttl clock 1 MHz rows 100
+    device dac clock 10 kHz rows 100
+    digital shutter on ttl delay 3 ms
+    analog coils on dac range 0 A to 255 A bits 8
+    scan tof = 5 ms, 10 ms
+
+    stage load for 100 ms
+      ramp coils to 40 A until end within 5 A
+    stage fall for tof
+      set coils to 0 A
+    stage image for 2 ms
+      pulse shutter for 1 ms
+
+Build its tables with this command:
+
+    tmp/main build drop.seq --out tables
+
+It prints a line for each *shot*, which is one value of the scan. The last columns say how many of
+its rows each device uses.
+
+    shot      scan         lead-in  length  ttl rows  dac rows
+    shot-001  tof = 5 ms   3 ms     107 ms  4/100     7/100
+    shot-002  tof = 10 ms  3 ms     112 ms  4/100     7/100
+
+Each device gets a table for each shot. This is tables/shot-001/ttl.table.csv:
+
+    tick,shutter
+    0,0
+    105000,1
+    106000,0
+    110000,0
+
+A row gives a tick of the device's clock, and what each channel outputs from then on. Tick 0 is the
+trigger, which comes 3 ms before the experiment starts, so that even the slow shutter could open at
+the very start. Here the shutter has to open 105 ms into the experiment, which is tick 108000, so
+it's told 3 ms earlier, on tick 105000. To see the whole shot, open tables/shot-001/chart.svg in a
+browser.
+
+`tmp/main check drop.seq` prints the same summary, but writes nothing. Either command exits with 1
+for a mistake in the experiment, and with 2 for trouble with the arguments or files.
+examples/rubidium.seq is a full experiment to try next.
+
+To make a copy for use in the lab, run `stet release -o out/coldtime`. **That takes four minutes or
+more,** because it checks all of the proofs and runs all of the tests first.
 
 ## Describing an experiment
+
+This one shows more of what you can write.
 
     device pulser clock 10 MHz rows 4096
     device dac clock 100 kHz rows 512 delay 20 us
@@ -72,6 +124,10 @@ Each line is one statement. Its clauses may come in any order, and those in brac
 
 ### Calibrating a channel
 
+If a channel's output isn't proportional to its drive, give it the points that you measured, and then
+ask for outputs. This experiment lowers a laser's power a hundredfold.
+
+    device dac clock 100 kHz rows 512
     analog trap on dac range 0 V to 10 V bits 16
     calibrate trap 0 V = 0 W, 2 V = 477 mW, 6 V = 3.273 W, 10 V = 5 W
     stage evaporate for 6 s
@@ -90,6 +146,7 @@ Each line is one statement. Its clauses may come in any order, and those in brac
 ### Parking a channel
 
 A device holds its last row until the next trigger, so coils that are left on stay on between shots.
+To prevent that, add a line such as this to an experiment.
 
     park coils, shutter
 
@@ -152,11 +209,26 @@ codes' outputs are there.
 
 ## What's proved, and what's only tested
 
+A proof is checked by the compiler and covers every possible experiment, while a test only tries some.
+
+In short, it's proved that each command goes out on the tick nearest to its time less its delay, and
+that no arithmetic on times loses anything. Two instructions never have a channel at once, and every
+table fits its device and plays the commands that it was given. A linear ramp is within your tolerance
+of its line on every tick. A calibrated channel is never driven outside its calibration, and a parked
+one ends at idle.
+
+What comes before and after that is only tested: reading your file, working out when each stage and
+instruction starts and ends, and writing the CSV files and the chart. So is part of the work on smooth
+and exponential ramps. Nothing here can tell whether the delays and calibrations that you gave match
+your hardware.
+
+### In detail
+
 The proofs about a shot begin once the file has been read and its times and values worked out, and
 they stop at a table's rows. They take each channel's range, bits, idle value and calibration as
 given. All of the proofs hold for every input, but don't rule out a panic or a run that never ends.
 
-Proved:
+These are proved:
 - **Arithmetic.** Adding, subtracting, multiplying and dividing times loses nothing. (That a fraction
   reduces evenly is checked on every call.)
 - **Devices.** Each has the clock and the number of rows that were written.
@@ -198,7 +270,7 @@ Proved:
   with the same length, clock and delays and a different count of ticks. A pulse's first change is
   kept.
 
-Only tested:
+These are only tested:
 - Finding each shot's pulses, comparing every shot with the next, and printing the warnings.
 - That a scan of up to 100,000 values is accepted, and the limit of 10,000 digits.
 - Which ramps a full table names, and for how many rows.
@@ -234,4 +306,5 @@ Five sets of tests generate experiments, and compare the results with a separate
 - src/shot.tests checks which linear ramps are named when a table is too large.
 
 Exponential ramps with calibrations or percentages, and mistakes in calibrations, tolerances and
-`park` lines, are tested by examples.
+`park` lines, are tested by examples. The tests in src/end_to_end/ run the whole command, and they
+include the experiments on this page.
