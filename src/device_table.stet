@@ -130,6 +130,8 @@ pub fn compile(idle: [Code], commands: [Command], end: Tick, capacity: Size) -> 
   loop {
     // The outputs are doing what the commands so far have asked.
     invariant tick <= end and outputs.is_up_to(idle, queue, done, tick)
+
+    // A new row always comes after the others, so the ticks only go forward.
     invariant is_in_order(rows) and every row in rows { row.tick < tick }
 
     // Each pass extends the ticks on which the rows are right by one step.

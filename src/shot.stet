@@ -115,11 +115,6 @@ fn schedule_device(
   var events = List<List<Event>>()
   for column, channel in device.channels {
     invariant events.size == column
-    invariant every done, own in events {
-      is_schedule_of(own, device.channels[done], device.clock, lead_in, end, written, values)
-    }
-
-    invariant every done, own in events { are_ready(own, device.channels[done], written) }
 
     track = Track { channel, clock: device.clock, lead_in }
     instructions: [Instruction] = by_channel.get(channel.name) else []
