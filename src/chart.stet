@@ -143,9 +143,8 @@ fn Chart.grid(self) -> Layer {
 // A stage that overlaps another goes on a row below it.
 fn Chart.draw_stages(edit self) {
   var row_ends = List<F64>()
-  for stage in @shot.stages.sorted_by(stage => @axis.x(stage.start)) {
-    if stage.start == stage.end { continue }
-    left = @axis.x(stage.start)
+  shown = @shot.stages.filter(stage => stage.start != stage.end)
+  for (left, stage) in shown.map(stage => (@axis.x(stage.start), stage)).sorted_by(each => each.0) {
     right = @axis.x(stage.end)
     row = row_ends.find_where(end => end <= left) else row_ends.size
     if row == row_ends.size { row_ends.push(right) } else { row_ends[row] = right }
